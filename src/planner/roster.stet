@@ -1,0 +1,85 @@
+// The fair's booths and judges. The rest of the library refers to each by its position here.
+pub module
+
+import unicode
+
+pub type JudgeCount = Int where it >= 1, "must be at least 1"
+pub type Limit = Int where it >= 0, "can't be negative"
+
+pub data Booth { name: Text, subjects: List<Text> = [], judges_needed: JudgeCount }
+
+pub data Judge {
+  name: Text,
+  expertise: List<Text> = [],
+  limit: Limit,                // The most booths that this judge can visit.
+  conflicts: List<Text> = [],  // The names of the booths that they mustn't visit.
+}
+
+pub type RosterError =
+  | blank_name
+  | repeated_booth(Text)
+  | repeated_judge(Text)
+  | unknown_conflict(judge: Text, booth: Text)
+
+pub RosterError is Shown {
+  fn text(self) -> Text {
+    match self {
+      :blank_name => "every booth and judge needs a name"
+      :repeated_booth(name) => "two booths are named \"{name}\""
+      :repeated_judge(name) => "two judges are named \"{name}\""
+      :unknown_conflict(judge, booth) =>
+        "{judge} has a conflict with \"{booth}\", but no booth has exactly that name"
+    }
+  }
+}
+
+pub type Roster { pub readonly booths: List<Booth>, pub readonly judges: List<Judge> }
+
+pub fn Roster.new(take booths: List<Booth>, take judges: List<Judge>) -> Roster fails RosterError {
+  claim if succeeds { result.booths == old booths and result.judges == old judges }
+
+  booth_names = booths.map(booth => booth.name)
+  judge_names = judges.map(judge => judge.name)
+  if (booth_names + judge_names).any(name => unicode.trim(name).is_empty()) { fail :blank_name }
+  if first_repeated(booth_names) is some(name) { fail :repeated_booth(name) }
+  if first_repeated(judge_names) is some(name) { fail :repeated_judge(name) }
+
+  // A misspelled conflict would protect nothing, so it's refused and not ignored.
+  known = Set.of(booth_names)
+  for judge in judges {
+    if judge.conflicts.first_where(name => not known.has(name)) is some(unknown) {
+      fail :unknown_conflict(judge.name, unknown)
+    }
+  }
+
+  Roster { booths, judges }
+}
+
+// Names that differ only in case or in the spaces around them count as the same.
+fn first_repeated(names: [Text]) -> Text? {
+  var seen = Set<Text>()
+  for name in names {
+    if not seen.add(unicode.name_key(name)) { return name }
+  }
+
+  none
+}
+
+// Returns a flag for each booth, which is set if the judge has a conflict with it.
+pub fn Roster.conflicts_of(self, judge: Judge) -> List<Bool> {
+  claim result.size == @booths.size
+  claim every b, booth in @booths { result[b] == judge.conflicts.has(booth.name) }
+
+  names = Set.of(judge.conflicts)
+  @booths.map(booth => names.has(booth.name))
+}
+
+// Returns a row for each judge, with a flag for each booth that suits their expertise. A booth
+// suits a judge who knows any of its subjects, and one with no subjects suits everyone.
+pub fn Roster.subject_matches(self) -> List<List<Bool>> {
+  subjects = @booths.map(booth => booth.subjects.map(subject => unicode.name_key(subject)))
+  @judges.map(judge => {
+    known = Set.of(judge.expertise.map(subject => unicode.name_key(subject)))
+    subjects.map(wanted => wanted.is_empty() or wanted.any(subject => known.has(subject)))
+  })
+}
