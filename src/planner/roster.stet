@@ -83,3 +83,13 @@ pub fn Roster.subject_matches(self) -> List<List<Bool>> {
     subjects.map(wanted => wanted.is_empty() or wanted.any(subject => known.has(subject)))
   })
 }
+
+// Returns the names of the booths whose flags are set.
+pub fn Roster.booth_names(self, is_chosen: [Bool]) -> List<Text> {
+  var names = List<Text>()
+  for b, booth in @booths {
+    if is_chosen[b] { names.push(booth.name) }
+  }
+
+  names
+}

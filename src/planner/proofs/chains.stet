@@ -1,0 +1,83 @@
+// Facts about chains of links.
+part of rules
+
+pub proof fn reaches_with_more(visits: [List<Bool>], from: Int, to: Int, links: Int, more: Int) {
+  require reaches(visits, from, to, links), links <= more
+  decreases links
+  claim reaches(visits, from, to, more)
+
+  if from != to {
+    prove every via in 0..visits.size {
+      if reaches(visits, from, via, links - 1) { reaches(visits, from, via, more - 1) }
+    } by {
+      reaches_with_more(visits, from, via, links - 1, more - 1)
+    }
+  }
+}
+
+proof fn chains_join(
+  visits: [List<Bool>],
+  from: Int,
+  middle: Int,
+  to: Int,
+  first: Int,
+  second: Int,
+) {
+  require first >= 0, second >= 0
+  require reaches(visits, from, middle, first), reaches(visits, middle, to, second)
+  decreases second
+  claim reaches(visits, from, to, first + second)
+
+  if middle == to {
+    reaches_with_more(visits, from, to, first, first + second)
+  } else {
+    prove every via in 0..visits.size {
+      if reaches(visits, middle, via, second - 1) { reaches(visits, from, via, first + second - 1) }
+    } by {
+      chains_join(visits, from, middle, via, first, second - 1)
+    }
+  }
+}
+
+proof fn chain_reverses(visits: [List<Bool>], from: Int, to: Int, links: Int) {
+  require reaches(visits, from, to, links)
+  decreases links
+  claim reaches(visits, to, from, links)
+
+  if from != to {
+    prove every via in 0..visits.size {
+      if reaches(visits, from, via, links - 1) and are_linked(visits, via, to) {
+        reaches(visits, to, from, links)
+      }
+    } by {
+      chain_reverses(visits, from, via, links - 1)
+      prove are_linked(visits, to, via) and reaches(visits, to, to, 0)
+      prove reaches(visits, to, via, 1)
+      chains_join(visits, to, via, from, 1, links - 1)
+    }
+  }
+}
+
+// If one judge reaches all the working judges, they all reach each other.
+proof fn connected_through(visits: [List<Bool>], hub: Int, chain: Chain) {
+  require chain.links >= 0
+  require every judge in 0..visits.size {
+    if is_working(visits, judge) { reaches(visits, hub, judge, chain.links) }
+  }
+
+  claim is_connected(visits)
+
+  spec both_ways = Chain { links: chain.links + chain.links }
+  prove every from in 0..visits.size {
+    every to in 0..visits.size {
+      if is_working(visits, from) and is_working(visits, to) {
+        reaches(visits, from, to, both_ways.links)
+      }
+    }
+  } by {
+    chain_reverses(visits, hub, from, chain.links)
+    chains_join(visits, from, hub, to, chain.links, chain.links)
+  }
+
+  prove all_reach(visits, both_ways.links)
+}

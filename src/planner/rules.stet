@@ -1,0 +1,218 @@
+// What makes a plan valid, and the check that every plan has to pass.
+//
+// Throughout the library, `visits` has a row for each judge, with a flag for each booth.
+pub module
+
+part proofs/chains
+
+import ./roster { Roster }
+
+pub spec fn goes(visits: [List<Bool>], judge: Int, booth: Int) -> Bool {
+  0 <= judge < visits.size and 0 <= booth < visits[judge].size and visits[judge][booth]
+}
+
+pub spec fn workload(roster: Roster, visits: [List<Bool>], judge: Int) -> Int {
+  range_list(0, roster.booths.size).count(booth => goes(visits, judge, booth))
+}
+
+pub spec fn panel_size(roster: Roster, visits: [List<Bool>], booth: Int) -> Int {
+  range_list(0, roster.judges.size).count(judge => goes(visits, judge, booth))
+}
+
+pub spec fn is_working(visits: [List<Bool>], judge: Int) -> Bool {
+  0 <= judge < visits.size and any booth in 0..visits[judge].size { goes(visits, judge, booth) }
+}
+
+// Two judges are linked when they share a booth.
+pub spec fn are_linked(visits: [List<Bool>], one: Int, other: Int) -> Bool {
+  0 <= one < visits.size
+    and any booth in 0..visits[one].size { goes(visits, one, booth) and goes(visits, other, booth) }
+}
+
+// Whether a chain of at most this many links leads from one judge to the other.
+pub spec fn reaches(visits: [List<Bool>], from: Int, to: Int, links: Int) -> Bool {
+  decreases links
+
+  from == to
+    or (links > 0 and any via in 0..visits.size {
+      reaches(visits, from, via, links - 1) and are_linked(visits, via, to)
+    })
+}
+
+pub spec fn all_reach(visits: [List<Bool>], links: Int) -> Bool {
+  every from in 0..visits.size {
+    every to in 0..visits.size {
+      if is_working(visits, from) and is_working(visits, to) { reaches(visits, from, to, links) }
+    }
+  }
+}
+
+pub spec data Chain { links: Int }
+
+pub spec fn is_connected(visits: [List<Bool>]) -> Bool {
+  any chain: Chain { all_reach(visits, chain.links) }
+}
+
+pub spec fn fits(roster: Roster, visits: [List<Bool>]) -> Bool {
+  visits.size == roster.judges.size and every row in visits { row.size == roster.booths.size }
+}
+
+pub spec fn avoids_conflicts(roster: Roster, visits: [List<Bool>]) -> Bool {
+  every j, judge in roster.judges {
+    every b, booth in roster.booths {
+      if goes(visits, j, b) { not judge.conflicts.has(booth.name) }
+    }
+  }
+}
+
+pub spec fn keeps_limits(roster: Roster, visits: [List<Bool>]) -> Bool {
+  every j, judge in roster.judges { workload(roster, visits, j) <= judge.limit }
+}
+
+pub spec fn fills_booths(roster: Roster, visits: [List<Bool>]) -> Bool {
+  every b, booth in roster.booths { panel_size(roster, visits, b) == booth.judges_needed }
+}
+
+pub spec fn is_valid(roster: Roster, visits: [List<Bool>]) -> Bool {
+  fits(roster, visits)
+    and avoids_conflicts(roster, visits)
+    and keeps_limits(roster, visits)
+    and fills_booths(roster, visits)
+    and is_connected(visits)
+}
+
+pub type Plan { pub readonly roster: Roster, pub readonly visits: List<List<Bool>> }
+  // No plan has a conflict, an overworked judge, a booth with the wrong number of judges, or two
+  // working judges who can't be compared.
+  claim is_valid(@roster, @visits)
+
+pub type BrokenRule = wrong_shape | conflict | over_limit | wrong_panel_size | not_connected
+
+// The only way to make a Plan. It can also vet visits that someone has edited by hand.
+pub fn Plan.new(roster: Roster, visits: [List<Bool>]) -> Plan fails BrokenRule {
+  claim if succeeds { result.roster == roster and result.visits == visits }
+
+  if visits.size != roster.judges.size or visits.any(row => row.size != roster.booths.size) {
+    fail :wrong_shape
+  }
+
+  if has_conflict(roster, visits) { fail :conflict }
+  if has_overworked_judge(roster, visits) { fail :over_limit }
+  if has_wrong_panel(roster, visits) { fail :wrong_panel_size }
+  if not links_everyone(roster, visits) { fail :not_connected }
+  Plan { roster, visits }
+}
+
+fn has_conflict(roster: Roster, visits: [List<Bool>]) -> Bool {
+  proved require fits(roster, visits)
+  claim result or avoids_conflicts(roster, visits)
+
+  for j, judge in roster.judges {
+    for b, is_conflict in roster.conflicts_of(judge) {
+      if is_conflict and visits[j][b] { return true }
+    }
+  }
+
+  false
+}
+
+fn has_overworked_judge(roster: Roster, visits: [List<Bool>]) -> Bool {
+  proved require fits(roster, visits)
+  claim result or keeps_limits(roster, visits)
+
+  for j, judge in roster.judges {
+    if visits[j].count(is_visited => is_visited) > judge.limit { return true }
+  }
+
+  false
+}
+
+fn has_wrong_panel(roster: Roster, visits: [List<Bool>]) -> Bool {
+  proved require fits(roster, visits)
+  claim result or fills_booths(roster, visits)
+
+  for b, booth in roster.booths {
+    if visits.count(row => row[b]) != booth.judges_needed { return true }
+  }
+
+  false
+}
+
+// Searches outward from the first working judge, and says whether that finds all the others.
+fn links_everyone(roster: Roster, visits: [List<Bool>]) -> Bool {
+  proved require fits(roster, visits)
+  claim if result { is_connected(visits) }
+
+  first = visits.find_where(row => row.has(true)) else {
+    proof connected_through(visits, 0, Chain { links: 0 })
+    return true
+  }
+
+  var is_reached = List.filled(visits.size, false), waiting: List<Int> = [first]
+  var is_searched = List.filled(roster.booths.size, false)
+  is_reached[first] = true
+  spec var links = 0
+  while waiting.pop() is some(judge) {
+    invariant links >= 0 and is_reached.size == visits.size
+    invariant every j in waiting { 0 <= j < visits.size and is_reached[j] }
+    invariant every j in 0..visits.size {
+      if is_reached[j] { reaches(visits, first, j, links) }
+    }
+
+    prove every j in 0..visits.size {
+      if is_reached[j] { reaches(visits, first, j, links + 1) }
+    } by {
+      reaches_with_more(visits, first, j, links, links + 1)
+    }
+
+    prove reaches(visits, first, judge, links)
+    spec links += 1
+    for booth, is_visited in visits[judge] {
+      invariant is_reached.size == visits.size
+      invariant every j in waiting { 0 <= j < visits.size and is_reached[j] }
+      invariant every j in 0..visits.size {
+        if is_reached[j] { reaches(visits, first, j, links) }
+      }
+
+      if not is_visited or is_searched[booth] { continue }
+      is_searched[booth] = true
+      for other, row in visits {
+        invariant is_reached.size == visits.size
+        invariant every j in waiting { 0 <= j < visits.size and is_reached[j] }
+        invariant every j in 0..visits.size {
+          if is_reached[j] { reaches(visits, first, j, links) }
+        }
+
+        if row[booth] and not is_reached[other] {
+          prove goes(visits, judge, booth) and goes(visits, other, booth)
+          prove are_linked(visits, judge, other)
+          is_reached[other] = true
+          waiting.push(other)
+        }
+      }
+    }
+  }
+
+  if any judge, row in visits { row.has(true) and not is_reached[judge] } { return false }
+  proof connected_through(visits, first, Chain { links })
+  true
+}
+
+pub data Assignment { judge: Text, booths: List<Text> }
+
+// Lists every judge, working or not, with their booths. Both are in the roster's order.
+pub fn Plan.assignments(self) -> List<Assignment> {
+  claim result.size == @roster.judges.size
+  claim every j, judge in @roster.judges {
+    result[j].judge == judge.name
+      and result[j].booths
+        == range_list(0, @roster.booths.size)
+          .filter(b => goes(@visits, j, b))
+          .map(b => @roster.booths[b].name)
+  }
+
+  List.filled_by(@roster.judges.size, j => Assignment {
+    judge: @roster.judges[j].name,
+    booths: @roster.booth_names(@visits[j]),
+  })
+}

@@ -1,0 +1,60 @@
+// Rosters for the tests, and a slow model of the rules that calls none of the library's logic.
+import ./roster { Booth, Judge, Roster }
+
+// Booths are named b0, b1 and so on, and judges j0, j1. A conflict is a (judge, booth) pair.
+pub fn roster_of(needs: [Int], limits: [Int], conflicts: [(Int, Int)] = []) -> Roster {
+  Roster.new(
+    List.filled_by(needs.size, b => Booth { name: "b{b}", judges_needed: needs[b] }),
+    List.filled_by(limits.size, j => Judge {
+      name: "j{j}",
+      limit: limits[j],
+      conflicts: conflicts.filter(pair => pair.0 == j).map(pair => "b{pair.1}"),
+    }),
+  )
+}
+
+// Each row is a judge, with an x for each booth that they visit.
+pub fn visits_of(rows: [Str]) -> List<List<Bool>> { rows.map(row => row.bytes.map(c => c == 'x')) }
+
+// Reads a table of visits from the bits of a number.
+pub fn visits_numbered(roster: Roster, number: Int) -> List<List<Bool>> {
+  width = roster.booths.size
+  List.filled_by(
+    roster.judges.size,
+    j => List.filled_by(width, b => ((number >> (j * width + b)) & 1) == 1),
+  )
+}
+
+pub fn model_is_staffed(roster: Roster, visits: [List<Bool>]) -> Bool {
+  for b, booth in roster.booths {
+    var panel = 0
+    for j, judge in roster.judges {
+      if not visits[j][b] { continue }
+      if judge.conflicts.has(booth.name) { return false }
+      panel += 1
+    }
+
+    if panel != booth.judges_needed { return false }
+  }
+
+  every j, judge in roster.judges { visits[j].filter(flag => flag).size <= judge.limit }
+}
+
+// Works out who reaches whom by Warshall's algorithm.
+pub fn model_is_connected(visits: [List<Bool>]) -> Bool {
+  working = visits.filter(row => row.has(true))
+  var reach = working.map(one => working.map(other => any b, flag in one { flag and other[b] }))
+  for via in 0..working.size {
+    for from in 0..working.size {
+      for to in 0..working.size {
+        if reach[from][via] and reach[via][to] { reach[from][to] = true }
+      }
+    }
+  }
+
+  reach.all(row => not row.has(false))
+}
+
+pub fn model_is_valid(roster: Roster, visits: [List<Bool>]) -> Bool {
+  model_is_staffed(roster, visits) and model_is_connected(visits)
+}
