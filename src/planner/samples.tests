@@ -1,4 +1,5 @@
 // Rosters for the tests, and a slow model of the rules that calls none of the library's logic.
+import random
 import ./roster { Booth, Judge, Roster }
 
 // Booths are named b0, b1 and so on, and judges j0, j1. A conflict is a (judge, booth) pair.
@@ -57,4 +58,54 @@ pub fn model_is_connected(visits: [List<Bool>]) -> Bool {
 
 pub fn model_is_valid(roster: Roster, visits: [List<Bool>]) -> Bool {
   model_is_staffed(roster, visits) and model_is_connected(visits)
+}
+
+// Draws a roster with random needs, limits, subjects and conflicts. About one pair in
+// `conflict_odds` is a conflict.
+pub fn random_roster(
+  edit rng: random.Rng,
+  booth_count: Size,
+  judge_count: Size,
+  most_needed: Int = 3,
+  most_limit: Int = 4,
+  conflict_odds: Int = 5,
+) -> Roster {
+  booths = List.filled_by(booth_count, b => Booth {
+    name: "b{b}",
+    subjects: ["s{rng.below(3)}"],
+    judges_needed: rng.between(1, most_needed),
+  })
+
+  judges = List.filled_by(judge_count, j => Judge {
+    name: "j{j}",
+    expertise: ["s{rng.below(3)}"],
+    limit: rng.between(0, most_limit),
+    conflicts: booths.filter(_ => rng.below(conflict_odds) == 0).map(booth => booth.name),
+  })
+
+  Roster.new(booths, judges)
+}
+
+// Returns every way to give the booths their judges within the conflicts and limits.
+pub fn model_staffings(roster: Roster) -> List<List<List<Bool>>> {
+  judge_count = roster.judges.size
+  var tables: List<List<List<Bool>>> = [List.filled(judge_count, [])]
+  for booth in roster.booths {
+    var longer = List<List<List<Bool>>>()
+    for number in 0..1 << judge_count {
+      panel = List.filled_by(judge_count, j => ((number >> j) & 1) == 1)
+      if panel.count(flag => flag) != booth.judges_needed { continue }
+      if any j, judge in roster.judges { panel[j] and judge.conflicts.has(booth.name) } { continue }
+      for table in tables {
+        next = List.filled_by(judge_count, j => table[j] + [panel[j]])
+        if every j, judge in roster.judges { next[j].count(flag => flag) <= judge.limit } {
+          longer.push(next)
+        }
+      }
+    }
+
+    tables = longer
+  }
+
+  tables
 }

@@ -1,0 +1,113 @@
+// Gives every booth its judges by a minimum-cost flow, with no thought for links.
+//
+// Each unit of flow is one visit. It goes from the source to a booth, on to a judge, and so to the
+// sink. To reach a judge who doesn't know the subject, it has to pass the booth's toll.
+import graph
+import random
+import ./choices { Choice }
+import ./draft { Draft, Visit }
+import ./roster { Roster }
+
+pub type Staffing =
+  | staffed(Draft)
+  | short(List<Bool>)  // Flags some booths that together need more visits than they can get.
+
+const source = 0
+const sink = 1
+
+// Any seed would do. A fixed one makes the same roster give the same plan.
+const seed = 1
+
+type FlowProblem {
+  booth_count: Size,
+  judge_count: Size,
+  edges: List<(Int, Int)> = [],
+  capacities: List<u32> = [],
+  costs: List<u32> = [],
+  demand: Int = 0,
+}
+
+fn FlowProblem.booth_node(self, booth: Int) -> Int { 2 + @judge_count + booth }
+fn FlowProblem.toll_node(self, booth: Int) -> Int { @booth_node(booth) + @booth_count }
+fn judge_node(judge: Int) -> Int { 2 + judge }
+
+// Returns the visit that flow along this edge stands for, if it stands for one.
+fn FlowProblem.visit_along(self, edge: Size) -> Visit? {
+  (from, to) = @edges[edge]
+  judge = to - judge_node(0)
+  if not 0 <= judge < @judge_count { return none }
+  Visit { judge, booth: (from - @booth_node(0)) % @booth_count }
+}
+
+fn FlowProblem.connect(edit self, from: Int, to: Int, capacity: Int, cost: Int = 0) {
+  @edges.push((from, to))
+  @capacities.push(u32(capacity))
+  @costs.push(u32(cost))
+}
+
+// A toll costs more than any visit adds to a judge's load, so expertise comes first. The last
+// judge through pays double, because that leaves the booth with no expert at all.
+fn FlowProblem.add_booth(edit self, booth: Int, vacancies: Int) {
+  if vacancies == 0 { return }
+  toll = @booth_count + 1
+  @demand += vacancies
+  @connect(source, @booth_node(booth), vacancies)
+  @connect(@booth_node(booth), @toll_node(booth), vacancies - 1, toll)
+  @connect(@booth_node(booth), @toll_node(booth), 1, 2 * toll)
+}
+
+// Each visit costs a judge more than the one before it, which spreads the load.
+fn FlowProblem.add_judge(edit self, judge: Int, load: Int, most: Int) {
+  for before in load..most { @connect(judge_node(judge), sink, 1, before) }
+}
+
+// Adds to the required visits until every booth has its judges. Of the ways to do that, it picks
+// one with the best subject matches, and of those, one with the most even load.
+pub fn staff(roster: Roster, matches: [List<Bool>], choices: [List<Choice>]) -> Staffing {
+  booth_count = roster.booths.size
+  judge_count = roster.judges.size
+  var draft = Draft.new(booth_count, judge_count)
+  var problem = FlowProblem { booth_count, judge_count }
+
+  // Ties go to whoever is offered first. Offering the judges in a new order for each booth mixes
+  // the panels, where a fixed order would send the same few around together.
+  var rng = random.new(seed), order = List.filled_by(judge_count, judge => judge)
+  for booth, details in roster.booths {
+    rng.shuffle(edit order)
+    for judge in order {
+      from = if matches[judge][booth] {
+        problem.booth_node(booth)
+      } else {
+        problem.toll_node(booth)
+      }
+
+      match choices[judge][booth] {
+        :open => problem.connect(from, judge_node(judge), 1)
+        :required => draft.add(Visit { judge, booth })
+        :banned => {}
+      }
+    }
+
+    // A capacity has to fit in a u32, and one judge too many is as hopeless as any larger number.
+    problem.add_booth(booth, min(details.judges_needed, judge_count + 1) - draft.panels[booth].size)
+  }
+
+  for judge, details in roster.judges {
+    problem.add_judge(judge, draft.rounds[judge].size, min(details.limit, booth_count))
+  }
+
+  network = graph.Network.from_edges(problem.toll_node(booth_count), problem.edges)
+    else panic("the roster has more pairs of a judge and a booth than a network can hold")
+  flow = network.min_cost_flow(source, sink, problem.capacities, problem.costs, problem.demand)
+  if flow.total < problem.demand {
+    return :short(
+      List.filled_by(booth_count, booth => flow.is_source_side[problem.booth_node(booth)])
+    )
+  }
+
+  for edge, amount in flow.edge_flows {
+    if amount > 0 and problem.visit_along(edge) is some(visit) { draft.add(visit) }
+  }
+
+  :staffed(draft)
+}
