@@ -1,5 +1,6 @@
 // Rosters for the tests, and a slow model of the rules that calls none of the library's logic.
 import random
+import ./draft { Draft, Visit }
 import ./roster { Booth, Judge, Roster }
 
 // Booths are named b0, b1 and so on, and judges j0, j1. A conflict is a (judge, booth) pair.
@@ -108,4 +109,15 @@ pub fn model_staffings(roster: Roster) -> List<List<List<Bool>>> {
   }
 
   tables
+}
+
+pub fn draft_of(visits: [List<Bool>]) -> Draft {
+  var draft = Draft.new(visits[0].size, visits.size)
+  for judge, row in visits {
+    for booth, is_visited in row {
+      if is_visited { draft.add(Visit { judge, booth }) }
+    }
+  }
+
+  draft
 }
