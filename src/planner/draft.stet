@@ -14,6 +14,13 @@ pub fn Draft.add(edit self, visit: Visit) {
   @rounds[visit.judge].push(visit.booth)
 }
 
+// Gives a visit's booth to another judge.
+pub fn Draft.hand_over(edit self, visit: Visit, taker: Int) {
+  @panels[visit.booth].retain(judge => judge != visit.judge)
+  @rounds[visit.judge].retain(booth => booth != visit.booth)
+  @add(Visit { judge: taker, booth: visit.booth })
+}
+
 pub fn Draft.visits(self) -> List<List<Bool>> {
   @rounds.map(round => {
     var row = List.filled(@panels.size, false)
