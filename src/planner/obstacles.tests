@@ -1,0 +1,27 @@
+import random
+import ./choices { first_choices }
+import ./samples { random_roster, roster_of }
+import ./staffing { staff }
+
+test "a shortage counts each judge up to their limit, and once for each booth" {
+  roster = roster_of([3, 3, 1], [1, 9, 9], [(2, 0)])
+  choices = first_choices(roster)
+  expect shortage(roster, choices, [true, true, false])
+    == :too_few_judges(Shortage { booths: ["b0", "b1"], needed: 6, available: 4 })
+  expect shortage(roster, choices, [false, true, false]) is none
+}
+
+test "a shortage can be larger than any Int" {
+  roster = roster_of([Int.max_value(), Int.max_value()], [Int.max_value()])
+  expect shortage(roster, first_choices(roster), [true, true]) is some(:too_few_judges(found))
+    and found.needed == 2 * i128(Int.max_value())
+}
+
+test "the booths that staffing finds short really are" (seed: u64) {
+  var rng = random.new(seed)
+  roster = random_roster(edit rng, rng.between(1, 12), rng.between(0, 12))
+  choices = first_choices(roster)
+  if staff(roster, roster.subject_matches(), choices) is :short(booths) {
+    expect shortage(roster, choices, booths) is not none
+  }
+}
