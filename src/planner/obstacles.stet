@@ -4,11 +4,14 @@ pub module
 
 part proofs/obstacles
 
+import graph
 import ./choices { Choice, covers, is_marked, solves }
 import ./roster { Roster }
-import ./rules { goes, panel_size, workload }
+import ./rules { all_reach, are_linked, goes, is_working, panel_size, reaches, workload, Chain }
 
-pub type Obstacle = | too_few_judges(Shortage)
+pub type Obstacle =
+  | too_few_judges(Shortage)
+  | cut_off(List<Text>)  // No judge can visit both one of these booths and any other.
 
 // Together these booths need more visits than the limits and conflicts allow them.
 pub data Shortage { booths: List<Text>, needed: i128, available: Int }
@@ -64,4 +67,55 @@ fn visits_available(
   }
 
   min(allowed, roster.judges[judge].limit - owed_elsewhere)
+}
+
+// Looks for booths that no judge can tie to the rest.
+internal fn division(roster: Roster, choices: [List<Choice>]) -> Obstacle? {
+  proved require covers(roster, choices)
+  claim if result is not none { is_hopeless(roster, choices) }
+
+  is_inside = smallest_island(roster, choices)
+  inside = try is_inside.find(true)
+  outside = try is_inside.find(false)
+  for judge in 0..roster.judges.size {
+    invariant every j in 0..judge { not straddles(roster, choices, is_inside, j) }
+
+    if can_straddle(roster, choices, is_inside, judge) { return none }
+  }
+
+  prove every visits: List<List<Bool>> { not solves(roster, choices, visits) } by {
+    sides_stay_apart(roster, choices, is_inside, visits, inside, outside)
+  }
+
+  :cut_off(roster.booth_names(is_inside))
+}
+
+// Joins the booths that could share a judge, and flags the smallest of the sets that result.
+fn smallest_island(roster: Roster, choices: [List<Choice>]) -> List<Bool> {
+  claim result.size == roster.booths.size
+
+  var islands = graph.UnionFind.new()
+  for judge, row in choices {
+    if roster.judges[judge].limit < 2 { continue }
+    first = row.find_where(choice => choice != :banned) else continue
+    for booth, choice in row {
+      if choice != :banned { _ = islands.union(first, booth) }
+    }
+  }
+
+  labels = islands.labels(roster.booths.size)
+  var sizes = List.filled(labels.size, 0)
+  for label in labels { sizes[label] += 1 }
+  smallest = labels.min_by(label => sizes[label])
+  List.filled_by(roster.booths.size, booth => smallest == labels[booth])
+}
+
+// Whether a judge could visit both a flagged booth and one that isn't.
+fn can_straddle(roster: Roster, choices: [List<Choice>], is_inside: [Bool], judge: Size) -> Bool {
+  proved require covers(roster, choices) and is_inside.size == roster.booths.size
+  claim result == straddles(roster, choices, is_inside, judge)
+
+  roster.judges[judge].limit >= 2
+    and (any booth, choice in choices[judge] { choice != :banned and is_inside[booth] })
+    and (any booth, choice in choices[judge] { choice != :banned and not is_inside[booth] })
 }

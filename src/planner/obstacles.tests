@@ -25,3 +25,20 @@ test "the booths that staffing finds short really are" (seed: u64) {
     expect shortage(roster, choices, booths) is not none
   }
 }
+
+test "conflicts can cut a booth off from the rest" {
+  conflicts = [(0, 1), (1, 1), (2, 0), (2, 2), (3, 0), (3, 2)]
+  roster = roster_of([2, 2, 2], [3, 3, 3, 3], conflicts)
+  expect division(roster, first_choices(roster)) == :cut_off(["b1"])
+
+  // A judge with no conflicts only helps if they have room for two booths.
+  busy = roster_of([2, 2, 2], [3, 3, 3, 3, 1], conflicts)
+  expect division(busy, first_choices(busy)) == :cut_off(["b1"])
+  free = roster_of([2, 2, 2], [3, 3, 3, 3, 2], conflicts)
+  expect division(free, first_choices(free)) is none
+}
+
+test "a fair with no more than one booth isn't divided" {
+  roster = roster_of(List.filled(each(0, 1), 2), [1, 1])
+  expect division(roster, first_choices(roster)) is none
+}

@@ -105,3 +105,121 @@ proof fn demand_is_supplied(
     )
   }
 }
+
+spec fn straddles(roster: Roster, choices: [List<Choice>], is_inside: [Bool], judge: Int) -> Bool {
+  limit_of(roster, judge) >= 2
+    and (any b in 0..roster.booths.size {
+      is_set(is_inside, b) and not is_marked(choices, judge, b, :banned)
+    })
+    and (any b in 0..roster.booths.size {
+      not is_set(is_inside, b) and not is_marked(choices, judge, b, :banned)
+    })
+}
+
+proof fn judge_keeps_to_a_side(
+  roster: Roster,
+  choices: [List<Choice>],
+  is_inside: [Bool],
+  visits: [List<Bool>],
+  judge: Int,
+  one: Int,
+  other: Int,
+) {
+  require solves(roster, choices, visits), not straddles(roster, choices, is_inside, judge)
+  require goes(visits, judge, one), goes(visits, judge, other), is_set(is_inside, one)
+  claim is_set(is_inside, other)
+
+  if one != other {
+    count_differs_at(
+      range_list(0, roster.booths.size),
+      one,
+      b => goes(visits, judge, b),
+      b => b != one and goes(visits, judge, b),
+    )
+    count_range(range_list(0, roster.booths.size), b => b != one and goes(visits, judge, b))
+    prove range_list(0, roster.booths.size)[other] == other
+    prove workload(roster, visits, judge) >= 2
+  }
+}
+
+// A chain of links that starts at a booth on the inside never leaves it.
+proof fn chain_stays_inside(
+  roster: Roster,
+  choices: [List<Choice>],
+  is_inside: [Bool],
+  visits: [List<Bool>],
+  from: Int,
+  start: Int,
+  to: Int,
+  end: Int,
+  links: Int,
+) {
+  require solves(roster, choices, visits)
+  require every j in 0..roster.judges.size { not straddles(roster, choices, is_inside, j) }
+  require goes(visits, from, start), is_set(is_inside, start)
+  require reaches(visits, from, to, links), goes(visits, to, end)
+  decreases links
+  claim is_set(is_inside, end)
+
+  if from == to {
+    judge_keeps_to_a_side(roster, choices, is_inside, visits, to, start, end)
+  } else {
+    prove every via in 0..visits.size {
+      every b in 0..visits[via].size {
+        if reaches(visits, from, via, links - 1) and goes(visits, via, b) and goes(visits, to, b) {
+          is_set(is_inside, end)
+        }
+      }
+    } by {
+      chain_stays_inside(roster, choices, is_inside, visits, from, start, via, b, links - 1)
+      judge_keeps_to_a_side(roster, choices, is_inside, visits, to, b, end)
+    }
+  }
+}
+
+proof fn booth_has_a_judge(
+  roster: Roster,
+  choices: [List<Choice>],
+  visits: [List<Bool>],
+  booth: Int,
+) {
+  require solves(roster, choices, visits), 0 <= booth < roster.booths.size
+  claim any judge in 0..visits.size { goes(visits, judge, booth) }
+
+  prove panel_size(roster, visits, booth) >= 1
+
+  count_range(range_list(0, roster.judges.size), judge => goes(visits, judge, booth))
+}
+
+proof fn sides_stay_apart(
+  roster: Roster,
+  choices: [List<Choice>],
+  is_inside: [Bool],
+  visits: [List<Bool>],
+  inside: Int,
+  outside: Int,
+) {
+  require every j in 0..roster.judges.size { not straddles(roster, choices, is_inside, j) }
+  require 0 <= inside < roster.booths.size, is_set(is_inside, inside)
+  require 0 <= outside < roster.booths.size, not is_set(is_inside, outside)
+  claim not solves(roster, choices, visits)
+
+  if solves(roster, choices, visits) {
+    booth_has_a_judge(roster, choices, visits, inside)
+    booth_has_a_judge(roster, choices, visits, outside)
+    prove every chain: Chain {
+      every from in 0..visits.size {
+        every to in 0..visits.size {
+          if goes(visits, from, inside)
+              and goes(visits, to, outside)
+              and all_reach(visits, chain.links) {
+            is_set(is_inside, outside)
+          }
+        }
+      }
+    } by {
+      prove is_working(visits, from) and is_working(visits, to)
+      chain_stays_inside(roster, choices, is_inside, visits, from, inside, to, outside, chain.links)
+    }
+  }
+}
