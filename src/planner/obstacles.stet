@@ -2,19 +2,25 @@
 // only when no valid plan fits the choices, however its evidence was found.
 pub module
 
-part proofs/obstacles
+part proofs/obstacles, proofs/overlap
 
 import graph
 import ./choices { Choice, covers, is_marked, solves }
 import ./roster { Roster }
-import ./rules { all_reach, are_linked, goes, is_working, panel_size, reaches, workload, Chain }
+import ./rules {
+  all_reach, are_linked, goes, is_working, panel_size, reaches, workload, Chain, reaches_with_more,
+}
 
 pub type Obstacle =
   | too_few_judges(Shortage)
   | cut_off(List<Text>)  // No judge can visit both one of these booths and any other.
+  | too_little_overlap(Overlap)
 
 // Together these booths need more visits than the limits and conflicts allow them.
 pub data Shortage { booths: List<Text>, needed: i128, available: Int }
+
+// The booths can link only so many judges, and no team of that size can make all the visits.
+pub data Overlap { linkable: Int, needed: Int, available: Int }
 
 internal spec fn is_hopeless(roster: Roster, choices: [List<Choice>]) -> Bool {
   every visits: List<List<Bool>> { not solves(roster, choices, visits) }
@@ -118,4 +124,61 @@ fn can_straddle(roster: Roster, choices: [List<Choice>], is_inside: [Bool], judg
   roster.judges[judge].limit >= 2
     and (any booth, choice in choices[judge] { choice != :banned and is_inside[booth] })
     and (any booth, choice in choices[judge] { choice != :banned and not is_inside[booth] })
+}
+
+// No linked plan has more working judges than this. One judge starts the comparison graph, and a
+// booth of n judges adds at most n - 1 to it.
+//
+// The sum is only sure to fit once a shortage has been ruled out.
+internal fn linkable_judges(roster: Roster) -> Int {
+  claim result == most_linkable(roster) and result >= 1
+
+  var total = 1
+  for b, booth in roster.booths {
+    invariant total >= 1 and total == 1 + range_list(0, b).sum(n => need_of(roster, n) - 1)
+
+    total += booth.judges_needed - 1
+  }
+
+  total
+}
+
+// The most booths that each judge could visit.
+fn capacities(roster: Roster, choices: [List<Choice>], everywhere: [Bool]) -> List<Int> {
+  proved require covers(roster, choices) and everywhere.size == roster.booths.size
+  claim result.size == roster.judges.size
+  claim every judge, capacity in result { capacity == supply(roster, choices, everywhere, judge) }
+
+  List.filled_by(roster.judges.size, judge => visits_available(roster, choices, everywhere, judge))
+}
+
+// Checks whether the judges with the most room, up to as many as can be linked, have enough.
+internal fn thin_overlap(roster: Roster, choices: [List<Choice>]) -> Obstacle? {
+  proved require covers(roster, choices)
+  claim if result is not none { is_hopeless(roster, choices) }
+
+  linkable = linkable_judges(roster)
+  if roster.judges.size <= linkable { return none }
+  everywhere = List.filled(roster.booths.size, true)
+  room = capacities(roster, choices, everywhere)
+
+  // This adds up the largest `linkable` capacities, as the least of those plus what each has over
+  // it. In that form it's an upper bound whatever `least` is, so the proof needn't follow the sort.
+  least = max(room.sorted()[room.size - linkable], 0)
+  var available = linkable * least
+  for judge, capacity in room {
+    invariant available
+      == linkable * least
+        + range_list(0, judge).sum(j => excess(roster, choices, everywhere, least, j))
+
+    if capacity > least { available += capacity - least }
+  }
+
+  needed = linkable - 1 + roster.booths.size
+  if needed <= available { return none }
+  prove every visits: List<List<Bool>> { not solves(roster, choices, visits) } by {
+    linked_team_meets_demand(roster, choices, everywhere, visits, least)
+  }
+
+  :too_little_overlap(Overlap { linkable, needed, available })
 }

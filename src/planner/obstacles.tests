@@ -42,3 +42,19 @@ test "a fair with no more than one booth isn't divided" {
   roster = roster_of(List.filled(each(0, 1), 2), [1, 1])
   expect division(roster, first_choices(roster)) is none
 }
+
+test "booths of one judge each need a single judge who can see them all" {
+  roster = roster_of([1, 1, 1], [2, 9, 1], [(1, 2)])
+  expect thin_overlap(roster, first_choices(roster))
+    == :too_little_overlap(Overlap { linkable: 1, needed: 3, available: 2 })
+  enough = roster_of([1, 1, 1], [2, 3, 1])
+  expect thin_overlap(enough, first_choices(enough)) is none
+}
+
+test "judges who see one booth each can't link many booths" {
+  roster = roster_of([2, 2, 2], [1, 2, 1, 1, 1, 1])
+  expect thin_overlap(roster, first_choices(roster))
+    == :too_little_overlap(Overlap { linkable: 4, needed: 6, available: 5 })
+  enough = roster_of([2, 2, 2], [1, 2, 1, 2, 1, 1])
+  expect thin_overlap(enough, first_choices(enough)) is none
+}
