@@ -5,7 +5,11 @@ import ./groups { Groups }
 import ./roster { Roster }
 
 // Both tables have a row for each judge, with a flag for each booth.
-pub type Linker { roster: read Roster, matches: [List<Bool>], conflicts: List<List<Bool>> }
+pub type Linker {
+  roster: read Roster,
+  pub readonly matches: [List<Bool>],
+  conflicts: List<List<Bool>>,
+}
 
 pub fn Linker.new(roster: Roster, matches: [List<Bool>]) -> Linker {
   Linker { roster, matches, conflicts: roster.judges.map(judge => roster.conflicts_of(judge)) }

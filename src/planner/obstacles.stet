@@ -22,6 +22,9 @@ pub data Shortage { booths: List<Text>, needed: i128, available: Int }
 // The booths can link only so many judges, and no team of that size can make all the visits.
 pub data Overlap { linkable: Int, needed: Int, available: Int }
 
+// Judges who are linked to each other and to nobody else, and the booths that they visit.
+pub data Panel { judges: List<Text>, booths: List<Text> }
+
 internal spec fn is_hopeless(roster: Roster, choices: [List<Choice>]) -> Bool {
   every visits: List<List<Bool>> { not solves(roster, choices, visits) }
 }

@@ -64,6 +64,8 @@ fn FlowProblem.add_judge(edit self, judge: Int, load: Int, most: Int) {
 // Adds to the required visits until every booth has its judges. Of the ways to do that, it picks
 // one with the best subject matches, and of those, one with the most even load.
 pub fn staff(roster: Roster, matches: [List<Bool>], choices: [List<Choice>]) -> Staffing {
+  claim if result is :short(booths) { booths.size == roster.booths.size }
+
   booth_count = roster.booths.size
   judge_count = roster.judges.size
   var draft = Draft.new(booth_count, judge_count)
