@@ -1,7 +1,8 @@
 // What has been decided about each possible visit. The planner's `choices` have a row for each
 // judge, with a Choice for each booth.
+import ./draft { Visit }
 import ./roster { Roster }
-import ./rules { goes, is_valid }
+import ./rules { goes, is_valid, panel_size, workload }
 
 pub type Choice = open | required | banned
 
@@ -37,4 +38,110 @@ pub fn first_choices(roster: Roster) -> List<List<Choice>> {
   roster.judges.map(judge => roster.conflicts_of(judge).map(is_conflict => {
     if is_conflict or judge.limit == 0 { Choice.banned } else { Choice.open }
   }))
+}
+
+pub fn with_banned(roster: Roster, choices: [List<Choice>], visit: Visit) -> List<List<Choice>> {
+  proved require covers(roster, choices)
+  claim covers(roster, result)
+  claim every visits: List<List<Bool>> {
+    if solves(roster, choices, visits) and not goes(visits, visit.judge, visit.booth) {
+      solves(roster, result, visits)
+    }
+  }
+
+  var next = copy choices
+  next[visit.judge][visit.booth] = :banned
+  next
+}
+
+// Requires a visit. If that fills its booth or its judge, their other open visits are banned.
+pub fn with_required(roster: Roster, choices: [List<Choice>], visit: Visit) -> List<List<Choice>> {
+  proved require covers(roster, choices)
+  claim covers(roster, result)
+  claim every visits: List<List<Bool>> {
+    if solves(roster, choices, visits) and goes(visits, visit.judge, visit.booth) {
+      solves(roster, result, visits)
+    }
+  }
+
+  var next = copy choices
+  next[visit.judge][visit.booth] = :required
+  close_if_full_judge(roster, edit next, visit.judge)
+  close_if_full_booth(roster, edit next, visit.booth)
+  next
+}
+
+fn close_if_full_judge(roster: Roster, edit choices: List<List<Choice>>, judge: Int) {
+  proved require covers(roster, choices)
+  claim covers(roster, choices)
+  claim every visits: List<List<Bool>> {
+    if solves(roster, old choices, visits) { solves(roster, choices, visits) }
+  }
+
+  if choices[judge].count(choice => choice == :required) < roster.judges[judge].limit { return }
+  prove every visits: List<List<Bool>> {
+    every booth in 0..roster.booths.size {
+      if solves(roster, choices, visits) and goes(visits, judge, booth) {
+        is_marked(choices, judge, booth, :required)
+      }
+    }
+  } by {
+    prove range_list(0, roster.booths.size).count(b => is_marked(choices, judge, b, :required))
+      >= workload(roster, visits, judge)
+    subset_is_whole(
+      roster.booths.size,
+      booth,
+      b => is_marked(choices, judge, b, :required),
+      b => goes(visits, judge, b),
+    )
+  }
+
+  choices[judge] = choices[judge].map(choice => closed(choice))
+}
+
+fn close_if_full_booth(roster: Roster, edit choices: List<List<Choice>>, booth: Int) {
+  proved require covers(roster, choices)
+  claim covers(roster, choices)
+  claim every visits: List<List<Bool>> {
+    if solves(roster, old choices, visits) { solves(roster, choices, visits) }
+  }
+
+  if choices.count(row => row[booth] == :required) < roster.booths[booth].judges_needed { return }
+  prove every visits: List<List<Bool>> {
+    every judge in 0..roster.judges.size {
+      if solves(roster, choices, visits) and goes(visits, judge, booth) {
+        is_marked(choices, judge, booth, :required)
+      }
+    }
+  } by {
+    prove range_list(0, roster.judges.size).count(j => is_marked(choices, j, booth, :required))
+      >= panel_size(roster, visits, booth)
+    subset_is_whole(
+      roster.judges.size,
+      judge,
+      j => is_marked(choices, j, booth, :required),
+      j => goes(visits, j, booth),
+    )
+  }
+
+  for edit row in choices { row[booth] = closed(row[booth]) }
+}
+
+fn closed(choice: Choice) -> Choice {
+  if choice == :required { :required } else { :banned }
+}
+
+// A subset that's as large as the whole set has each of its members.
+proof fn subset_is_whole(size: Int, member: Int, part: fn(Int) -> Bool, whole: fn(Int) -> Bool) {
+  require every n in 0..size {
+    if part(n) { whole(n) }
+  }
+
+  require range_list(0, size).count(part) >= range_list(0, size).count(whole)
+  require 0 <= member < size, whole(member)
+  claim part(member)
+
+  count_differs_at(range_list(0, size), member, whole, n => n != member and whole(n))
+  prove part(member)
+    or range_list(0, size).count(part) <= range_list(0, size).count(n => n != member and whole(n))
 }

@@ -15,6 +15,9 @@ pub type Obstacle =
   | too_few_judges(Shortage)
   | cut_off(List<Text>)  // No judge can visit both one of these booths and any other.
   | too_little_overlap(Overlap)
+  // A complete search showed that every way to staff the booths leaves separate panels. These are
+  // the panels of the closest attempt.
+  | always_split(List<Panel>)
 
 // Together these booths need more visits than the limits and conflicts allow them.
 pub data Shortage { booths: List<Text>, needed: i128, available: Int }

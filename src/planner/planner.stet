@@ -1,8 +1,13 @@
 // Assigns a fair's judges to its booths, so that all their scores can be compared.
+//
+// Staffing the booths is a flow problem, but linking the judges as well is NP-hard: with two judges
+// to a booth and two booths to a judge, a plan is a Hamiltonian path. So the planner makes a draft
+// and tries to link it, which is nearly always enough. If it isn't, it picks a visit that would
+// cross between two groups, and drafts again both with and without that visit.
 pub module
 
-import ./choices { Choice, covers, first_choices }
-import ./draft { Draft }
+import ./choices { Choice, covers, first_choices, solves, with_banned, with_required }
+import ./draft { Draft, Visit }
 import ./groups { Groups }
 import ./linking { Linker }
 import ./obstacles {
@@ -19,7 +24,17 @@ pub type Outcome =
   // separate panels of the closest attempt.
   | gave_up(List<Panel>)
 
-pub fn plan(roster: Roster) -> Outcome {
+pub type DraftCount = Int where it >= 1, "must be at least 1"
+
+// Enough drafts for a search of some seconds. Each takes time for every pair of a judge and a
+// booth, and a little more to set up.
+pub fn default_max_drafts(roster: Roster) -> DraftCount {
+  1 + 10_000_000 / (roster.judges.size * roster.booths.size + 100)
+}
+
+// Gives up after `max_drafts` drafts, or `default_max_drafts` if that's left out. The same
+// arguments always give the same outcome.
+pub fn plan(roster: Roster, max_drafts: DraftCount? = none) -> Outcome {
   claim if result is :planned(found) { found.roster == roster }
 
   // A request is only called impossible if no plan at all keeps the rules.
@@ -29,14 +44,36 @@ pub fn plan(roster: Roster) -> Outcome {
 
   matches = roster.subject_matches()
   linker = Linker.new(roster, matches)
-  match attempt(roster, linker, first_choices(roster)) {
-    :linked(draft) => :planned(checked(roster, draft))
-    :blocked(obstacle) => :impossible(obstacle)
-    :split(groups) => :gave_up(panels_of(roster, groups))
+  var untried: List<List<List<Choice>>> = [first_choices(roster)]
+  var closest: Groups? = none, drafts_left: Int = max_drafts else default_max_drafts(roster)
+  while untried.pop() is some(choices) {
+    invariant every branch in untried { covers(roster, branch) }
+    invariant every visits: List<List<Bool>> {
+      if is_valid(roster, visits) {
+        any branch in untried { solves(roster, branch, visits) }
+      }
+    }
+
+    invariant closest is not none or untried.size == 1
+
+    if drafts_left == 0 { return :gave_up(panels_of(roster, closest)) }
+    drafts_left -= 1
+    match attempt(roster, linker, choices) {
+      :linked(draft) => return :planned(checked(roster, draft))
+      // Only the first draft has no choices of the search's own, so only its obstacle is news.
+      :blocked(obstacle) => if closest is none { return :impossible(obstacle) }
+      :split(groups, crossing) => {
+        if closest is not some(best) or groups.all.size < best.all.size { closest = groups }
+        untried.push(with_banned(roster, choices, crossing))
+        untried.push(with_required(roster, choices, crossing))
+      }
+    }
   }
+
+  :impossible(:always_split(panels_of(roster, closest)))
 }
 
-type Attempt = linked(Draft) | blocked(Obstacle) | split(Groups)
+type Attempt = linked(Draft) | blocked(Obstacle) | split(Groups, crossing: Visit)
 
 fn attempt(roster: Roster, linker: Linker, choices: [List<Choice>]) -> Attempt {
   proved require covers(roster, choices)
@@ -53,6 +90,8 @@ fn attempt(roster: Roster, linker: Linker, choices: [List<Choice>]) -> Attempt {
     return :blocked(obstacle)
   }
 
+  // Linking ignores the choices, so only the groups from before it are sure to agree with them.
+  drafted_groups = Groups.of(draft)
   groups = linker.link(edit draft)
   if groups.all.size <= 1 { return :linked(draft) }
 
@@ -64,7 +103,36 @@ fn attempt(roster: Roster, linker: Linker, choices: [List<Choice>]) -> Attempt {
     if linker.link(edit draft).all.size <= 1 { return :linked(draft) }
   }
 
-  :split(groups)
+  :split(groups, crossing_visit(roster, linker.matches, choices, drafted_groups))
+}
+
+// Picks an open visit that would lead out of the group with the fewest of them, since a dead end
+// shows soonest there.
+fn crossing_visit(
+  roster: Roster,
+  matches: [List<Bool>],
+  choices: [List<Choice>],
+  groups: Groups,
+) -> Visit {
+  var crossings = List<Visit>(), exits = List.filled(groups.all.size, 0)
+  for judge, row in choices {
+    if roster.judges[judge].limit < 2 { continue }
+    home = groups.of_judge(judge)
+    for booth, choice in row {
+      if choice != :open or home == groups.of_booth(booth) { continue }
+      crossings.push(Visit { judge, booth })
+      exits[groups.of_booth(booth)] += 1
+      if home is some(group) { exits[group] += 1 }
+    }
+  }
+
+  tightest = exits.find_min_by(count => count)
+  crossings.retain(
+    visit => tightest == groups.of_booth(visit.booth) or tightest == groups.of_judge(visit.judge)
+  )
+  crossings.min_by(
+    visit => (groups.of_judge(visit.judge) is none, not matches[visit.judge][visit.booth])
+  ) else panic("a group with no way out is cut off")
 }
 
 // Keeps only as many judges as can be linked, preferring those with the most room, and then those
@@ -88,7 +156,8 @@ fn checked(roster: Roster, draft: Draft) -> Plan {
   Plan.new(roster, draft.visits()) catch rule { panic("a linked draft broke a rule: {rule}") }
 }
 
-fn panels_of(roster: Roster, groups: Groups) -> List<Panel> {
+fn panels_of(roster: Roster, closest: Groups?) -> List<Panel> {
+  groups = closest else panic("the search only goes on after a split draft")
   groups.all.map(group => Panel {
     judges: group.judges.map(judge => roster.judges[judge].name),
     booths: group.booths.map(booth => roster.booths[booth].name),

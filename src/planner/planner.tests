@@ -47,6 +47,74 @@ test "agrees with trying every plan" (seed: u64) {
   match plan(roster) {
     :planned(found) => expect model_is_valid(roster, found.visits)
     :impossible(_) => expect not model_staffings(roster).any(visits => model_is_connected(visits))
-    :gave_up(panels) => expect panels.size > 1
+    :gave_up(_) => panic("a roster this small can be searched completely")
   }
+}
+
+// Every booth needs two judges. Each judge has a limit, and may visit only the booths with an x.
+fn sparse_roster(judges: [(Int, Str)]) -> Roster {
+  var conflicts = List<(Int, Int)>()
+  for j, (_, row) in judges {
+    for b, mark in row.bytes {
+      if mark != 'x' { conflicts.push((j, b)) }
+    }
+  }
+
+  roster_of(List.filled(judges[0].1.size, 2), judges.map(judge => judge.0), conflicts)
+}
+
+// Three pairs of booths have their own judges, and only the last judge may go between them.
+fn three_wings(limit: Int) -> Roster {
+  sparse_roster([
+    (2, "xx...."),
+    (2, "xx...."),
+    (2, "..xx.."),
+    (2, "..xx.."),
+    (2, "....xx"),
+    (2, "....xx"),
+    (limit, "xxxxxx"),
+  ])
+}
+
+test "a complete search proves that one judge can't link three wings with two visits" {
+  expect plan(three_wings(2)) is :impossible(:always_split(panels)) and panels.size == 2
+  expect plan(three_wings(3)) is :planned(_)
+}
+
+test "a search that's cut short says so, and doesn't claim that there's no plan" {
+  expect plan(three_wings(2), max_drafts: each(1, 2)) is :gave_up(panels) and panels.size == 2
+}
+
+test "agrees with trying every plan, where conflicts make links scarce" {
+  var rng = random.new(1), searched_plans = 0, searched_refusals = 0
+  for _ in 0..1500 {
+    roster = scarce_roster(edit rng, rng.between(3, 6))
+    if plan(roster, max_drafts: 1) is not :gave_up(_) { continue }
+    has_plan = model_staffings(roster).any(visits => model_is_connected(visits))
+    match plan(roster) {
+      :planned(found) => {
+        expect model_is_valid(roster, found.visits)
+        searched_plans += 1
+      }
+      :impossible(_) => {
+        expect not has_plan
+        searched_refusals += 1
+      }
+      :gave_up(_) => panic("a roster this small can be searched completely")
+    }
+  }
+
+  expect searched_plans >= 10 and searched_refusals >= 10
+}
+
+// Each judge may visit one to three of the booths, and has room for two.
+fn scarce_roster(edit rng: random.Rng, booth_count: Size) -> Roster {
+  booths = List.filled_by(booth_count, b => b)
+  var conflicts = List<(Int, Int)>()
+  limits = List.filled_by(booth_count + rng.between(1, 3), j => {
+    for b in rng.sample(booths, booth_count - rng.between(1, 3)) { conflicts.push((j, b)) }
+    2
+  })
+
+  roster_of(List.filled(booth_count, 2), limits, conflicts)
 }
