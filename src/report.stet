@@ -1,0 +1,84 @@
+// Puts the planner's outcome into words for an organizer.
+import printf
+import ./planner/obstacles { Obstacle, Panel }
+import ./planner/planner { Outcome }
+import ./planner/rules { Plan }
+
+const unlinked = "Unmet: linking all the judges."
+
+pub fn describe(outcome: Outcome) -> Text {
+  lines = match outcome {
+    :planned(plan) => plan_lines(plan)
+    :impossible(obstacle) =>
+      ["No plan: the request is proven impossible."] + obstacle_lines(obstacle)
+    :gave_up(panels) => [
+      "No plan: the search gave up. One may still exist, and a higher --max-drafts searches longer.",
+      unlinked,
+      "Every booth can be staffed, but no way to link the judges was found.",
+    ] + panel_lines(panels)
+  }
+
+  // A line break in a name could otherwise pass for a line of the plan.
+  lines.map(line => printf.replace_control_chars(line) + "\n").join("")
+}
+
+fn plan_lines(plan: Plan) -> List<Text> {
+  matches = plan.roster.subject_matches()
+  positions =
+    Map.of_pairs(List.filled_by(plan.roster.booths.size, b => (plan.roster.booths[b].name, b)))
+  var lines = List<Text>(), working = 0, visits = 0, misses = 0
+  for judge, assignment in plan.assignments() {
+    load = assignment.booths.size
+    lines.push(
+      "{assignment.judge}: {load.with_noun("booth")} (limit {plan.roster.judges[judge].limit})"
+    )
+    for booth in assignment.booths {
+      is_match = matches[judge][positions[booth]]
+      lines.push(if is_match { "  {booth}" } else { "  {booth} (outside their expertise)" })
+      misses += Int(not is_match)
+    }
+
+    working += Int(load > 0)
+    visits += load
+  }
+
+  lines + [
+    "",
+    "Working judges, all linked through shared booths: {working} of {plan.roster.judges.size}",
+    "Visits outside a judge's expertise: {misses} of {visits}",
+  ]
+}
+
+fn obstacle_lines(obstacle: Obstacle) -> List<Text> {
+  match obstacle {
+    :too_few_judges(shortage) => [
+      "Unmet: enough judges for each booth.",
+      "Limits and conflicts allow only {shortage.available} of the {shortage.needed} visits needed at:",
+    ] + indented(shortage.booths)
+    :cut_off(booths) => [
+      unlinked,
+      "Limits and conflicts let nobody visit both the rest of the fair and any of:",
+    ] + indented(booths)
+    :too_little_overlap(overlap) => [
+      unlinked,
+      "With so few judges at each booth, at most {overlap.linkable.with_noun("judge")} can be linked.",
+      "Limits and conflicts allow a team of that size only {overlap.available} of the {overlap.needed} visits needed.",
+    ]
+    :always_split(panels) => [
+      unlinked,
+      "Every way to staff the booths leaves the judges in separate panels.",
+    ] + panel_lines(panels)
+  }
+}
+
+fn panel_lines(panels: [Panel]) -> List<Text> {
+  var lines: List<Text> = ["The closest attempt had {panels.size} panels with no booth in common:"]
+  for panel in panels {
+    lines.push("  Judges: {panel.judges.join(", ")}")
+    lines.push("    Booths: {panel.booths.join(", ")}")
+  }
+
+  lines
+}
+
+fn indented(names: [Text]) -> List<Text> { names.map(name => "  {name}") }
