@@ -16,6 +16,7 @@ import ./obstacles {
 import ./roster { Roster }
 import ./rules { Plan, is_valid }
 import ./staffing { staff }
+import ./team { only_team }
 
 pub type Outcome =
   | planned(Plan)
@@ -96,11 +97,13 @@ fn attempt(roster: Roster, linker: Linker, choices: [List<Choice>]) -> Attempt {
   if groups.all.size <= 1 { return :linked(draft) }
 
   // No trade between two judges helps if there are simply too many of them at work.
-  if draft.rounds.count(round => not round.is_empty()) > linkable_judges(roster)
-      and staff(roster, linker.matches, smaller_team(roster, linker.matches, choices))
-        is :staffed(smaller) {
-    draft = smaller
-    if linker.link(edit draft).all.size <= 1 { return :linked(draft) }
+  linkable = linkable_judges(roster)
+  if draft.rounds.count(round => not round.is_empty()) > linkable {
+    team = only_team(roster, linker.matches, choices, linkable)
+    if staff(roster, linker.matches, team) is :staffed(smaller) {
+      draft = smaller
+      if linker.link(edit draft).all.size <= 1 { return :linked(draft) }
+    }
   }
 
   :split(groups, crossing_visit(roster, linker.matches, choices, drafted_groups))
@@ -133,23 +136,6 @@ fn crossing_visit(
   crossings.min_by(
     visit => (groups.of_judge(visit.judge) is none, not matches[visit.judge][visit.booth])
   ) else panic("a group with no way out is cut off")
-}
-
-// Keeps only as many judges as can be linked, preferring those with the most room, and then those
-// who suit the most booths.
-fn smaller_team(
-  roster: Roster,
-  matches: [List<Bool>],
-  choices: [List<Choice>],
-) -> List<List<Choice>> {
-  ranks = List.filled_by(roster.judges.size, judge => {
-    room = min(roster.judges[judge].limit, choices[judge].count(choice => choice != :banned))
-    (-room, -matches[judge].count(is_match => is_match), judge)
-  })
-
-  var fewer = copy choices
-  for (_, _, judge) in ranks.sorted()[linkable_judges(roster)..] { fewer[judge].fill(:banned) }
-  fewer
 }
 
 fn checked(roster: Roster, draft: Draft) -> Plan {
