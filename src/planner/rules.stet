@@ -211,6 +211,12 @@ pub fn Plan.assignments(self) -> List<Assignment> {
           .map(b => @roster.booths[b].name)
   }
 
+  // The list that a judge is handed never has a conflict's name on it, and is never too long.
+  claim every j, judge in @roster.judges {
+    result[j].booths.size <= judge.limit
+      and every name in result[j].booths { not judge.conflicts.has(name) }
+  }
+
   List.filled_by(@roster.judges.size, j => Assignment {
     judge: @roster.judges[j].name,
     booths: @roster.booth_names(@visits[j]),
