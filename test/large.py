@@ -1,0 +1,76 @@
+#!/usr/bin/env python3
+# Runs the built program on large fairs, and checks the rules on what it prints.
+import json
+import os
+import random
+import re
+import subprocess
+
+
+def make_fair(booth_count, judge_count, judges_per_booth, limit):
+    rng = random.Random(1)
+    names = [f"Booth {n}" for n in range(booth_count)]
+    return {
+        "judges_per_booth": judges_per_booth,
+        "booths": [{"name": name, "subjects": [f"s{rng.randrange(20)}"]} for name in names],
+        "judges": [
+            {
+                "name": f"Judge {n}",
+                "expertise": [f"s{rng.randrange(20)}"],
+                "limit": limit,
+                "conflicts": rng.sample(names, booth_count // 20),
+            }
+            for n in range(judge_count)
+        ],
+    }
+
+
+def run(fair):
+    with open("fair.json", "w") as file:
+        json.dump(fair, file)
+    return subprocess.run(
+        [os.environ["PROGRAM"], "fair.json"], capture_output=True, text=True, timeout=120
+    )
+
+
+def read_rounds(output):
+    rounds = {}
+    for line in output.split("\n\n")[0].splitlines():
+        if line.startswith("  "):
+            booths.append(re.match(r"  (Booth \d+)", line)[1])
+        else:
+            booths = rounds[line.split(":")[0]] = []
+    return rounds
+
+
+def expect_plan(fair):
+    result = run(fair)
+    assert result.returncode == 0, result.stdout[:500] + result.stderr
+    rounds = read_rounds(result.stdout)
+    panels = {booth["name"]: set() for booth in fair["booths"]}
+    for judge in fair["judges"]:
+        booths = rounds[judge["name"]]
+        assert len(set(booths)) == len(booths) <= judge["limit"], judge["name"]
+        assert not set(booths) & set(judge["conflicts"]), judge["name"]
+        for booth in booths:
+            panels[booth].add(judge["name"])
+    assert all(len(panel) == fair["judges_per_booth"] for panel in panels.values())
+
+    unreached = {judge for judge, booths in rounds.items() if booths}
+    waiting = [unreached.pop()]
+    while waiting:
+        for booth in rounds[waiting.pop()]:
+            waiting += panels[booth] & unreached
+            unreached -= panels[booth]
+    assert not unreached, unreached
+
+
+# As large as the biggest international fairs.
+expect_plan(make_fair(2000, 1000, judges_per_booth=4, limit=10))
+# With nothing to spare, so the only plans are one long chain of judges.
+expect_plan(make_fair(1000, 1001, judges_per_booth=2, limit=2))
+# With three times as many judges as can be linked.
+expect_plan(make_fair(500, 1500, judges_per_booth=2, limit=3))
+
+short = run(make_fair(2000, 1000, judges_per_booth=3, limit=5))
+assert short.returncode == 1 and "only 5000 of the 6000 visits" in short.stdout, short.stdout[:500]
