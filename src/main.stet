@@ -3,7 +3,7 @@ import cli
 import io
 import system
 import ./planner/planner { DraftCount, Outcome, plan }
-import ./report
+import ./planner/report
 import ./roster_file
 
 // Assigns a fair's judges to its booths, so that all their scores can be compared.

@@ -1,8 +1,10 @@
 // Puts the planner's outcome into words for an organizer.
+pub module
+
 import printf
-import ./planner/obstacles { Obstacle, Panel }
-import ./planner/planner { Outcome }
-import ./planner/rules { Plan }
+import ./obstacles { Obstacle, Panel }
+import ./planner { Outcome }
+import ./rules { Plan }
 
 const unlinked = "Unmet: linking all the judges."
 
