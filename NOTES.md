@@ -17,3 +17,21 @@
 5. A request is only called impossible if no plan could keep rules 1 to 4.
 6. When there's no plan, the answer says what went unmet, and whether that's proven or the search
    gave up.
+
+## Other rules
+- A booth needs at least one judge. A judge's limit may be 0.
+- A judge may be left with no booths, and then needs no link. That's unavoidable when there are more
+  judges than the booths can link.
+- Every booth and judge needs a name. Two booths, or two judges, can't have names that differ only
+  in case or in the spaces around them.
+- A booth suits a judge who knows any one of its subjects, whatever the case. A booth with no
+  subjects suits everyone, and a judge with no expertise suits only those.
+- A visit outside a judge's expertise counts as one miss, and a booth with no expert as one more.
+  Fewer misses come before an even load, so a scarce expert may work to their limit while others
+  rest.
+- An even load means similar numbers of booths, and not similar shares of each judge's limit.
+- One chain of links between two judges is enough. No match is given up to add a second.
+- The same roster and options always give the same answer.
+- If a request has several obstacles, only the first is reported, in the order of README.md's table.
+- Judges and booths are printed in the roster's order, which isn't a timetable. The reason for
+  having no plan goes to standard output, as a plan does.
