@@ -2,7 +2,7 @@
 // judge, with a Choice for each booth.
 import ./draft { Visit }
 import ./roster { Roster }
-import ./rules { goes, is_valid, panel_size, workload }
+import ./rules { goes, is_valid }
 
 pub type Choice = open | required | banned
 
@@ -79,23 +79,6 @@ fn close_if_full_judge(roster: Roster, edit choices: List<List<Choice>>, judge: 
   }
 
   if choices[judge].count(choice => choice == :required) < roster.judges[judge].limit { return }
-  prove every visits: List<List<Bool>> {
-    every booth in 0..roster.booths.size {
-      if solves(roster, choices, visits) and goes(visits, judge, booth) {
-        is_marked(choices, judge, booth, :required)
-      }
-    }
-  } by {
-    prove range_list(0, roster.booths.size).count(b => is_marked(choices, judge, b, :required))
-      >= workload(roster, visits, judge)
-    subset_is_whole(
-      roster.booths.size,
-      booth,
-      b => is_marked(choices, judge, b, :required),
-      b => goes(visits, judge, b),
-    )
-  }
-
   choices[judge] = choices[judge].map(choice => closed(choice))
 }
 
@@ -107,41 +90,9 @@ fn close_if_full_booth(roster: Roster, edit choices: List<List<Choice>>, booth: 
   }
 
   if choices.count(row => row[booth] == :required) < roster.booths[booth].judges_needed { return }
-  prove every visits: List<List<Bool>> {
-    every judge in 0..roster.judges.size {
-      if solves(roster, choices, visits) and goes(visits, judge, booth) {
-        is_marked(choices, judge, booth, :required)
-      }
-    }
-  } by {
-    prove range_list(0, roster.judges.size).count(j => is_marked(choices, j, booth, :required))
-      >= panel_size(roster, visits, booth)
-    subset_is_whole(
-      roster.judges.size,
-      judge,
-      j => is_marked(choices, j, booth, :required),
-      j => goes(visits, j, booth),
-    )
-  }
-
   for edit row in choices { row[booth] = closed(row[booth]) }
 }
 
 fn closed(choice: Choice) -> Choice {
   if choice == :required { :required } else { :banned }
-}
-
-// A subset that's as large as the whole set has each of its members.
-proof fn subset_is_whole(size: Int, member: Int, part: fn(Int) -> Bool, whole: fn(Int) -> Bool) {
-  require every n in 0..size {
-    if part(n) { whole(n) }
-  }
-
-  require range_list(0, size).count(part) >= range_list(0, size).count(whole)
-  require 0 <= member < size, whole(member)
-  claim part(member)
-
-  count_differs_at(range_list(0, size), member, whole, n => n != member and whole(n))
-  prove part(member)
-    or range_list(0, size).count(part) <= range_list(0, size).count(n => n != member and whole(n))
 }

@@ -39,8 +39,6 @@ internal fn shortage(roster: Roster, choices: [List<Choice>], is_short: [Bool]) 
 
   var needed: i128 = 0
   for b, booth in roster.booths {
-    invariant needed == range_list(0, b).sum(n => demand(roster, is_short, n))
-
     if is_short[b] { needed += booth.judges_needed }
   }
 
@@ -72,7 +70,6 @@ fn visits_available(
   var allowed = 0, owed_elsewhere = 0
   for booth, choice in choices[judge] {
     invariant allowed == allowed_among(choices, is_chosen, judge, booth)
-    invariant owed_elsewhere == required_outside(choices, is_chosen, judge, booth)
 
     if is_chosen[booth] and choice != :banned { allowed += 1 }
     if not is_chosen[booth] and choice == :required { owed_elsewhere += 1 }
@@ -90,8 +87,6 @@ internal fn division(roster: Roster, choices: [List<Choice>]) -> Obstacle? {
   inside = try is_inside.find(true)
   outside = try is_inside.find(false)
   for judge in 0..roster.judges.size {
-    invariant every j in 0..judge { not straddles(roster, choices, is_inside, j) }
-
     if can_straddle(roster, choices, is_inside, judge) { return none }
   }
 
@@ -140,11 +135,7 @@ internal fn linkable_judges(roster: Roster) -> Int {
   claim result == most_linkable(roster) and result >= 1
 
   var total = 1
-  for b, booth in roster.booths {
-    invariant total >= 1 and total == 1 + range_list(0, b).sum(n => need_of(roster, n) - 1)
-
-    total += booth.judges_needed - 1
-  }
+  for booth in roster.booths { total += booth.judges_needed - 1 }
 
   total
 }

@@ -61,7 +61,7 @@ pub fn plan(roster: Roster, max_drafts: DraftCount? = none) -> Outcome {
     drafts_left -= 1
     match attempt(roster, linker, choices) {
       :linked(draft) => return :planned(checked(roster, draft))
-      // Only the first draft has no choices of the search's own, so only its obstacle is news.
+      // An obstacle to the first draft is in the request itself. A later one only ends a branch.
       :blocked(obstacle) => if closest is none { return :impossible(obstacle) }
       :split(groups, crossing) => {
         if closest is not some(best) or groups.all.size < best.all.size { closest = groups }

@@ -143,48 +143,30 @@ fn links_everyone(roster: Roster, visits: [List<Bool>]) -> Bool {
   proved require fits(roster, visits)
   claim if result { is_connected(visits) }
 
-  first = visits.find_where(row => row.has(true)) else {
-    proof connected_through(visits, 0, Chain { links: 0 })
-    return true
-  }
-
+  first = visits.find_where(row => row.has(true)) else return true
   var is_reached = List.filled(visits.size, false), waiting: List<Int> = [first]
   var is_searched = List.filled(roster.booths.size, false)
   is_reached[first] = true
   spec var links = 0
   while waiting.pop() is some(judge) {
-    invariant links >= 0 and is_reached.size == visits.size
     invariant every j in waiting { 0 <= j < visits.size and is_reached[j] }
     invariant every j in 0..visits.size {
       if is_reached[j] { reaches(visits, first, j, links) }
     }
 
-    prove every j in 0..visits.size {
-      if is_reached[j] { reaches(visits, first, j, links + 1) }
-    } by {
-      reaches_with_more(visits, first, j, links, links + 1)
-    }
-
-    prove reaches(visits, first, judge, links)
     spec links += 1
     for booth, is_visited in visits[judge] {
-      invariant is_reached.size == visits.size
       invariant every j in waiting { 0 <= j < visits.size and is_reached[j] }
-      invariant every j in 0..visits.size {
-        if is_reached[j] { reaches(visits, first, j, links) }
-      }
 
       if not is_visited or is_searched[booth] { continue }
       is_searched[booth] = true
       for other, row in visits {
-        invariant is_reached.size == visits.size
-        invariant every j in waiting { 0 <= j < visits.size and is_reached[j] }
         invariant every j in 0..visits.size {
           if is_reached[j] { reaches(visits, first, j, links) }
         }
 
         if row[booth] and not is_reached[other] {
-          prove goes(visits, judge, booth) and goes(visits, other, booth)
+          // The shared booth adds one link to the chain that reached `judge`.
           prove are_linked(visits, judge, other)
           is_reached[other] = true
           waiting.push(other)

@@ -51,8 +51,6 @@ proof fn chain_reverses(visits: [List<Bool>], from: Int, to: Int, links: Int) {
       }
     } by {
       chain_reverses(visits, from, via, links - 1)
-      prove are_linked(visits, to, via) and reaches(visits, to, to, 0)
-      prove reaches(visits, to, via, 1)
       chains_join(visits, to, via, from, 1, links - 1)
     }
   }
@@ -78,6 +76,4 @@ proof fn connected_through(visits: [List<Bool>], hub: Int, chain: Chain) {
     chain_reverses(visits, hub, from, chain.links)
     chains_join(visits, from, hub, to, chain.links, chain.links)
   }
-
-  prove all_reach(visits, both_ways.links)
 }

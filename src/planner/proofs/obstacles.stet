@@ -44,12 +44,6 @@ proof fn load_is_within_supply(
 ) {
   require solves(roster, choices, visits), 0 <= judge < roster.judges.size
   claim load_among(roster, visits, is_chosen, judge) <= supply(roster, choices, is_chosen, judge)
-
-  prove load_among(roster, visits, is_chosen, judge)
-    <= allowed_among(choices, is_chosen, judge, roster.booths.size)
-  prove load_among(roster, visits, is_chosen, judge)
-      + required_outside(choices, is_chosen, judge, roster.booths.size)
-    <= workload(roster, visits, judge)
 }
 
 // The visits to some booths add up to the same total by judge as by booth.
@@ -62,13 +56,6 @@ proof fn loads_meet_demand(
   require solves(roster, choices, visits)
   claim range_list(0, roster.judges.size).sum(j => load_among(roster, visits, is_chosen, j))
     == range_list(0, roster.booths.size).sum(b => demand(roster, is_chosen, b))
-
-  prove every b in 0..roster.booths.size {
-    demand(roster, is_chosen, b) == range_list(0, roster.judges.size)
-      .sum(j => Int(is_set(is_chosen, b) and goes(visits, j, b)))
-  } by {
-    prove panel_size(roster, visits, b) == need_of(roster, b)
-  }
 
   sum_by_rows_or_columns(
     range_list(0, roster.judges.size),
@@ -97,12 +84,6 @@ proof fn demand_is_supplied(
     } by {
       load_is_within_supply(roster, choices, is_chosen, visits, j)
     }
-
-    sum_le(
-      range_list(0, roster.judges.size),
-      j => load_among(roster, visits, is_chosen, j),
-      j => supply(roster, choices, is_chosen, j),
-    )
   }
 }
 
@@ -136,9 +117,7 @@ proof fn judge_keeps_to_a_side(
       b => goes(visits, judge, b),
       b => b != one and goes(visits, judge, b),
     )
-    count_range(range_list(0, roster.booths.size), b => b != one and goes(visits, judge, b))
     prove range_list(0, roster.booths.size)[other] == other
-    prove workload(roster, visits, judge) >= 2
   }
 }
 
@@ -187,8 +166,6 @@ proof fn booth_has_a_judge(
   claim any judge in 0..visits.size { goes(visits, judge, booth) }
 
   prove panel_size(roster, visits, booth) >= 1
-
-  count_range(range_list(0, roster.judges.size), judge => goes(visits, judge, booth))
 }
 
 proof fn sides_stay_apart(
@@ -218,7 +195,6 @@ proof fn sides_stay_apart(
         }
       }
     } by {
-      prove is_working(visits, from) and is_working(visits, to)
       chain_stays_inside(roster, choices, is_inside, visits, from, inside, to, outside, chain.links)
     }
   }

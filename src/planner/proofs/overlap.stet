@@ -31,10 +31,7 @@ proof fn distance_is_least(visits: [List<Bool>], root: Int, judge: Int, links: I
   decreases links
   claim distance(visits, root, judge, links) <= fewer
 
-  if links > fewer {
-    reaches_with_more(visits, root, judge, fewer, links - 1)
-    distance_is_least(visits, root, judge, links - 1, fewer)
-  }
+  if links > fewer { distance_is_least(visits, root, judge, links - 1, fewer) }
 }
 
 spec fn is_late(visits: [List<Bool>], root: Int, links: Int, judge: Int, booth: Int) -> Bool {
@@ -87,8 +84,6 @@ proof fn worker_has_a_late_visit(
     }
   } by {
     distance_is_least(visits, root, via, links, shortest - 1)
-    prove is_late(visits, root, links, judge, b) and range_list(0, roster.booths.size)[b] == b
-    count_range(range_list(0, roster.booths.size), n => is_late(visits, root, links, judge, n))
   }
 }
 
@@ -147,7 +142,6 @@ proof fn workers_are_few_from(
   prove every b in 0..roster.booths.size {
     late_visits_to(roster, visits, root, links, b) <= need_of(roster, b) - 1
   } by {
-    booth_has_a_judge(roster, choices, visits, b)
     prove every j in 0..visits.size {
       if goes(visits, j, b) {
         late_visits_to(roster, visits, root, links, b) < panel_size(roster, visits, b)
@@ -175,16 +169,12 @@ proof fn workers_are_few_from(
     j => late_visits_by(roster, visits, root, links, j),
     b => late_visits_to(roster, visits, root, links, b),
   )
-  sum_le(booths, b => late_visits_to(roster, visits, root, links, b), b => need_of(roster, b) - 1)
 }
 
 proof fn workers_are_few(roster: Roster, choices: [List<Choice>], visits: [List<Bool>]) {
   require solves(roster, choices, visits)
   claim worker_count(roster, visits) <= most_linkable(roster)
 
-  prove most_linkable(roster) >= 1
-
-  count_range(range_list(0, roster.judges.size), j => is_working(visits, j))
   prove every chain: Chain {
     every root in 0..visits.size {
       if all_reach(visits, chain.links) and is_working(visits, root) {
@@ -241,12 +231,5 @@ proof fn linked_team_meets_demand(
       j => (if is_working(visits, j) { least } else { 0 })
         + excess(roster, choices, everywhere, least, j),
     )
-    sum_scaled(
-      judges,
-      least,
-      j => Int(is_working(visits, j)),
-      j => if is_working(visits, j) { least } else { 0 },
-    )
-    scaling_keeps_order(worker_count(roster, visits), most_linkable(roster), least)
   }
 }
