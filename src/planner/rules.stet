@@ -88,8 +88,10 @@ pub type Plan { pub readonly roster: Roster, pub readonly visits: List<List<Bool
 
 pub type BrokenRule = wrong_shape | conflict | over_limit | wrong_panel_size | not_connected
 
-// The only way to make a Plan. It can also vet visits that someone has edited by hand.
+// The only way to make a Plan. It can also vet visits that someone has edited by hand, since it
+// refuses only those that break a rule.
 pub fn Plan.new(roster: Roster, visits: [List<Bool>]) -> Plan fails BrokenRule {
+  claim succeeds == is_valid(roster, visits)
   claim if succeeds { result.roster == roster and result.visits == visits }
 
   if visits.size != roster.judges.size or visits.any(row => row.size != roster.booths.size) {
@@ -105,7 +107,7 @@ pub fn Plan.new(roster: Roster, visits: [List<Bool>]) -> Plan fails BrokenRule {
 
 fn has_conflict(roster: Roster, visits: [List<Bool>]) -> Bool {
   proved require fits(roster, visits)
-  claim result or avoids_conflicts(roster, visits)
+  claim result == not avoids_conflicts(roster, visits)
 
   for j, judge in roster.judges {
     for b, is_conflict in roster.conflicts_of(judge) {
@@ -118,7 +120,7 @@ fn has_conflict(roster: Roster, visits: [List<Bool>]) -> Bool {
 
 fn has_overworked_judge(roster: Roster, visits: [List<Bool>]) -> Bool {
   proved require fits(roster, visits)
-  claim result or keeps_limits(roster, visits)
+  claim result == not keeps_limits(roster, visits)
 
   for j, judge in roster.judges {
     if visits[j].count(is_visited => is_visited) > judge.limit { return true }
@@ -129,7 +131,7 @@ fn has_overworked_judge(roster: Roster, visits: [List<Bool>]) -> Bool {
 
 fn has_wrong_panel(roster: Roster, visits: [List<Bool>]) -> Bool {
   proved require fits(roster, visits)
-  claim result or fills_booths(roster, visits)
+  claim result == not fills_booths(roster, visits)
 
   for b, booth in roster.booths {
     if visits.count(row => row[b]) != booth.judges_needed { return true }
@@ -141,7 +143,7 @@ fn has_wrong_panel(roster: Roster, visits: [List<Bool>]) -> Bool {
 // Searches outward from the first working judge, and says whether that finds all the others.
 fn links_everyone(roster: Roster, visits: [List<Bool>]) -> Bool {
   proved require fits(roster, visits)
-  claim if result { is_connected(visits) }
+  claim result == is_connected(visits)
 
   first = visits.find_where(row => row.has(true)) else return true
   var is_reached = List.filled(visits.size, false), waiting: List<Int> = [first]
@@ -154,13 +156,40 @@ fn links_everyone(roster: Roster, visits: [List<Bool>]) -> Bool {
       if is_reached[j] { reaches(visits, first, j, links) }
     }
 
+    invariant is_reached[first] and panels_are_reached(visits, is_searched, is_reached)
+    invariant every j in 0..visits.size {
+      if is_reached[j] { waiting.has(j) or round_is_searched(visits, j, is_searched) }
+    }
+
     spec links += 1
     for booth, is_visited in visits[judge] {
       invariant every j in waiting { 0 <= j < visits.size and is_reached[j] }
+      invariant is_reached[first] and panels_are_reached(visits, is_searched, is_reached)
+      invariant every b in 0..booth {
+        if goes(visits, judge, b) { is_searched[b] }
+      }
+
+      invariant every j in 0..visits.size {
+        if is_reached[j] and j != judge {
+          waiting.has(j) or round_is_searched(visits, j, is_searched)
+        }
+      }
 
       if not is_visited or is_searched[booth] { continue }
+      spec searched_before = is_searched
       is_searched[booth] = true
       for other, row in visits {
+        invariant is_reached[first] and panels_are_reached(visits, searched_before, is_reached)
+        invariant every j in 0..other {
+          if goes(visits, j, booth) { is_reached[j] }
+        }
+
+        invariant every j in 0..visits.size {
+          if is_reached[j] and j != judge {
+            waiting.has(j) or round_is_searched(visits, j, is_searched)
+          }
+        }
+
         invariant every j in 0..visits.size {
           if is_reached[j] { reaches(visits, first, j, links) }
         }
@@ -175,6 +204,7 @@ fn links_everyone(roster: Roster, visits: [List<Bool>]) -> Bool {
     }
   }
 
+  proof connected_is_all_reached(visits, is_searched, is_reached, first)
   if any judge, row in visits { row.has(true) and not is_reached[judge] } { return false }
   proof connected_through(visits, first, Chain { links })
   true
