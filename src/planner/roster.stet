@@ -34,6 +34,21 @@ pub RosterError is Shown {
 }
 
 pub type Roster { pub readonly booths: List<Booth>, pub readonly judges: List<Judge> }
+  // A name in a plan or an explanation can only mean one booth, or one judge.
+  claim are_distinct(@booths.map(booth => booth.name))
+  claim are_distinct(@judges.map(judge => judge.name))
+  // No conflict protects nothing.
+  claim every judge in @judges {
+    every name in judge.conflicts {
+      any booth in @booths { booth.name == name }
+    }
+  }
+
+pub spec fn are_distinct(names: [Text]) -> Bool {
+  every later in 0..names.size {
+    every earlier in 0..later { names[earlier] != names[later] }
+  }
+}
 
 pub fn Roster.new(take booths: List<Booth>, take judges: List<Judge>) -> Roster fails RosterError {
   claim if succeeds { result.booths == old booths and result.judges == old judges }
@@ -57,8 +72,13 @@ pub fn Roster.new(take booths: List<Booth>, take judges: List<Judge>) -> Roster 
 
 // Names that differ only in case or in the spaces around them count as the same.
 fn first_repeated(names: [Text]) -> Text? {
+  claim if result is none { are_distinct(names) }
+
   var seen = Set<Text>()
-  for name in names {
+  for at, name in names {
+    invariant every earlier in 0..at { seen.has(unicode.name_key(names[earlier])) }
+    invariant are_distinct(names[..at])
+
     if not seen.add(unicode.name_key(name)) { return name }
   }
 
