@@ -28,9 +28,23 @@ pub spec fn solves(roster: Roster, choices: [List<Choice>], visits: [List<Bool>]
   }
 }
 
+// Whether the choices hold only what the request itself says, and no guess of the search's.
+pub spec fn is_as_requested(roster: Roster, choices: [List<Choice>]) -> Bool {
+  every j, judge in roster.judges {
+    every b, booth in roster.booths {
+      is_marked(
+        choices,
+        j,
+        b,
+        if judge.conflicts.has(booth.name) or judge.limit == 0 { :banned } else { :open },
+      )
+    }
+  }
+}
+
 // Bans the conflicts and the judges who can't work, and leaves everything else open.
 pub fn first_choices(roster: Roster) -> List<List<Choice>> {
-  claim covers(roster, result)
+  claim covers(roster, result) and is_as_requested(roster, result)
   claim every visits: List<List<Bool>> {
     if is_valid(roster, visits) { solves(roster, result, visits) }
   }

@@ -2,11 +2,11 @@
 // only when no valid plan fits the choices, however its evidence was found.
 pub module
 
-part proofs/obstacles, proofs/overlap
+part explanations, proofs/obstacles, proofs/overlap
 
 import graph
-import ./choices { Choice, covers, is_marked, solves }
-import ./roster { Roster }
+import ./choices { Choice, covers, is_as_requested, is_marked, solves }
+import ./roster { Judge, Roster }
 import ./rules {
   all_reach, are_linked, goes, is_working, panel_size, reaches, workload, Chain, reaches_with_more,
 }
@@ -36,6 +36,9 @@ internal spec fn is_hopeless(roster: Roster, choices: [List<Choice>]) -> Bool {
 internal fn shortage(roster: Roster, choices: [List<Choice>], is_short: [Bool]) -> Obstacle? {
   proved require covers(roster, choices) and is_short.size == roster.booths.size
   claim if result is not none { is_hopeless(roster, choices) }
+  claim if result is some(obstacle) and is_as_requested(roster, choices) {
+    obstacle is :too_few_judges(found) and is_true_shortage(roster, found)
+  }
 
   var needed: i128 = 0
   for b, booth in roster.booths {
@@ -54,7 +57,9 @@ internal fn shortage(roster: Roster, choices: [List<Choice>], is_short: [Bool]) 
     demand_is_supplied(roster, choices, is_short, visits)
   }
 
-  :too_few_judges(Shortage { booths: roster.booth_names(is_short), needed, available })
+  booths = roster.booth_names(is_short)
+  proof supply_is_room(roster, choices, is_short, booths)
+  :too_few_judges(Shortage { booths, needed, available })
 }
 
 // The most visits that one judge could pay to the flagged booths.
@@ -82,6 +87,9 @@ fn visits_available(
 internal fn division(roster: Roster, choices: [List<Choice>]) -> Obstacle? {
   proved require covers(roster, choices)
   claim if result is not none { is_hopeless(roster, choices) }
+  claim if result is some(obstacle) and is_as_requested(roster, choices) {
+    obstacle is :cut_off(names) and is_truly_cut_off(roster, names)
+  }
 
   is_inside = smallest_island(roster, choices)
   inside = try is_inside.find(true)
@@ -153,6 +161,9 @@ fn capacities(roster: Roster, choices: [List<Choice>], everywhere: [Bool]) -> Li
 internal fn thin_overlap(roster: Roster, choices: [List<Choice>]) -> Obstacle? {
   proved require covers(roster, choices)
   claim if result is not none { is_hopeless(roster, choices) }
+  claim if result is some(obstacle) and is_as_requested(roster, choices) {
+    obstacle is :too_little_overlap(found) and is_true_overlap(roster, found)
+  }
 
   linkable = linkable_judges(roster)
   if roster.judges.size <= linkable { return none }
@@ -160,8 +171,9 @@ internal fn thin_overlap(roster: Roster, choices: [List<Choice>]) -> Obstacle? {
   room = capacities(roster, choices, everywhere)
 
   // This adds up the largest `linkable` capacities, as the least of those plus what each has over
-  // it. In that form it's an upper bound whatever `least` is, so the proof needn't follow the sort.
-  least = max(room.sorted()[room.size - linkable], 0)
+  // it. In that form it's an upper bound whatever `least` is, which is what rules out a plan.
+  ascending = room.sorted()
+  least = max(ascending[room.size - linkable], 0)
   var available = linkable * least
   for judge, capacity in room {
     invariant available
@@ -175,6 +187,16 @@ internal fn thin_overlap(roster: Roster, choices: [List<Choice>]) -> Obstacle? {
   if needed <= available { return none }
   prove every visits: List<List<Bool>> { not solves(roster, choices, visits) } by {
     linked_team_meets_demand(roster, choices, everywhere, visits, least)
+  }
+
+  prove if is_as_requested(roster, choices) {
+    is_sum_of_largest(available, linkable, roster.judges.map(judge => room_of(roster, judge)))
+  } by {
+    supply_is_whole_room(roster, choices, everywhere)
+    prove room == roster.judges.map(judge => room_of(roster, judge))
+    prove least == ascending[room.size - linkable]
+    prove available == linkable * least + room.sum(capacity => max(capacity - least, 0))
+    largest_are_least_plus_excess(room, ascending, linkable, least)
   }
 
   :too_little_overlap(Overlap { linkable, needed, available })

@@ -6,12 +6,14 @@
 // cross between two groups, and drafts again both with and without that visit.
 pub module
 
-import ./choices { Choice, covers, first_choices, solves, with_banned, with_required }
+import ./choices {
+  Choice, covers, first_choices, is_as_requested, solves, with_banned, with_required,
+}
 import ./draft { Draft, Visit }
 import ./groups { Groups }
 import ./linking { Linker }
 import ./obstacles {
-  Obstacle, Panel, division, is_hopeless, linkable_judges, shortage, thin_overlap,
+  Obstacle, Panel, division, is_hopeless, is_true_of, linkable_judges, shortage, thin_overlap,
 }
 import ./roster { Roster }
 import ./rules { Plan, is_valid }
@@ -43,6 +45,10 @@ pub fn plan(roster: Roster, max_drafts: DraftCount? = none) -> Outcome {
     every visits: List<List<Bool>> { not is_valid(roster, visits) }
   }
 
+  // The booths and numbers that explain it are true of the roster, and not of a branch of the
+  // search.
+  claim if result is :impossible(obstacle) { is_true_of(roster, obstacle) }
+
   matches = roster.subject_matches()
   linker = Linker.new(roster, matches)
   var untried: List<List<List<Choice>>> = [first_choices(roster)]
@@ -55,7 +61,7 @@ pub fn plan(roster: Roster, max_drafts: DraftCount? = none) -> Outcome {
       }
     }
 
-    invariant closest is not none or untried.size == 1
+    invariant if closest is none { untried.size == 1 and is_as_requested(roster, untried[0]) }
 
     if drafts_left == 0 { return :gave_up(panels_of(roster, closest)) }
     drafts_left -= 1
@@ -79,6 +85,9 @@ type Attempt = linked(Draft) | blocked(Obstacle) | split(Groups, crossing: Visit
 fn attempt(roster: Roster, linker: Linker, choices: [List<Choice>]) -> Attempt {
   proved require covers(roster, choices)
   claim if result is :blocked(_) { is_hopeless(roster, choices) }
+  claim if result is :blocked(obstacle) and is_as_requested(roster, choices) {
+    is_true_of(roster, obstacle)
+  }
 
   var draft = match staff(roster, linker.matches, choices) {
     :staffed(staffed) => staffed

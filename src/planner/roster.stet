@@ -104,12 +104,25 @@ pub fn Roster.subject_matches(self) -> List<List<Bool>> {
   })
 }
 
+// Whether these are names of booths, each given once and in the roster's order.
+pub spec fn Roster.lists_booths(self, names: [Text]) -> Bool {
+  names
+    == range_list(0, @booths.size).filter(b => names.has(@booths[b].name)).map(b => @booths[b].name)
+}
+
 // Returns the names of the booths whose flags are set.
 pub fn Roster.booth_names(self, is_chosen: [Bool]) -> List<Text> {
+  claim @lists_booths(result)
+  claim every b, booth in @booths { result.has(booth.name) == is_chosen[b] }
+
   var names = List<Text>()
   for b, booth in @booths {
+    invariant names == range_list(0, b).filter(n => is_chosen[n]).map(n => @booths[n].name)
+
     if is_chosen[b] { names.push(booth.name) }
   }
 
+  prove every b, booth in @booths { names.has(booth.name) == is_chosen[b] }
+  proof filter_same(range_list(0, @booths.size), b => is_chosen[b], b => names.has(@booths[b].name))
   names
 }

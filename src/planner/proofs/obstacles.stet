@@ -31,6 +31,29 @@ spec fn supply(roster: Roster, choices: [List<Choice>], is_chosen: [Bool], judge
   )
 }
 
+// Before the search has made any choices, a judge's supply can be read from the roster.
+proof fn supply_is_room(roster: Roster, choices: [List<Choice>], is_chosen: [Bool], names: [Text]) {
+  require every b, booth in roster.booths { names.has(booth.name) == is_set(is_chosen, b) }
+  claim if is_as_requested(roster, choices) {
+    every j, judge in roster.judges {
+      supply(roster, choices, is_chosen, j) == room_for(roster, judge, names)
+    }
+  }
+
+  if is_as_requested(roster, choices) {
+    prove every j, judge in roster.judges {
+      supply(roster, choices, is_chosen, j) == room_for(roster, judge, names)
+    } by {
+      prove required_outside(choices, is_chosen, j, roster.booths.size) == 0
+      prove if judge.limit > 0 {
+        allowed_among(choices, is_chosen, j, roster.booths.size) == roster.booths.count(
+          booth => names.has(booth.name) and not judge.conflicts.has(booth.name)
+        )
+      }
+    }
+  }
+}
+
 spec fn load_among(roster: Roster, visits: [List<Bool>], is_chosen: [Bool], judge: Int) -> Int {
   range_list(0, roster.booths.size).count(b => is_set(is_chosen, b) and goes(visits, judge, b))
 }

@@ -233,3 +233,31 @@ proof fn linked_team_meets_demand(
     )
   }
 }
+
+proof fn supply_is_whole_room(roster: Roster, choices: [List<Choice>], everywhere: [Bool]) {
+  require is_as_requested(roster, choices),
+    every b in 0..roster.booths.size { is_set(everywhere, b) }
+  claim every j, judge in roster.judges {
+    supply(roster, choices, everywhere, j) == room_of(roster, judge)
+  }
+
+  spec names = roster.booths.map(booth => booth.name)
+  supply_is_room(roster, choices, everywhere, names)
+  prove every judge in roster.judges { room_for(roster, judge, names) == room_of(roster, judge) }
+}
+
+proof fn largest_are_least_plus_excess(numbers: [Int], ascending: [Int], count: Int, least: Int) {
+  require is_permutation(ascending, numbers), ascending.is_sorted()
+  require 1 <= count <= ascending.size, least == ascending[ascending.size - count]
+  claim ascending[ascending.size - count..].sum()
+    == count * least + numbers.sum(n => max(n - least, 0))
+
+  spec smaller = ascending[..ascending.size - count]
+  spec largest = ascending[ascending.size - count..]
+  permutation_sum(ascending, numbers, n => max(n - least, 0))
+  sum_join(smaller, largest, n => max(n - least, 0))
+  prove smaller + largest == ascending
+  prove smaller.sum(n => max(n - least, 0)) == 0
+  prove largest.sum(n => max(n - least, 0)) == largest.sum(n => n - least)
+  prove largest.sum(n => n - least) == largest.sum() - count * least
+}
