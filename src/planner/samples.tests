@@ -87,16 +87,53 @@ pub fn random_roster(
   Roster.new(booths, judges)
 }
 
+// Draws a roster that can usually be staffed but is hard to link, so that the search has to branch.
+// Each booth has as many judges of its own as it needs, most of whom may also visit a booth or two
+// besides. They have little room, and any booth may need just one judge.
+pub fn tangled_roster(edit rng: random.Rng, booth_count: Size) -> Roster {
+  booths = List.filled_by(booth_count, b => Booth {
+    name: "b{b}",
+    subjects: ["s{rng.below(3)}"],
+    judges_needed: [1, 2, 2, 2, 2, 3][rng.below(6)],
+  })
+
+  var judges = List<Judge>()
+  for home in booths {
+    for _ in 0..home.judges_needed {
+      others = rng.sample(booths, min(rng.between(0, 2), booth_count))
+      judges.push(Judge {
+        name: "j{judges.size}",
+        expertise: ["s{rng.below(3)}"],
+        limit: [1, 2, 2, 2, 2, 3][rng.below(6)],
+        conflicts: booths
+          .filter(booth => booth != home and not others.has(booth))
+          .map(booth => booth.name),
+      })
+    }
+  }
+
+  rng.shuffle(edit judges)
+  Roster.new(booths, judges)
+}
+
+pub fn subsets_of<T: Copy>(items: [T]) -> List<List<T>> {
+  var subsets: List<List<T>> = [[]]
+  for item in items { subsets += subsets.map(subset => subset + [item]) }
+  subsets
+}
+
 // Returns every way to give the booths their judges within the conflicts and limits.
 pub fn model_staffings(roster: Roster) -> List<List<List<Bool>>> {
   judge_count = roster.judges.size
   var tables: List<List<List<Bool>>> = [List.filled(judge_count, [])]
   for booth in roster.booths {
     var longer = List<List<List<Bool>>>()
-    for number in 0..1 << judge_count {
-      panel = List.filled_by(judge_count, j => ((number >> j) & 1) == 1)
-      if panel.count(flag => flag) != booth.judges_needed { continue }
-      if any j, judge in roster.judges { panel[j] and judge.conflicts.has(booth.name) } { continue }
+    allowed = List
+      .filled_by(judge_count, j => j)
+      .filter(j => not roster.judges[j].conflicts.has(booth.name))
+    for members in subsets_of(allowed) {
+      if members.size != booth.judges_needed { continue }
+      panel = List.filled_by(judge_count, j => members.has(j))
       for table in tables {
         next = List.filled_by(judge_count, j => table[j] + [panel[j]])
         if every j, judge in roster.judges { next[j].count(flag => flag) <= judge.limit } {

@@ -1,0 +1,103 @@
+// What the planner says when it has no plan, compared with slow models that follow README.md.
+import random
+import ./obstacles { Obstacle }
+import ./planner { plan }
+import ./roster { Booth, Judge, Roster }
+import ./samples {
+  model_is_connected, model_staffings, random_roster, roster_of, subsets_of, tangled_roster,
+}
+
+// These are in the order of README.md's table.
+type Reason = too_few_judges | cut_off | too_little_overlap | always_split
+
+table reason_of(obstacle: Obstacle) -> Reason {
+  :too_few_judges(_)     => :too_few_judges
+  :cut_off(_)            => :cut_off
+  :too_little_overlap(_) => :too_little_overlap
+  :always_split(_)       => :always_split
+}
+
+fn room_at(judge: Judge, booths: [Booth]) -> Int {
+  min(judge.limit, booths.count(booth => not judge.conflicts.has(booth.name)))
+}
+
+fn shortfall_at(roster: Roster, booths: [Booth]) -> Int {
+  booths.sum(booth => Int(booth.judges_needed)) - roster.judges.sum(judge => room_at(judge, booths))
+}
+
+fn model_applies(roster: Roster, reason: Reason) -> Bool {
+  match reason {
+    :too_few_judges => model_staffings(roster).is_empty()
+    :cut_off => subsets_of(roster.booths).any(inside => {
+      outside = roster.booths.filter(booth => not inside.has(booth))
+      not inside.is_empty() and not outside.is_empty() and roster.judges.all(judge => {
+        judge.limit < 2 or room_at(judge, inside) == 0 or room_at(judge, outside) == 0
+      })
+    })
+    :too_little_overlap => {
+      linkable = 1 + roster.booths.sum(booth => booth.judges_needed - 1)
+      rooms = roster.judges.map(judge => room_at(judge, roster.booths))
+      rooms.sorted().last_items(linkable).sum()
+        < roster.booths.sum(booth => Int(booth.judges_needed))
+    }
+    :always_split => not model_staffings(roster).any(visits => model_is_connected(visits))
+  }
+}
+
+fn model_reasons(roster: Roster) -> List<Reason> {
+  Reason.all.filter(reason => model_applies(roster, reason))
+}
+
+fn reported_reason(roster: Roster) -> Reason? {
+  match plan(roster) {
+    :planned(_) => none
+    :impossible(obstacle) => reason_of(obstacle)
+    :gave_up(_) => panic("a roster this small can be searched completely")
+  }
+}
+
+test "of several obstacles, the first in README.md's table is reported" {
+  all_four = roster_of([1, 2], [1, 1])
+  expect model_reasons(all_four) == [:too_few_judges, :cut_off, :too_little_overlap, :always_split]
+  expect reported_reason(all_four) == :too_few_judges
+
+  last_three = roster_of([1, 2], [1, 1, 1])
+  expect model_reasons(last_three) == [:cut_off, :too_little_overlap, :always_split]
+  expect reported_reason(last_three) == :cut_off
+
+  last_two = roster_of([1, 1, 1], [2, 2])
+  expect model_reasons(last_two) == [:too_little_overlap, :always_split]
+  expect reported_reason(last_two) == :too_little_overlap
+}
+
+test "the first obstacle that applies is reported, on drawn rosters" {
+  var rng = random.new(1), seen = Map<Reason, Int>()
+  for round in 0..400 {
+    roster = if round % 2 == 0 {
+      tangled_roster(edit rng, rng.between(2, 5))
+    } else {
+      random_roster(edit rng, rng.between(1, 4), rng.between(2, 5))
+    }
+
+    reason = reported_reason(roster)
+    expect reason == model_reasons(roster).first()
+    if reason is some(found) { seen.increment(found) }
+  }
+
+  for reason in Reason.all { expect (seen.get(reason) else 0) >= 5 }
+}
+
+test "a shortage is the fair's worst, and names no booth that doesn't add to it" {
+  var rng = random.new(2), shortages = 0
+  for _ in 0..300 {
+    roster = random_roster(edit rng, rng.between(1, 6), rng.between(0, 8), conflict_odds: 2)
+    :impossible(:too_few_judges(shortage)) = plan(roster, max_drafts: 1) else continue
+    worst = subsets_of(roster.booths).min_by(booths => (-shortfall_at(roster, booths), booths.size))
+      else panic("the empty set is a subset")
+    expect shortage.booths == worst.map(booth => booth.name)
+    expect shortage.needed - shortage.available == shortfall_at(roster, worst)
+    shortages += 1
+  }
+
+  expect shortages >= 100
+}
