@@ -1,7 +1,7 @@
 // What the planner says when it has no plan, compared with slow models that follow README.md.
 import random
-import ./obstacles { Obstacle }
-import ./planner { plan }
+import ./obstacles { Obstacle, Panel }
+import ./planner { Outcome, plan }
 import ./roster { Booth, Judge, Roster }
 import ./samples {
   model_is_connected, model_staffings, random_roster, roster_of, subsets_of, tangled_roster,
@@ -100,4 +100,66 @@ test "a shortage is the fair's worst, and names no booth that doesn't add to it"
   }
 
   expect shortages >= 100
+}
+
+fn closest_attempt(outcome: Outcome) -> List<Panel>? {
+  match outcome {
+    :gave_up(panels) | :impossible(:always_split(panels)) => panels
+    :planned(_) | :impossible(_) => none
+  }
+}
+
+// Whether the panel's judges can staff its booths by themselves, with all of them at work and
+// linked.
+fn model_is_panel(roster: Roster, panel: Panel) -> Bool {
+  booths = roster.booths.filter(booth => panel.booths.has(booth.name))
+  judges = roster.judges.filter(judge => panel.judges.has(judge.name)).map(judge => Judge {
+    ..judge,
+    conflicts: judge.conflicts.filter(name => panel.booths.has(name)),
+  })
+
+  // Each name is a real one, given once and in the roster's order.
+  panel.booths == booths.map(booth => booth.name)
+    and panel.judges == judges.map(judge => judge.name)
+    and not booths.is_empty()
+    and model_staffings(Roster.new(booths, judges))
+      .any(visits => visits.all(row => row.has(true)) and model_is_connected(visits))
+}
+
+fn expect_separate_panels(roster: Roster, panels: [Panel]) {
+  expect panels.size >= 2
+  for booth in roster.booths {
+    expect panels.count(panel => panel.booths.has(booth.name)) == 1
+  }
+
+  for judge in roster.judges {
+    expect panels.count(panel => panel.judges.has(judge.name)) <= 1
+  }
+
+  for panel in panels { expect model_is_panel(roster, panel) }
+}
+
+test "the closest attempt has separate panels that staff every booth, and only gets closer" {
+  var rng = random.new(3), given_up = 0, always_split = 0, got_closer = 0
+  for round in 0..500 {
+    booth_count = rng.between(4, 8)
+    roster = if round % 4 == 0 {
+      random_roster(edit rng, booth_count, 2 * booth_count, most_needed: 2, conflict_odds: 2)
+    } else {
+      tangled_roster(edit rng, booth_count)
+    }
+
+    var earlier: Int? = none
+    for max_drafts in [1, 2, 8, 200] {
+      outcome = plan(roster, max_drafts)
+      panels = closest_attempt(outcome) else break
+      expect_separate_panels(roster, panels)
+      expect panels.size <= (earlier else panels.size)
+      got_closer += Int(panels.size < (earlier else 0))
+      earlier = panels.size
+      if outcome is :gave_up(_) { given_up += 1 } else { always_split += 1 }
+    }
+  }
+
+  expect given_up >= 100 and always_split >= 30 and got_closer >= 5
 }

@@ -2,7 +2,8 @@ import random
 import ./obstacles { Overlap, Shortage }
 import ./roster { Booth, Judge }
 import ./samples {
-  model_is_connected, model_is_valid, model_staffings, random_roster, roster_of, visits_of,
+  model_is_connected, model_is_valid, model_staffings, random_roster, roster_of, three_wings,
+  visits_of,
 }
 
 test "a fair with no booths has an empty plan" {
@@ -49,31 +50,6 @@ test "agrees with trying every plan" (seed: u64) {
     :impossible(_) => expect not model_staffings(roster).any(visits => model_is_connected(visits))
     :gave_up(_) => panic("a roster this small can be searched completely")
   }
-}
-
-// Every booth needs two judges. Each judge has a limit, and may visit only the booths with an x.
-fn sparse_roster(judges: [(Int, Str)]) -> Roster {
-  var conflicts = List<(Int, Int)>()
-  for j, (_, row) in judges {
-    for b, mark in row.bytes {
-      if mark != 'x' { conflicts.push((j, b)) }
-    }
-  }
-
-  roster_of(List.filled(judges[0].1.size, 2), judges.map(judge => judge.0), conflicts)
-}
-
-// Three pairs of booths have their own judges, and only the last judge may go between them.
-fn three_wings(limit: Int) -> Roster {
-  sparse_roster([
-    (2, "xx...."),
-    (2, "xx...."),
-    (2, "..xx.."),
-    (2, "..xx.."),
-    (2, "....xx"),
-    (2, "....xx"),
-    (limit, "xxxxxx"),
-  ])
 }
 
 test "a complete search proves that one judge can't link three wings with two visits" {

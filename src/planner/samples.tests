@@ -15,6 +15,31 @@ pub fn roster_of(needs: [Int], limits: [Int], conflicts: [(Int, Int)] = []) -> R
   )
 }
 
+// Each judge has a limit, and may visit only the booths with an x.
+pub fn sparse_roster(needs: [Int], judges: [(Int, Str)]) -> Roster {
+  var conflicts = List<(Int, Int)>()
+  for j, (_, row) in judges {
+    for b, mark in row.bytes {
+      if mark != 'x' { conflicts.push((j, b)) }
+    }
+  }
+
+  roster_of(needs, judges.map(judge => judge.0), conflicts)
+}
+
+// Three pairs of booths have their own judges, and only the last judge may go between them.
+pub fn three_wings(limit: Int) -> Roster {
+  sparse_roster([2; 6], [
+    (2, "xx...."),
+    (2, "xx...."),
+    (2, "..xx.."),
+    (2, "..xx.."),
+    (2, "....xx"),
+    (2, "....xx"),
+    (limit, "xxxxxx"),
+  ])
+}
+
 // Each row is a judge, with an x for each booth that they visit.
 pub fn visits_of(rows: [Str]) -> List<List<Bool>> { rows.map(row => row.bytes.map(c => c == 'x')) }
 
