@@ -4,7 +4,8 @@ import ./obstacles { Obstacle, Panel }
 import ./planner { Outcome, plan }
 import ./roster { Booth, Judge, Roster }
 import ./samples {
-  model_is_connected, model_staffings, random_roster, roster_of, subsets_of, tangled_roster,
+  model_is_connected, model_staffings, random_roster, roster_of, sparse_roster, subsets_of,
+  tangled_roster,
 }
 
 // These are in the order of README.md's table.
@@ -162,4 +163,15 @@ test "the closest attempt has separate panels that staff every booth, and only g
   }
 
   expect given_up >= 100 and always_split >= 30 and got_closer >= 5
+}
+
+// The first draft has too many judges to link, and ends in three panels.
+test "the closest attempt may be the one with a smaller team" {
+  roster = sparse_roster(
+    [1, 1, 2, 1, 2],
+    [(3, "xx.x."), (3, "..xx."), (2, "xxxxx"), (2, "x.xxx"), (2, ".x..."), (1, "x.xxx")],
+  )
+  panels = closest_attempt(plan(roster, max_drafts: 1)) else panic("one draft isn't enough")
+  expect_separate_panels(roster, panels)
+  expect panels.size == 2
 }

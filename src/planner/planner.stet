@@ -102,7 +102,7 @@ fn attempt(roster: Roster, linker: Linker, choices: [List<Choice>]) -> Attempt {
 
   // Linking ignores the choices, so only the groups from before it are sure to agree with them.
   drafted_groups = Groups.of(draft)
-  groups = linker.link(edit draft)
+  var groups = linker.link(edit draft)
   if groups.all.size <= 1 { return :linked(draft) }
 
   // No trade between two judges helps if there are simply too many of them at work.
@@ -111,7 +111,9 @@ fn attempt(roster: Roster, linker: Linker, choices: [List<Choice>]) -> Attempt {
     team = only_team(roster, linker.matches, choices, linkable)
     if staff(roster, linker.matches, team) is :staffed(smaller) {
       draft = smaller
-      if linker.link(edit draft).all.size <= 1 { return :linked(draft) }
+      team_groups = linker.link(edit draft)
+      if team_groups.all.size <= 1 { return :linked(draft) }
+      if team_groups.all.size < groups.all.size { groups = team_groups }
     }
   }
 
