@@ -2,8 +2,8 @@ import random
 import ./obstacles { Overlap, Shortage }
 import ./roster { Booth, Judge }
 import ./samples {
-  model_is_connected, model_is_valid, model_staffings, random_roster, roster_of, three_wings,
-  visits_of,
+  model_is_connected, model_is_staffed, model_is_valid, model_staffings, random_roster, roster_of,
+  tangled_roster, three_wings, varied_roster, visits_of,
 }
 
 test "a fair with no booths has an empty plan" {
@@ -93,4 +93,156 @@ fn scarce_roster(edit rng: random.Rng, booth_count: Size) -> Roster {
   })
 
   roster_of(List.filled(booth_count, 2), limits, conflicts)
+}
+
+fn agrees_with(choices: [List<Choice>], visits: [List<Bool>]) -> Bool {
+  every j, row in choices {
+    every b, choice in row {
+      choice != if visits[j][b] { Choice.banned } else { Choice.required }
+    }
+  }
+}
+
+// Makes one of the search's attempts, and checks what the planner takes for granted about it. Where
+// the planner would panic, so does this.
+fn checked_attempt(roster: Roster, choices: [List<Choice>]) -> Attempt {
+  matches = roster.subject_matches()
+  if staff(roster, matches, choices) is :staffed(draft) {
+    expect model_is_staffed(roster, draft.visits()) and agrees_with(choices, draft.visits())
+  }
+
+  made = attempt(roster, Linker.new(roster, matches), choices)
+  match made {
+    :linked(draft) => expect model_is_valid(roster, draft.visits())
+    :blocked(_) => {}
+    // Branching on a visit that's already settled would never end.
+    :split(groups, crossing) =>
+      expect groups.all.size >= 2 and choices[crossing.judge][crossing.booth] == :open
+  }
+
+  made
+}
+
+type Tally { linked: Int = 0, short: Int = 0, cut_off: Int = 0, thin: Int = 0, split: Int = 0 }
+
+fn Tally.add(edit self, made: Attempt) {
+  match made {
+    :linked(_) => @linked += 1
+    :blocked(:too_few_judges(_)) => @short += 1
+    :blocked(:cut_off(_)) => @cut_off += 1
+    :blocked(:too_little_overlap(_)) => @thin += 1
+    :blocked(:always_split(_)) => panic("only a whole search can show that")
+    :split(_, _) => @split += 1
+  }
+}
+
+fn Tally.rarest(self) -> Int? { [@linked, @short, @cut_off, @thin, @split].min() }
+
+// Unlike the planner, this goes on after it has found a plan, into the branches that are left.
+fn try_branches(roster: Roster, edit tally: Tally) {
+  var untried: List<List<List<Choice>>> = [first_choices(roster)]
+  for _ in 0..100 {
+    choices = untried.pop() else return
+    made = checked_attempt(roster, choices)
+    tally.add(made)
+    if made is :split(_, crossing) {
+      untried.push(with_banned(roster, choices, crossing))
+      untried.push(with_required(roster, choices, crossing))
+    }
+  }
+}
+
+// Settles the visits one at a time in any order, which reaches choices that the search seldom
+// makes.
+fn try_any_choices(edit rng: random.Rng, roster: Roster, edit tally: Tally) {
+  var choices = first_choices(roster)
+  loop {
+    made = checked_attempt(roster, choices)
+    tally.add(made)
+    if made is :blocked(_) { return }
+    visit = rng.choice(open_visits(choices)) else return
+    choices = if rng.chance(0.5) {
+      with_required(roster, choices, visit)
+    } else {
+      with_banned(roster, choices, visit)
+    }
+  }
+}
+
+fn open_visits(choices: [List<Choice>]) -> List<Visit> {
+  var visits = List<Visit>()
+  for judge, row in choices {
+    for booth, choice in row {
+      if choice == :open { visits.push(Visit { judge, booth }) }
+    }
+  }
+
+  visits
+}
+
+test "thousands of the search's branches each end soundly, or go on from an open visit" {
+  var rng = random.new(4), tally = Tally {}
+  for _ in 0..500 {
+    try_branches(varied_roster(edit rng, rng.between(3, 12)), edit tally)
+  }
+
+  expect (tally.rarest() else 0) >= 100
+}
+
+test "an attempt is sound under any choices at all" {
+  var rng = random.new(5), tally = Tally {}
+  for _ in 0..1500 {
+    roster = varied_roster(edit rng, rng.between(1, 10))
+    try_any_choices(edit rng, roster, edit tally)
+  }
+
+  expect (tally.rarest() else 0) >= 50
+}
+
+test "no branch panics, whatever the seed" (seed: u64) {
+  var rng = random.new(seed), tally = Tally {}
+  roster = varied_roster(edit rng, rng.between(0, 10))
+  try_branches(roster, edit tally)
+  try_any_choices(edit rng, roster, edit tally)
+}
+
+test "agrees with trying every plan, where the search takes more than ten drafts" {
+  var rng = random.new(6), plans = 0, refusals = 0
+  for _ in 0..1200 {
+    roster = tangled_roster(edit rng, 6)
+    if plan(roster, max_drafts: 10) is not :gave_up(_) { continue }
+    match plan(roster) {
+      :planned(found) => {
+        expect model_is_valid(roster, found.visits)
+        plans += 1
+      }
+      :impossible(_) => {
+        expect not model_staffings(roster).any(visits => model_is_connected(visits))
+        refusals += 1
+      }
+      :gave_up(_) => panic("a roster this small can be searched completely")
+    }
+  }
+
+  expect plans >= 5 and refusals >= 50
+}
+
+fn with_high_limits_at(roster: Roster, limit: Int) -> Roster {
+  judges =
+    roster.judges.map(judge => if judge.limit < 3 { judge } else { Judge { ..judge, limit } })
+  Roster.new(roster.booths, judges)
+}
+
+test "a limit as large as an Int acts like a limit of every booth" {
+  var rng = random.new(7)
+  for _ in 0..300 {
+    roster = varied_roster(edit rng, rng.between(3, 8))
+    unlimited = plan(with_high_limits_at(roster, Int.max_value()), max_drafts: 20)
+    roomy = plan(with_high_limits_at(roster, roster.booths.size), max_drafts: 20)
+    if unlimited is :planned(one) and roomy is :planned(other) {
+      expect one.visits == other.visits
+    } else {
+      expect unlimited == roomy
+    }
+  }
 }

@@ -141,6 +141,17 @@ pub fn tangled_roster(edit rng: random.Rng, booth_count: Size) -> Roster {
   Roster.new(booths, judges)
 }
 
+// Draws a roster of one of several kinds: hard to link, crowded with judges, dense with conflicts,
+// or roomy.
+pub fn varied_roster(edit rng: random.Rng, booth_count: Size) -> Roster {
+  match rng.below(6) {
+    0 => random_roster(edit rng, booth_count, 3 * booth_count, most_needed: 2)
+    1 => random_roster(edit rng, booth_count, 2 * booth_count, most_needed: 2, conflict_odds: 2)
+    2 => random_roster(edit rng, booth_count, booth_count + 2, most_limit: 6)
+    else => tangled_roster(edit rng, booth_count)
+  }
+}
+
 pub fn subsets_of<T: Copy>(items: [T]) -> List<List<T>> {
   var subsets: List<List<T>> = [[]]
   for item in items { subsets += subsets.map(subset => subset + [item]) }
