@@ -2,7 +2,8 @@ import random
 import ./choices { first_choices }
 import ./roster { Booth, Judge }
 import ./samples {
-  draft_of, model_is_connected, model_is_staffed, random_roster, roster_of, visits_of,
+  draft_of, model_badness, model_is_connected, model_is_staffed, random_roster, roster_of,
+  tight_roster, varied_roster, visits_of,
 }
 import ./staffing { staff }
 
@@ -54,4 +55,77 @@ test "linking keeps every booth staffed, and never splits a group" (seed: u64) {
   expect Groups.of(first).all.all(group => {
     group.booths.all(booth => groups.of_booth(booth) == groups.of_booth(group.booths[0]))
   })
+}
+
+fn handed_over(visits: [List<Bool>], booth: Int, giver: Int, taker: Int) -> List<List<Bool>> {
+  var next = copy visits
+  next[giver][booth] = false
+  next[taker][booth] = true
+  next
+}
+
+// Every way for one judge to give the other a booth, for nothing or for one in return.
+fn model_trades(visits: [List<Bool>], giver: Int, taker: Int) -> List<List<List<Bool>>> {
+  var results = List<List<List<Bool>>>()
+  for given, is_givers in visits[giver] {
+    if not is_givers { continue }
+    gift = handed_over(visits, given, giver, taker)
+    results.push(gift)
+    for returned, is_takers in visits[taker] {
+      if is_takers { results.push(handed_over(gift, returned, taker, giver)) }
+    }
+  }
+
+  results
+}
+
+// Tries every trade between this group and another, and keeps those that leave fewer groups.
+fn model_joinings(roster: Roster, draft: Draft, group: Int) -> List<List<List<Bool>>> {
+  visits = draft.visits()
+  groups = Groups.of(draft)
+  outsiders = groups.all.flat_map(other => other.judges).filter(j => groups.of_judge(j) != group)
+  groups.all[group].judges
+    .flat_map(insider => outsiders.flat_map(outsider => {
+      model_trades(visits, insider, outsider) + model_trades(visits, outsider, insider)
+    }))
+    .filter(
+      next => model_is_staffed(roster, next)
+        and Groups.of(draft_of(next)).all.size < groups.all.size
+    )
+}
+
+test "each trade is the best of all that would join its group to another" {
+  var rng = random.new(1), gifts = 0, swaps = 0, stuck = 0
+  for round in 0..600 {
+    booth_count = rng.between(3, 8)
+    roster = if round % 3 == 0 {
+      tight_roster(edit rng, booth_count)
+    } else {
+      varied_roster(edit rng, booth_count)
+    }
+
+    matches = roster.subject_matches()
+    :staffed(draft) = staff(roster, matches, first_choices(roster)) else continue
+    groups = Groups.of(draft)
+    group = rng.below(groups.all.size)
+    joinings = model_joinings(roster, draft, group)
+    trade = Linker.new(roster, matches).cheapest_trade(draft, groups, group) else {
+      expect joinings.is_empty()
+      stuck += 1
+      continue
+    }
+
+    var traded = handed_over(draft.visits(), trade.given, trade.giver, trade.taker)
+    if trade.returned is some(booth) {
+      traded = handed_over(traded, booth, trade.taker, trade.giver)
+      swaps += 1
+    } else {
+      gifts += 1
+    }
+
+    expect joinings.has(traded)
+    expect joinings.map(next => model_badness(roster, next)).min() == model_badness(roster, traded)
+  }
+
+  expect gifts >= 20 and swaps >= 20 and stuck >= 20
 }

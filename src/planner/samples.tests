@@ -86,6 +86,22 @@ pub fn model_is_valid(roster: Roster, visits: [List<Bool>]) -> Bool {
   model_is_staffed(roster, visits) and model_is_connected(visits)
 }
 
+// Lower is better. It counts the visits outside a judge's field and the booths with no expert, and
+// then adds up the squares of the loads. It's for rosters with one subject to a booth and a judge.
+pub fn model_badness(roster: Roster, visits: [List<Bool>]) -> (Int, Int) {
+  var misses = 0
+  for b, booth in roster.booths {
+    var experts = 0
+    for j, judge in roster.judges {
+      if visits[j][b] and judge.expertise == booth.subjects { experts += 1 }
+    }
+
+    misses += booth.judges_needed - experts + Int(experts == 0)
+  }
+
+  (misses, visits.sum(row => row.count(flag => flag).pow(2)))
+}
+
 // Draws a roster with random needs, limits, subjects and conflicts. About one pair in
 // `conflict_odds` is a conflict.
 pub fn random_roster(
@@ -138,6 +154,34 @@ pub fn tangled_roster(edit rng: random.Rng, booth_count: Size) -> Roster {
   }
 
   rng.shuffle(edit judges)
+  Roster.new(booths, judges)
+}
+
+// Draws a roster with two booths to a subject, and just enough experts for them. Few have room for
+// a third booth, so they mostly have to swap booths to be linked.
+pub fn tight_roster(edit rng: random.Rng, booth_count: Size) -> Roster {
+  needs = List.filled_by(booth_count, _ => if rng.below(4) == 0 { 3 } else { 2 })
+  booths = List.filled_by(booth_count, b => Booth {
+    name: "b{b}",
+    subjects: ["s{b / 2}"],
+    judges_needed: needs[b / 2],
+  })
+
+  var judges = List<Judge>()
+  for b, home in booths {
+    if b % 2 == 1 { continue }
+    for _ in 0..home.judges_needed {
+      judges.push(Judge {
+        name: "j{judges.size}",
+        expertise: home.subjects,
+        limit: if rng.below(8) == 0 { 3 } else { 2 },
+        conflicts: booths
+          .filter(booth => booth.subjects != home.subjects and rng.below(4) == 0)
+          .map(booth => booth.name),
+      })
+    }
+  }
+
   Roster.new(booths, judges)
 }
 

@@ -1,34 +1,18 @@
 import ./choices { first_choices }
-import ./samples { model_is_staffed, model_staffings, random_roster, roster_of }
+import ./samples { model_badness, model_is_staffed, model_staffings, random_roster, roster_of }
 
 fn staff_freely(roster: Roster) -> Staffing {
   staff(roster, roster.subject_matches(), first_choices(roster))
 }
 
-// Lower is better. It counts the visits outside a judge's field and the booths with no expert, and
-// then adds up the squares of the loads.
-fn badness(roster: Roster, visits: [List<Bool>]) -> (Int, Int) {
-  var misses = 0
-  for b, booth in roster.booths {
-    var experts = 0
-    for j, judge in roster.judges {
-      if visits[j][b] and judge.expertise == booth.subjects { experts += 1 }
-    }
-
-    misses += booth.judges_needed - experts + Int(experts == 0)
-  }
-
-  (misses, visits.sum(row => row.count(flag => flag).pow(2)))
-}
-
 test "finds the best staffing whenever there is one" (seed: u64) {
   var rng = random.new(seed)
   roster = random_roster(edit rng, rng.between(0, 4), rng.between(2, 5))
-  best = model_staffings(roster).map(visits => badness(roster, visits)).min()
+  best = model_staffings(roster).map(visits => model_badness(roster, visits)).min()
   match staff_freely(roster) {
     :staffed(draft) => {
       expect model_is_staffed(roster, draft.visits())
-      expect best == badness(roster, draft.visits())
+      expect best == model_badness(roster, draft.visits())
     }
     :short(_) => expect best is none
   }
