@@ -72,5 +72,10 @@ expect_plan(make_fair(1000, 1001, judges_per_booth=2, limit=2))
 # With three times as many judges as can be linked.
 expect_plan(make_fair(500, 1500, judges_per_booth=2, limit=3))
 
+# Each run is a new process, with its own addresses and clock, and many of these plans would tie.
+repeated = make_fair(200, 300, judges_per_booth=2, limit=3)
+outputs = {run(repeated).stdout for _ in range(5)}
+assert len(outputs) == 1 and "all linked" in outputs.pop(), "the same roster gave different plans"
+
 short = run(make_fair(2000, 1000, judges_per_booth=3, limit=5))
 assert short.returncode == 1 and "only 5000 of the 6000 visits" in short.stdout, short.stdout[:500]

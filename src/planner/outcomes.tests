@@ -1,11 +1,12 @@
-// What the planner says when it has no plan, compared with slow models that follow README.md.
+// What the planner answers, above all when it has no plan. The slow models here follow README.md.
 import random
 import ./obstacles { Obstacle, Panel }
 import ./planner { Outcome, plan }
+import ./report
 import ./roster { Booth, Judge, Roster }
 import ./samples {
   model_is_connected, model_staffings, random_roster, roster_of, sparse_roster, subsets_of,
-  tangled_roster,
+  tangled_roster, varied_roster,
 }
 
 // These are in the order of README.md's table.
@@ -174,4 +175,28 @@ test "the closest attempt may be the one with a smaller team" {
   panels = closest_attempt(plan(roster, max_drafts: 1)) else panic("one draft isn't enough")
   expect_separate_panels(roster, panels)
   expect panels.size == 2
+}
+
+test "the same roster and options always give the same answer" (seed: u64) {
+  var rng = random.new(seed)
+  roster = varied_roster(edit rng, rng.between(1, 12))
+  max_drafts = rng.between(1, 30)
+  first = plan(roster, max_drafts)
+  _ = plan(varied_roster(edit rng, 3))
+  again = plan(Roster.new(roster.booths, roster.judges), max_drafts)
+  expect again == first
+  expect report.describe(again) == report.describe(first)
+}
+
+test "a longer search never changes an answer that a shorter one reached" {
+  var rng = random.new(4), searched = 0
+  for _ in 0..300 {
+    roster = tangled_roster(edit rng, rng.between(4, 6))
+    var max_drafts = 1
+    while plan(roster, max_drafts) is :gave_up(_) { max_drafts *= 2 }
+    expect plan(roster, max_drafts) == plan(roster)
+    searched += Int(max_drafts > 1)
+  }
+
+  expect searched >= 30
 }

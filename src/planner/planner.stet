@@ -35,9 +35,9 @@ pub fn default_max_drafts(roster: Roster) -> DraftCount {
   1 + 10_000_000 / (roster.judges.size * roster.booths.size + 100)
 }
 
-// Gives up after `max_drafts` drafts, or `default_max_drafts` if that's left out. The same
-// arguments always give the same outcome.
-pub fn plan(roster: Roster, max_drafts: DraftCount? = none) -> Outcome {
+// Gives up after `max_drafts` drafts, or `default_max_drafts` if that's left out. It uses no clock
+// and no fresh random numbers, so that the same arguments always give the same outcome.
+pub fn plan(roster: Roster, max_drafts: DraftCount? = none) -> Outcome uses nothing {
   claim if result is :planned(found) { found.roster == roster }
 
   // A request is only called impossible if no plan at all keeps the rules.
@@ -78,6 +78,11 @@ pub fn plan(roster: Roster, max_drafts: DraftCount? = none) -> Outcome {
   }
 
   :impossible(:always_split(panels_of(roster, closest)))
+}
+
+pub proof fn same_request_same_outcome(one: Roster, other: Roster, max_drafts: DraftCount?) {
+  require one == other
+  claim plan(one, max_drafts) == plan(other, max_drafts)
 }
 
 type Attempt = linked(Draft) | blocked(Obstacle) | split(Groups, crossing: Visit)

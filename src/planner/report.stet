@@ -8,7 +8,7 @@ import ./rules { Plan }
 
 const unlinked = "Unmet: linking all the judges."
 
-pub fn describe(outcome: Outcome) -> Text {
+pub fn describe(outcome: Outcome) -> Text uses nothing {
   lines = match outcome {
     :planned(plan) => plan_lines(plan)
     :impossible(obstacle) =>
