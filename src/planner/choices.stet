@@ -1,5 +1,7 @@
 // What has been decided about each possible visit. The planner's `choices` have a row for each
 // judge, with a Choice for each booth.
+part proofs/choices
+
 import ./draft { Visit }
 import ./roster { Roster }
 import ./rules { goes, is_valid }
@@ -42,9 +44,41 @@ pub spec fn is_as_requested(roster: Roster, choices: [List<Choice>]) -> Bool {
   }
 }
 
+pub spec fn required_load(roster: Roster, choices: [List<Choice>], judge: Int) -> Int {
+  range_list(0, roster.booths.size).count(booth => is_marked(choices, judge, booth, :required))
+}
+
+pub spec fn required_panel(roster: Roster, choices: [List<Choice>], booth: Int) -> Int {
+  range_list(0, roster.judges.size).count(judge => is_marked(choices, judge, booth, :required))
+}
+
+// Staffing keeps each required visit without a check. So those have to keep the rules by
+// themselves, and so would any one open visit that was added to them.
+pub spec fn is_safe(roster: Roster, choices: [List<Choice>]) -> Bool {
+  every j, judge in roster.judges {
+    every b, booth in roster.booths {
+      if not is_marked(choices, j, b, :banned) {
+        not judge.conflicts.has(booth.name)
+          and required_load(roster, choices, j) + Int(is_marked(choices, j, b, :open))
+            <= judge.limit
+          and required_panel(roster, choices, b) + Int(is_marked(choices, j, b, :open))
+            <= booth.judges_needed
+      }
+    }
+  }
+}
+
+// Whether `after` is `before`, but for some visits that have been banned.
+pub spec fn only_bans(before: [List<Choice>], after: [List<Choice>]) -> Bool {
+  after.size == before.size and every j, row in before {
+    after[j].size == row.size
+      and every b, choice in row { after[j][b] == choice or after[j][b] == :banned }
+  }
+}
+
 // Bans the conflicts and the judges who can't work, and leaves everything else open.
 pub fn first_choices(roster: Roster) -> List<List<Choice>> {
-  claim covers(roster, result) and is_as_requested(roster, result)
+  claim covers(roster, result) and is_as_requested(roster, result) and is_safe(roster, result)
   claim every visits: List<List<Bool>> {
     if is_valid(roster, visits) { solves(roster, result, visits) }
   }
@@ -55,8 +89,9 @@ pub fn first_choices(roster: Roster) -> List<List<Choice>> {
 }
 
 pub fn with_banned(roster: Roster, choices: [List<Choice>], visit: Visit) -> List<List<Choice>> {
-  proved require covers(roster, choices)
-  claim covers(roster, result)
+  proved require covers(roster, choices) and is_safe(roster, choices)
+  claim covers(roster, result) and is_safe(roster, result)
+  claim is_marked(result, visit.judge, visit.booth, :banned)
   claim every visits: List<List<Bool>> {
     if solves(roster, choices, visits) and not goes(visits, visit.judge, visit.booth) {
       solves(roster, result, visits)
@@ -65,13 +100,16 @@ pub fn with_banned(roster: Roster, choices: [List<Choice>], visit: Visit) -> Lis
 
   var next = copy choices
   next[visit.judge][visit.booth] = :banned
+  proof bans_are_safe(roster, choices, next)
   next
 }
 
 // Requires a visit. If that fills its booth or its judge, their other open visits are banned.
 pub fn with_required(roster: Roster, choices: [List<Choice>], visit: Visit) -> List<List<Choice>> {
-  proved require covers(roster, choices)
-  claim covers(roster, result)
+  proved require covers(roster, choices) and is_safe(roster, choices)
+  proved require is_marked(choices, visit.judge, visit.booth, :open)
+  claim covers(roster, result) and is_safe(roster, result)
+  claim is_marked(result, visit.judge, visit.booth, :required)
   claim every visits: List<List<Bool>> {
     if solves(roster, choices, visits) and goes(visits, visit.judge, visit.booth) {
       solves(roster, result, visits)
@@ -80,14 +118,37 @@ pub fn with_required(roster: Roster, choices: [List<Choice>], visit: Visit) -> L
 
   var next = copy choices
   next[visit.judge][visit.booth] = :required
+  spec added = next
   close_if_full_judge(roster, edit next, visit.judge)
+  spec half = next
+  proof one_more_required(roster, choices, added, visit)
+  proof one_more_required(roster, choices, half, visit)
   close_if_full_booth(roster, edit next, visit.booth)
+  prove every j in 0..roster.judges.size {
+    every b in 0..roster.booths.size {
+      is_marked(next, j, b, :required)
+        == (is_marked(choices, j, b, :required) or (j == visit.judge and b == visit.booth))
+    }
+  }
+
+  proof one_more_required(roster, choices, next, visit)
   next
 }
 
 fn close_if_full_judge(roster: Roster, edit choices: List<List<Choice>>, judge: Int) {
   proved require covers(roster, choices)
   claim covers(roster, choices)
+  claim every j in 0..roster.judges.size {
+    every b in 0..roster.booths.size {
+      choices[j][b]
+        == if j == judge and required_load(roster, old choices, j) >= roster.judges[j].limit {
+          closed((old choices)[j][b])
+        } else {
+          (old choices)[j][b]
+        }
+    }
+  }
+
   claim every visits: List<List<Bool>> {
     if solves(roster, old choices, visits) { solves(roster, choices, visits) }
   }
@@ -99,6 +160,18 @@ fn close_if_full_judge(roster: Roster, edit choices: List<List<Choice>>, judge: 
 fn close_if_full_booth(roster: Roster, edit choices: List<List<Choice>>, booth: Int) {
   proved require covers(roster, choices)
   claim covers(roster, choices)
+  claim every j in 0..roster.judges.size {
+    every b in 0..roster.booths.size {
+      choices[j][b]
+        == if b == booth
+            and required_panel(roster, old choices, b) >= roster.booths[b].judges_needed {
+              closed((old choices)[j][b])
+            } else {
+              (old choices)[j][b]
+            }
+    }
+  }
+
   claim every visits: List<List<Bool>> {
     if solves(roster, old choices, visits) { solves(roster, choices, visits) }
   }

@@ -7,7 +7,8 @@
 pub module
 
 import ./choices {
-  Choice, covers, first_choices, is_as_requested, solves, with_banned, with_required,
+  Choice, bans_are_safe, covers, first_choices, is_as_requested, is_marked, is_safe, solves,
+  with_banned, with_required,
 }
 import ./draft { Draft, Visit }
 import ./groups { Groups }
@@ -54,7 +55,7 @@ pub fn plan(roster: Roster, max_drafts: DraftCount? = none) -> Outcome uses noth
   var untried: List<List<List<Choice>>> = [first_choices(roster)]
   var closest: Groups? = none, drafts_left: Int = max_drafts else default_max_drafts(roster)
   while untried.pop() is some(choices) {
-    invariant every branch in untried { covers(roster, branch) }
+    invariant every branch in untried { covers(roster, branch) and is_safe(roster, branch) }
     invariant every visits: List<List<Bool>> {
       if is_valid(roster, visits) {
         any branch in untried { solves(roster, branch, visits) }
@@ -88,7 +89,8 @@ pub proof fn same_request_same_outcome(one: Roster, other: Roster, max_drafts: D
 type Attempt = linked(Draft) | blocked(Obstacle) | split(Groups, crossing: Visit)
 
 fn attempt(roster: Roster, linker: Linker, choices: [List<Choice>]) -> Attempt {
-  proved require covers(roster, choices)
+  proved require covers(roster, choices) and is_safe(roster, choices)
+  claim if result is :split(_, visit) { is_marked(choices, visit.judge, visit.booth, :open) }
   claim if result is :blocked(_) { is_hopeless(roster, choices) }
   claim if result is :blocked(obstacle) and is_as_requested(roster, choices) {
     is_true_of(roster, obstacle)
@@ -114,6 +116,7 @@ fn attempt(roster: Roster, linker: Linker, choices: [List<Choice>]) -> Attempt {
   linkable = linkable_judges(roster)
   if draft.rounds.count(round => not round.is_empty()) > linkable {
     team = only_team(roster, linker.matches, choices, linkable)
+    proof bans_are_safe(roster, choices, team)
     if staff(roster, linker.matches, team) is :staffed(smaller) {
       draft = smaller
       team_groups = linker.link(edit draft)
@@ -133,11 +136,17 @@ fn crossing_visit(
   choices: [List<Choice>],
   groups: Groups,
 ) -> Visit {
+  claim is_marked(choices, result.judge, result.booth, :open)
+
   var crossings = List<Visit>(), exits = List.filled(groups.all.size, 0)
   for judge, row in choices {
+    invariant every visit in crossings { is_marked(choices, visit.judge, visit.booth, :open) }
+
     if roster.judges[judge].limit < 2 { continue }
     home = groups.of_judge(judge)
     for booth, choice in row {
+      invariant every visit in crossings { is_marked(choices, visit.judge, visit.booth, :open) }
+
       if choice != :open or home == groups.of_booth(booth) { continue }
       crossings.push(Visit { judge, booth })
       exits[groups.of_booth(booth)] += 1
@@ -159,6 +168,8 @@ fn checked(roster: Roster, draft: Draft) -> Plan {
 }
 
 fn panels_of(roster: Roster, closest: Groups?) -> List<Panel> {
+  proved require closest is not none
+
   groups = closest else panic("the search only goes on after a split draft")
   groups.all.map(group => Panel {
     judges: group.judges.map(judge => roster.judges[judge].name),

@@ -4,7 +4,7 @@
 // sink. To reach a judge who doesn't know the subject, it has to pass the booth's toll.
 import graph
 import random
-import ./choices { Choice }
+import ./choices { Choice, is_safe }
 import ./draft { Draft, Visit }
 import ./roster { Roster }
 
@@ -64,6 +64,7 @@ fn FlowProblem.add_judge(edit self, judge: Int, load: Int, most: Int) {
 // Adds to the required visits until every booth has its judges. Of the ways to do that, it picks
 // one with the best subject matches, and of those, one with the most even load.
 pub fn staff(roster: Roster, matches: [List<Bool>], choices: [List<Choice>]) -> Staffing {
+  proved require is_safe(roster, choices)
   claim if result is :short(booths) { booths.size == roster.booths.size }
 
   booth_count = roster.booths.size

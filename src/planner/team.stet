@@ -1,6 +1,6 @@
 // Picks a small team that's likely to be able to staff the whole fair, for when there are more
 // judges than can be linked.
-import ./choices { Choice }
+import ./choices { Choice, only_bans }
 import ./roster { Roster }
 
 // Returns the choices with all but `size` judges banned. Each pick is the judge who could fill the
@@ -11,6 +11,8 @@ pub fn only_team(
   choices: [List<Choice>],
   size: Int,
 ) -> List<List<Choice>> {
+  claim only_bans(choices, result)
+
   var vacancies: List<Int> = roster.booths.map(booth => booth.judges_needed)
   var reach: List<Int> = choices.map(row => Int(row.count(choice => choice != :banned)))
   suited = matches.map(row => row.count(is_match => is_match))
