@@ -1,6 +1,11 @@
 // Finds a draft's groups, which are its connected parts, and the visits that each could lose
 // without falling apart.
+part proofs/groups
+
 import ./draft { Draft, Visit }
+import ./rules {
+  Chain, are_linked, connected_through, goes, is_connected, is_working, reaches, reaches_with_more,
+}
 
 // A node's place in a spanning tree of its group. A root is its own parent.
 type Place {
@@ -16,6 +21,8 @@ pub data Group { booths: List<Int> = [], judges: List<Int> = [] }
 pub type Groups { pub readonly all: List<Group>, booth_count: Size, places: List<Place?> }
 
 pub fn Groups.of(draft: Draft) -> Groups {
+  claim result.describes(draft)
+
   booth_count = draft.panels.size
   var groups = Groups {
     all: [],
@@ -24,16 +31,28 @@ pub fn Groups.of(draft: Draft) -> Groups {
   }
 
   for booth in 0..booth_count {
+    invariant groups.is_forest_in(draft)
+      and groups.is_closed_in(draft, [])
+      and groups.lists_judges()
+    invariant every node in 0..groups.places.size { groups.group_at(node) < groups.all.size }
+    invariant every earlier in 0..booth { groups.group_at(earlier) >= 0 }
+
     if groups.places[booth] is none { groups.grow_from(draft, booth) }
   }
 
+  spec grown = groups
   for booth, panel in draft.panels {
+    invariant groups.has_same_trees(grown)
+
     for judge in panel {
+      invariant groups.has_same_trees(grown)
+
       visit = Visit { judge, booth }
       if groups.tree_edge(visit) is none { groups.mark_cycle(visit) }
     }
   }
 
+  proof same_trees_describe(grown, groups, draft)
   groups
 }
 
@@ -56,18 +75,44 @@ fn Groups.place(self, node: Int) -> edit Place {
 
 // Adds the group that this booth is in, by a breadth-first search.
 fn Groups.grow_from(edit self, draft: Draft, root: Int) {
+  proved require @is_forest_in(draft) and @is_closed_in(draft, []) and @lists_judges()
+  proved require every node in 0..@places.size { @group_at(node) < @all.size }
+  proved require 0 <= root < @booth_count and @group_at(root) < 0 and (root == 0 or @all.size > 0)
+  claim @is_forest_in(draft) and @is_closed_in(draft, []) and @lists_judges()
+  claim every node in 0..@places.size { @group_at(node) < @all.size }
+  claim @group_at(root) >= 0 and every node in 0..@places.size {
+    if (old self).group_at(node) >= 0 { @group_at(node) >= 0 }
+  }
+
   var group = Group {}, waiting = Deque<Int>()
   @places[root] = Place { group: @all.size, parent: root, depth: 0 }
   waiting.push_back(root)
   while waiting.pop_front() is some(node) {
+    invariant @is_growing(old self, draft, root, waiting.items(), group.judges)
+    invariant @is_closed_in(draft, waiting.items())
+
     child_place = Place { group: @all.size, parent: node, depth: @place(node).depth + 1 }
     if node < @booth_count {
       group.booths.push(node)
-      for judge in draft.panels[node] { @discover(@judge_node(judge), child_place, edit waiting) }
+      for at, judge in draft.panels[node] {
+        invariant @is_growing(old self, draft, root, waiting.items(), group.judges)
+        invariant @is_closed_in(draft, waiting.items() + [node])
+        invariant @group_at(node) == @all.size and @depth_at(node) + 1 == child_place.depth
+        invariant every k in 0..at { @group_at(@booth_count + draft.panels[node][k]) == @all.size }
+
+        @discover(@judge_node(judge), child_place, edit waiting)
+      }
     } else {
       judge = node - @booth_count
       group.judges.push(judge)
-      for booth in draft.rounds[judge] { @discover(booth, child_place, edit waiting) }
+      for at, booth in draft.rounds[judge] {
+        invariant @is_growing(old self, draft, root, waiting.items(), group.judges)
+        invariant @is_closed_in(draft, waiting.items() + [node])
+        invariant @group_at(node) == @all.size and @depth_at(node) + 1 == child_place.depth
+        invariant every k in 0..at { @group_at(draft.rounds[judge][k]) == @all.size }
+
+        @discover(booth, child_place, edit waiting)
+      }
     }
   }
 
@@ -92,8 +137,12 @@ fn Groups.tree_edge(self, visit: Visit) -> Int? {
 
 // A visit that's outside the tree closes a cycle with the tree's path between its two ends.
 fn Groups.mark_cycle(edit self, visit: Visit) {
+  claim @has_same_trees(old self)
+
   var lower = visit.booth, upper = @judge_node(visit.judge)
   while lower != upper {
+    invariant @has_same_trees(old self)
+
     if @place(lower).depth < @place(upper).depth { (lower, upper) = (upper, lower) }
     @place(lower).is_on_cycle = true
     lower = @place(lower).parent

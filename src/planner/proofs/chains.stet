@@ -57,7 +57,7 @@ proof fn chain_reverses(visits: [List<Bool>], from: Int, to: Int, links: Int) {
 }
 
 // If one judge reaches all the working judges, they all reach each other.
-proof fn connected_through(visits: [List<Bool>], hub: Int, chain: Chain) {
+pub proof fn connected_through(visits: [List<Bool>], hub: Int, chain: Chain) {
   require chain.links >= 0
   require every judge in 0..visits.size {
     if is_working(visits, judge) { reaches(visits, hub, judge, chain.links) }
