@@ -52,17 +52,27 @@ pub spec fn required_panel(roster: Roster, choices: [List<Choice>], booth: Int) 
   range_list(0, roster.judges.size).count(judge => is_marked(choices, judge, booth, :required))
 }
 
-// Staffing keeps each required visit without a check. So those have to keep the rules by
-// themselves, and so would any one open visit that was added to them.
-pub spec fn is_safe(roster: Roster, choices: [List<Choice>]) -> Bool {
+// Whether the conflicts are banned, and no judge or booth has too many required visits. Staffing
+// needs that, since it keeps each required visit without a check.
+pub spec fn is_within_rules(roster: Roster, choices: [List<Choice>]) -> Bool {
   every j, judge in roster.judges {
     every b, booth in roster.booths {
       if not is_marked(choices, j, b, :banned) {
         not judge.conflicts.has(booth.name)
-          and required_load(roster, choices, j) + Int(is_marked(choices, j, b, :open))
-            <= judge.limit
-          and required_panel(roster, choices, b) + Int(is_marked(choices, j, b, :open))
-            <= booth.judges_needed
+          and required_load(roster, choices, j) <= judge.limit
+          and required_panel(roster, choices, b) <= booth.judges_needed
+      }
+    }
+  }
+}
+
+// Whether the choices are within the rules, and would be with any one open visit required too.
+pub spec fn is_safe(roster: Roster, choices: [List<Choice>]) -> Bool {
+  is_within_rules(roster, choices) and every j, judge in roster.judges {
+    every b, booth in roster.booths {
+      if is_marked(choices, j, b, :open) {
+        required_load(roster, choices, j) < judge.limit
+          and required_panel(roster, choices, b) < booth.judges_needed
       }
     }
   }

@@ -1,4 +1,5 @@
 // A draft gives each booth its judges within the conflicts and limits, but may not link them all.
+import ./roster { Roster }
 
 pub data Visit { judge: Int, booth: Int }
 
@@ -15,6 +16,22 @@ pub spec fn Draft.sends(self, judge: Int, booth: Int) -> Bool {
   0 <= judge < @rounds.size and @rounds[judge].has(booth)
 }
 
+// Whether the draft keeps the rules on conflicts, limits and each booth's number of judges.
+pub spec fn Draft.staffs(self, roster: Roster) -> Bool {
+  @rounds.size == roster.judges.size
+    and @panels.size == roster.booths.size
+    and (every j, judge in roster.judges {
+      @rounds[j].size <= judge.limit and every b, booth in roster.booths {
+        if @sends(j, b) { not judge.conflicts.has(booth.name) }
+      }
+    })
+    and every b, booth in roster.booths { @judges_at(b) == booth.judges_needed }
+}
+
+pub spec fn Draft.judges_at(self, booth: Int) -> Int {
+  range_list(0, @rounds.size).count(judge => @sends(judge, booth))
+}
+
 pub fn Draft.new(booth_count: Size, judge_count: Size) -> Draft {
   Draft { panels: List.filled(booth_count, []), rounds: List.filled(judge_count, []) }
 }
@@ -26,9 +43,41 @@ pub fn Draft.add(edit self, visit: Visit) {
 
 // Gives a visit's booth to another judge.
 pub fn Draft.hand_over(edit self, visit: Visit, taker: Int) {
+  proved require @sends(visit.judge, visit.booth) and not @sends(taker, visit.booth)
+  claim @rounds.size == old @rounds.size and @panels.size == old @panels.size
+  claim every j in 0..@rounds.size {
+    every b in 0..@panels.size {
+      @sends(j, b)
+        == if b == visit.booth and (j == taker or j == visit.judge) {
+          j == taker
+        } else {
+          (old self).sends(j, b)
+        }
+    }
+  }
+
+  claim every j, round in @rounds {
+    round.size <= (old @rounds)[j].size + Int(j == taker) - Int(j == visit.judge)
+  }
+
+  claim every b in 0..@panels.size { @judges_at(b) == (old self).judges_at(b) }
+
   @panels[visit.booth].retain(judge => judge != visit.judge)
   @rounds[visit.judge].retain(booth => booth != visit.booth)
+  spec between = self
   @add(Visit { judge: taker, booth: visit.booth })
+  proof count_differs_at(
+    range_list(0, @rounds.size),
+    visit.judge,
+    j => (old self).sends(j, visit.booth),
+    j => between.sends(j, visit.booth),
+  )
+  proof count_differs_at(
+    range_list(0, @rounds.size),
+    taker,
+    j => @sends(j, visit.booth),
+    j => between.sends(j, visit.booth),
+  )
 }
 
 pub spec fn Draft.is_shown_by(self, visits: [List<Bool>]) -> Bool {

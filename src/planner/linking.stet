@@ -1,15 +1,23 @@
 // Joins a draft's groups by moving booths between their judges, giving up as few subject matches as
 // it can find a way to. It's greedy, so it may stop short where a plan exists.
+part proofs/linking
+
 import ./draft { Draft, Visit }
-import ./groups { Groups }
+import ./groups { Groups, groups_share_no_booth, one_group_is_connected }
 import ./roster { Roster }
+import ./rules { goes, is_valid, workload, panel_size }
 
 // Both tables have a row for each judge, with a flag for each booth.
 pub type Linker {
-  roster: read Roster,
+  pub readonly roster: read Roster,
   pub readonly matches: [List<Bool>],
   conflicts: List<List<Bool>>,
 }
+  claim @conflicts.size == @roster.judges.size and every j, row in @conflicts {
+    row.size == @roster.booths.size and every b, is_conflict in row {
+      is_conflict == @roster.judges[j].conflicts.has(@roster.booths[b].name)
+    }
+  }
 
 pub fn Linker.new(roster: Roster, matches: [List<Bool>]) -> Linker {
   Linker { roster, matches, conflicts: roster.judges.map(judge => roster.conflicts_of(judge)) }
@@ -28,33 +36,62 @@ Cost is Ordered
 
 // Makes trades until there's one group, or no trade is left that would join two.
 pub fn Linker.link(self, edit draft: Draft) -> Groups {
+  claim result.describes(draft)
+
+  // No trade breaks a rule that the draft kept, and a draft that ends as one group is a plan.
+  claim if (old draft).staffs(@roster) { draft.staffs(@roster) }
+  claim if (old draft).staffs(@roster) and result.all.size <= 1 {
+    every visits: List<List<Bool>> {
+      if draft.is_shown_by(visits) { is_valid(@roster, visits) }
+    }
+  }
+
   var groups = Groups.of(draft)
   loop {
+    invariant groups.describes(draft) and if (old draft).staffs(@roster) { draft.staffs(@roster) }
+
     // Each pass gives every group one turn, so a large one isn't searched again for each trade.
     starting = copy groups.all
     for group in starting.sorted_by(group => group.booths.size) {
+      invariant groups.describes(draft) and if (old draft).staffs(@roster) { draft.staffs(@roster) }
+
       current = groups.of_booth(group.booths[0])
       has_grown = groups.all[current].booths.size > group.booths.size
       if has_grown { continue }
       trade = @cheapest_trade(draft, groups, current) else continue
-      draft.hand_over(Visit { judge: trade.giver, booth: trade.given }, trade.taker)
-      if trade.returned is some(booth) {
-        draft.hand_over(Visit { judge: trade.taker, booth }, trade.giver)
-      }
-
+      @make_trade(edit draft, trade)
       groups = Groups.of(draft)
     }
 
+    proof linked_draft_is_valid(@roster, groups, draft)
     if groups.all.size == starting.size { return groups }
   }
 }
 
+fn Linker.make_trade(self, edit draft: Draft, trade: Trade) {
+  proved require is_allowed(@roster, draft, trade)
+  claim if (old draft).staffs(@roster) { draft.staffs(@roster) }
+
+  draft.hand_over(Visit { judge: trade.giver, booth: trade.given }, trade.taker)
+  if trade.returned is some(booth) {
+    draft.hand_over(Visit { judge: trade.taker, booth }, trade.giver)
+  }
+}
+
 fn Linker.cheapest_trade(self, draft: Draft, groups: Groups, group: Int) -> Trade? {
+  proved require groups.describes(draft)
+  claim if result is some(trade) { is_allowed(@roster, draft, trade) }
+
   var best: Trade? = none
   for outsider in 0..draft.rounds.size {
+    invariant if best is some(trade) { is_allowed(@roster, draft, trade) }
+
     other_group = groups.of_judge(outsider) else continue
     if other_group == group { continue }
     for insider in groups.all[group].judges {
+      invariant if best is some(trade) { is_allowed(@roster, draft, trade) }
+
+      proof groups_share_no_booth(groups, draft, group, insider, outsider)
       @consider_trades(draft, groups, insider, outsider, edit best)
       @consider_trades(draft, groups, outsider, insider, edit best)
     }
@@ -73,6 +110,12 @@ fn Linker.consider_trades(
   taker: Int,
   edit best: Trade?,
 ) {
+  proved require every booth in 0..draft.panels.size {
+    not (draft.sends(giver, booth) and draft.sends(taker, booth))
+  }
+
+  claim best == old best or (best is some(trade) and is_allowed(@roster, draft, trade))
+
   is_leaving = draft.rounds[giver].size == 1
   given =
     @best_offer(draft, giver, taker, visit => is_leaving or groups.is_on_cycle(visit)) else return
@@ -111,6 +154,10 @@ fn Linker.best_offer(
   taker: Int,
   can_spare: fn(Visit) -> Bool,
 ) -> Offer? {
+  claim if result is some(offer) {
+    draft.sends(giver, offer.booth) and may_visit(@roster, taker, offer.booth)
+  }
+
   var best: Offer? = none
   for booth in draft.rounds[giver] {
     visit = Visit { judge: giver, booth }

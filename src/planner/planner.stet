@@ -17,7 +17,7 @@ import ./obstacles {
   Obstacle, Panel, division, is_hopeless, is_true_of, linkable_judges, shortage, thin_overlap,
 }
 import ./roster { Roster }
-import ./rules { Plan, is_valid }
+import ./rules { Plan, fits, is_valid }
 import ./staffing { staff }
 import ./team { only_team }
 
@@ -89,6 +89,7 @@ pub proof fn same_request_same_outcome(one: Roster, other: Roster, max_drafts: D
 type Attempt = linked(Draft) | blocked(Obstacle) | split(Groups, crossing: Visit)
 
 fn attempt(roster: Roster, linker: Linker, choices: [List<Choice>]) -> Attempt {
+  proved require fits(roster, linker.matches)
   proved require covers(roster, choices) and is_safe(roster, choices)
   claim if result is :split(_, visit) { is_marked(choices, visit.judge, visit.booth, :open) }
   claim if result is :blocked(_) { is_hopeless(roster, choices) }

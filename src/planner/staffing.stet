@@ -4,9 +4,10 @@
 // sink. To reach a judge who doesn't know the subject, it has to pass the booth's toll.
 import graph
 import random
-import ./choices { Choice, is_safe }
+import ./choices { Choice, covers, is_within_rules }
 import ./draft { Draft, Visit }
 import ./roster { Roster }
+import ./rules { fits }
 
 pub type Staffing =
   | staffed(Draft)
@@ -64,8 +65,14 @@ fn FlowProblem.add_judge(edit self, judge: Int, load: Int, most: Int) {
 // Adds to the required visits until every booth has its judges. Of the ways to do that, it picks
 // one with the best subject matches, and of those, one with the most even load.
 pub fn staff(roster: Roster, matches: [List<Bool>], choices: [List<Choice>]) -> Staffing {
-  proved require is_safe(roster, choices)
+  proved require fits(roster, matches)
+    and covers(roster, choices)
+    and is_within_rules(roster, choices)
   claim if result is :short(booths) { booths.size == roster.booths.size }
+
+  // Linking's proof starts from this. It can't be proved, since `graph` claims nothing of a flow's
+  // amounts.
+  tested claim if result is :staffed(draft) { draft.staffs(roster) }
 
   booth_count = roster.booths.size
   judge_count = roster.judges.size

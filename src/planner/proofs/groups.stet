@@ -161,3 +161,21 @@ pub proof fn one_group_is_connected(groups: Groups, draft: Draft, visits: [List<
     connected_through(visits, 0, Chain { links: 0 })
   }
 }
+
+pub spec fn Groups.is_outside(self, judge: Int, group: Int) -> Bool {
+  @group_at(@booth_count + judge) != group
+}
+
+pub proof fn groups_share_no_booth(
+  groups: Groups,
+  draft: Draft,
+  group: Int,
+  insider: Int,
+  outsider: Int,
+) {
+  require groups.describes(draft), 0 <= group < groups.all.size
+  require groups.all[group].judges.has(insider), groups.is_outside(outsider, group)
+  claim every booth in 0..draft.panels.size {
+    not (draft.sends(insider, booth) and draft.sends(outsider, booth))
+  }
+}

@@ -1,0 +1,58 @@
+// Why trades keep the rules, and why a draft that they link is a valid plan.
+part of linking
+
+spec fn may_visit(roster: Roster, judge: Int, booth: Int) -> Bool {
+  0 <= judge < roster.judges.size
+    and 0 <= booth < roster.booths.size
+    and not roster.judges[judge].conflicts.has(roster.booths[booth].name)
+}
+
+spec fn can_pass(roster: Roster, draft: Draft, booth: Int, giver: Int, taker: Int) -> Bool {
+  draft.sends(giver, booth) and not draft.sends(taker, booth) and may_visit(roster, taker, booth)
+}
+
+spec fn is_allowed(roster: Roster, draft: Draft, trade: Trade) -> Bool {
+  can_pass(roster, draft, trade.given, trade.giver, trade.taker)
+    and if trade.returned is some(booth) {
+      can_pass(roster, draft, booth, trade.taker, trade.giver)
+    } else {
+      trade.taker < draft.rounds.size
+        and draft.rounds[trade.taker].size < roster.judges[trade.taker].limit
+    }
+}
+
+proof fn members_are_few(round: [Int], booth_count: Int) {
+  decreases round.size
+  claim range_list(0, booth_count).count(booth => round.has(booth)) <= round.size
+
+  if round.last() is some(last) {
+    spec rest = round[..round.size - 1]
+    members_are_few(rest, booth_count)
+    if 0 <= last < booth_count {
+      count_differs_at(
+        range_list(0, booth_count),
+        last,
+        booth => round.has(booth),
+        booth => rest.has(booth),
+      )
+    } else {
+      count_same(range_list(0, booth_count), booth => round.has(booth), booth => rest.has(booth))
+    }
+  }
+}
+
+proof fn linked_draft_is_valid(roster: Roster, groups: Groups, draft: Draft) {
+  require groups.describes(draft)
+  claim every visits: List<List<Bool>> {
+    if draft.staffs(roster) and groups.all.size <= 1 and draft.is_shown_by(visits) {
+      is_valid(roster, visits)
+    }
+  } by {
+    one_group_is_connected(groups, draft, visits)
+    prove every j, judge in roster.judges { workload(roster, visits, j) <= judge.limit } by {
+      members_are_few(draft.rounds[j], roster.booths.size)
+    }
+
+    prove every b in 0..roster.booths.size { panel_size(roster, visits, b) == draft.judges_at(b) }
+  }
+}
