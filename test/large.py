@@ -43,7 +43,26 @@ def read_rounds(output):
     return rounds
 
 
-def expect_plan(fair):
+# Returns the number of visits outside a judge's expertise, having checked that each one is marked.
+def count_misses(fair, rounds, output):
+    subjects = {booth["name"]: booth["subjects"] for booth in fair["booths"]}
+    misses = [
+        booth
+        for judge in fair["judges"]
+        for booth in rounds[judge["name"]]
+        if subjects[booth] != judge["expertise"]
+    ]
+    assert re.findall(r"  (Booth \d+) \(outside their expertise\)", output) == misses
+    loads = [len(booths) for booths in rounds.values() if booths]
+    assert output.splitlines()[-2:] == [
+        f"Working judges, all linked through shared booths: {len(loads)} of {len(rounds)}",
+        f"Visits outside a judge's expertise: {len(misses)} of {sum(loads)}",
+    ], output[-200:]
+    return len(misses)
+
+
+# The two bounds are what the planner reaches today. Lower them when it improves.
+def expect_plan(fair, most_misses, most_squared_load):
     result = run(fair)
     assert result.returncode == 0, result.stdout[:500] + result.stderr
     rounds = read_rounds(result.stdout)
@@ -64,13 +83,17 @@ def expect_plan(fair):
             unreached -= panels[booth]
     assert not unreached, unreached
 
+    misses = count_misses(fair, rounds, result.stdout)
+    squared_load = sum(len(booths) ** 2 for booths in rounds.values())
+    assert misses <= most_misses and squared_load <= most_squared_load, (misses, squared_load)
+
 
 # As large as the biggest international fairs.
-expect_plan(make_fair(2000, 1000, judges_per_booth=4, limit=10))
+expect_plan(make_fair(2000, 1000, judges_per_booth=4, limit=10), most_misses=160, most_squared_load=65326)
 # With nothing to spare, so the only plans are one long chain of judges.
-expect_plan(make_fair(1000, 1001, judges_per_booth=2, limit=2))
+expect_plan(make_fair(1000, 1001, judges_per_booth=2, limit=2), most_misses=163, most_squared_load=3998)
 # With three times as many judges as can be linked.
-expect_plan(make_fair(500, 1500, judges_per_booth=2, limit=3))
+expect_plan(make_fair(500, 1500, judges_per_booth=2, limit=3), most_misses=19, most_squared_load=1998)
 
 # Each run is a new process, with its own addresses and clock, and many of these plans would tie.
 repeated = make_fair(200, 300, judges_per_booth=2, limit=3)
