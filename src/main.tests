@@ -147,6 +147,8 @@ test "a mistake in the roster is reported, and nothing is planned" with scenario
       `J1 has a conflict with "B", but no booth has exactly that name`,
     ),
     (roster_json(1, "Aa", []), `two booths are named "a"`),
+    (roster_json(1, "A", [(1, ""), (1, "")]).replace("J2", "j1"), `two judges are named "j1"`),
+    (roster_json(1, " ", []), "every booth and judge needs a name"),
     (roster_json(1, "A", [(-1, "")]), `"judges[0].limit": can't be negative`),
   )
   expect_run(roster, CommandResult { exit_code: 2, stderr: "judge-planner: {message}\n" })

@@ -25,6 +25,20 @@ def make_fair(booth_count, judge_count, judges_per_booth, limit):
     }
 
 
+# Each wing is two booths with two judges of their own. A floating judge can join any two wings.
+def make_wings(wing_count, floater_count):
+    names = [f"Booth {n}" for n in range(2 * wing_count)]
+    conflicts = [names[: n // 2 * 2] + names[n // 2 * 2 + 2 :] for n in range(len(names))]
+    return {
+        "judges_per_booth": 2,
+        "booths": [{"name": name} for name in names],
+        "judges": [
+            {"name": f"Judge {n}", "limit": 2, "conflicts": booths}
+            for n, booths in enumerate(conflicts + [[]] * floater_count)
+        ],
+    }
+
+
 def run(fair):
     with open("fair.json", "w") as file:
         json.dump(fair, file)
@@ -102,3 +116,11 @@ assert len(outputs) == 1 and "all linked" in outputs.pop(), "the same roster gav
 
 short = run(make_fair(2000, 1000, judges_per_booth=3, limit=5))
 assert short.returncode == 1 and "only 5000 of the 6000 visits" in short.stdout, short.stdout[:500]
+
+# With one floater too few, and too many branches to show it, the search has to stop by itself.
+wings = make_wings(12, floater_count=10)
+endless = run(wings)
+assert endless.returncode == 3 and "gave up" in endless.stdout, endless.stdout + endless.stderr
+booths, judges = re.findall(r"Booth \d+", endless.stdout), re.findall(r"Judge \d+", endless.stdout)
+assert sorted(booths) == sorted(booth["name"] for booth in wings["booths"]), endless.stdout
+assert len(judges) == len(set(judges)) and "had 2 panels" in endless.stdout, endless.stdout
