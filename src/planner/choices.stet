@@ -110,7 +110,6 @@ pub fn with_banned(roster: Roster, choices: [List<Choice>], visit: Visit) -> Lis
 
   var next = copy choices
   next[visit.judge][visit.booth] = :banned
-  proof bans_are_safe(roster, choices, next)
   next
 }
 

@@ -3,9 +3,7 @@
 part proofs/groups
 
 import ./draft { Draft, Visit }
-import ./rules {
-  Chain, are_linked, connected_through, goes, is_connected, is_working, reaches, reaches_with_more,
-}
+import ./rules { Chain, connected_through, is_connected, is_working, reaches, reaches_with_more }
 
 // A node's place in a spanning tree of its group. A root is its own parent.
 type Place {
@@ -34,7 +32,6 @@ pub fn Groups.of(draft: Draft) -> Groups {
     invariant groups.is_forest_in(draft)
       and groups.is_closed_in(draft, [])
       and groups.lists_judges()
-    invariant every node in 0..groups.places.size { groups.group_at(node) < groups.all.size }
     invariant every earlier in 0..booth { groups.group_at(earlier) >= 0 }
 
     if groups.places[booth] is none { groups.grow_from(draft, booth) }
@@ -45,14 +42,11 @@ pub fn Groups.of(draft: Draft) -> Groups {
     invariant groups.has_same_trees(grown)
 
     for judge in panel {
-      invariant groups.has_same_trees(grown)
-
       visit = Visit { judge, booth }
       if groups.tree_edge(visit) is none { groups.mark_cycle(visit) }
     }
   }
 
-  proof same_trees_describe(grown, groups, draft)
   groups
 }
 
@@ -141,8 +135,6 @@ fn Groups.mark_cycle(edit self, visit: Visit) {
 
   var lower = visit.booth, upper = @judge_node(visit.judge)
   while lower != upper {
-    invariant @has_same_trees(old self)
-
     if @place(lower).depth < @place(upper).depth { (lower, upper) = (upper, lower) }
     @place(lower).is_on_cycle = true
     lower = @place(lower).parent

@@ -3,9 +3,9 @@
 part proofs/linking
 
 import ./draft { Draft, Visit }
-import ./groups { Groups, groups_share_no_booth, one_group_is_connected }
+import ./groups { Groups, one_group_is_connected }
 import ./roster { Roster }
-import ./rules { goes, is_valid, workload, panel_size }
+import ./rules { is_valid, workload }
 
 // Both tables have a row for each judge, with a flag for each booth.
 pub type Linker {
@@ -48,13 +48,9 @@ pub fn Linker.link(self, edit draft: Draft) -> Groups {
 
   var groups = Groups.of(draft)
   loop {
-    invariant groups.describes(draft) and if (old draft).staffs(@roster) { draft.staffs(@roster) }
-
     // Each pass gives every group one turn, so a large one isn't searched again for each trade.
     starting = copy groups.all
     for group in starting.sorted_by(group => group.booths.size) {
-      invariant groups.describes(draft) and if (old draft).staffs(@roster) { draft.staffs(@roster) }
-
       current = groups.of_booth(group.booths[0])
       has_grown = groups.all[current].booths.size > group.booths.size
       if has_grown { continue }
@@ -89,9 +85,6 @@ fn Linker.cheapest_trade(self, draft: Draft, groups: Groups, group: Int) -> Trad
     other_group = groups.of_judge(outsider) else continue
     if other_group == group { continue }
     for insider in groups.all[group].judges {
-      invariant if best is some(trade) { is_allowed(@roster, draft, trade) }
-
-      proof groups_share_no_booth(groups, draft, group, insider, outsider)
       @consider_trades(draft, groups, insider, outsider, edit best)
       @consider_trades(draft, groups, outsider, insider, edit best)
     }

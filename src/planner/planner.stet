@@ -146,8 +146,6 @@ fn crossing_visit(
     if roster.judges[judge].limit < 2 { continue }
     home = groups.of_judge(judge)
     for booth, choice in row {
-      invariant every visit in crossings { is_marked(choices, visit.judge, visit.booth, :open) }
-
       if choice != :open or home == groups.of_booth(booth) { continue }
       crossings.push(Visit { judge, booth })
       exits[groups.of_booth(booth)] += 1

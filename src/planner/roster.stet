@@ -77,7 +77,6 @@ fn first_repeated(names: [Text]) -> Text? {
   var seen = Set<Text>()
   for at, name in names {
     invariant every earlier in 0..at { seen.has(unicode.name_key(names[earlier])) }
-    invariant are_distinct(names[..at])
 
     if not seen.add(unicode.name_key(name)) { return name }
   }

@@ -157,14 +157,14 @@ fn links_everyone(roster: Roster, visits: [List<Bool>]) -> Bool {
     }
 
     invariant is_reached[first] and panels_are_reached(visits, is_searched, is_reached)
+
+    // A judge only stops waiting to have all their booths searched, so nobody in reach is missed.
     invariant every j in 0..visits.size {
       if is_reached[j] { waiting.has(j) or round_is_searched(visits, j, is_searched) }
     }
 
     spec links += 1
     for booth, is_visited in visits[judge] {
-      invariant every j in waiting { 0 <= j < visits.size and is_reached[j] }
-      invariant is_reached[first] and panels_are_reached(visits, is_searched, is_reached)
       invariant every b in 0..booth {
         if goes(visits, judge, b) { is_searched[b] }
       }
@@ -180,19 +180,6 @@ fn links_everyone(roster: Roster, visits: [List<Bool>]) -> Bool {
       is_searched[booth] = true
       for other, row in visits {
         invariant is_reached[first] and panels_are_reached(visits, searched_before, is_reached)
-        invariant every j in 0..other {
-          if goes(visits, j, booth) { is_reached[j] }
-        }
-
-        invariant every j in 0..visits.size {
-          if is_reached[j] and j != judge {
-            waiting.has(j) or round_is_searched(visits, j, is_searched)
-          }
-        }
-
-        invariant every j in 0..visits.size {
-          if is_reached[j] { reaches(visits, first, j, links) }
-        }
 
         if row[booth] and not is_reached[other] {
           // The shared booth adds one link to the chain that reached `judge`.

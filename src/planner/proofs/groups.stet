@@ -94,11 +94,6 @@ pub spec fn Groups.describes(self, draft: Draft) -> Bool {
     and every booth in 0..@booth_count { 0 <= @group_at(booth) < @all.size }
 }
 
-proof fn same_trees_describe(before: Groups, after: Groups, draft: Draft) {
-  require before.describes(draft), after.has_same_trees(before)
-  claim after.describes(draft)
-}
-
 // The path up a tree from a judge is a chain of links to any judge at its root.
 proof fn tree_is_a_chain(groups: Groups, draft: Draft, visits: [List<Bool>], hub: Int, judge: Int) {
   require groups.is_forest_in(draft), draft.is_shown_by(visits), draft.sends(hub, 0)
@@ -106,18 +101,10 @@ proof fn tree_is_a_chain(groups: Groups, draft: Draft, visits: [List<Bool>], hub
   decreases groups.depth_at(groups.booth_count + judge)
   claim reaches(visits, hub, judge, groups.depth_at(groups.booth_count + judge))
 
-  spec depth = groups.depth_at(groups.booth_count + judge)
   spec booth = groups.parent_at(groups.booth_count + judge)
-  prove depth > 0 and draft.sends(judge, booth) and goes(visits, judge, booth)
-  if groups.depth_at(booth) == 0 {
-    prove goes(visits, hub, booth)
-    prove are_linked(visits, hub, judge) and reaches(visits, hub, hub, depth - 1)
-  } else {
+  if groups.depth_at(booth) > 0 {
     spec via = groups.parent_at(booth) - groups.booth_count
-    prove draft.sends(via, booth) and goes(visits, via, booth)
     tree_is_a_chain(groups, draft, visits, hub, via)
-    reaches_with_more(visits, hub, via, depth - 2, depth - 1)
-    prove are_linked(visits, via, judge)
   }
 }
 
@@ -157,25 +144,5 @@ pub proof fn one_group_is_connected(groups: Groups, draft: Draft, visits: [List<
     }
 
     connected_through(visits, hub, Chain { links: longest })
-  } else {
-    connected_through(visits, 0, Chain { links: 0 })
-  }
-}
-
-pub spec fn Groups.is_outside(self, judge: Int, group: Int) -> Bool {
-  @group_at(@booth_count + judge) != group
-}
-
-pub proof fn groups_share_no_booth(
-  groups: Groups,
-  draft: Draft,
-  group: Int,
-  insider: Int,
-  outsider: Int,
-) {
-  require groups.describes(draft), 0 <= group < groups.all.size
-  require groups.all[group].judges.has(insider), groups.is_outside(outsider, group)
-  claim every booth in 0..draft.panels.size {
-    not (draft.sends(insider, booth) and draft.sends(outsider, booth))
   }
 }

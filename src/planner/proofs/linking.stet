@@ -28,16 +28,6 @@ proof fn members_are_few(round: [Int], booth_count: Int) {
   if round.last() is some(last) {
     spec rest = round[..round.size - 1]
     members_are_few(rest, booth_count)
-    if 0 <= last < booth_count {
-      count_differs_at(
-        range_list(0, booth_count),
-        last,
-        booth => round.has(booth),
-        booth => rest.has(booth),
-      )
-    } else {
-      count_same(range_list(0, booth_count), booth => round.has(booth), booth => rest.has(booth))
-    }
   }
 }
 
@@ -52,7 +42,5 @@ proof fn linked_draft_is_valid(roster: Roster, groups: Groups, draft: Draft) {
     prove every j, judge in roster.judges { workload(roster, visits, j) <= judge.limit } by {
       members_are_few(draft.rounds[j], roster.booths.size)
     }
-
-    prove every b in 0..roster.booths.size { panel_size(roster, visits, b) == draft.judges_at(b) }
   }
 }

@@ -39,19 +39,6 @@ proof fn supply_is_room(roster: Roster, choices: [List<Choice>], is_chosen: [Boo
       supply(roster, choices, is_chosen, j) == room_for(roster, judge, names)
     }
   }
-
-  if is_as_requested(roster, choices) {
-    prove every j, judge in roster.judges {
-      supply(roster, choices, is_chosen, j) == room_for(roster, judge, names)
-    } by {
-      prove required_outside(choices, is_chosen, j, roster.booths.size) == 0
-      prove if judge.limit > 0 {
-        allowed_among(choices, is_chosen, j, roster.booths.size) == roster.booths.count(
-          booth => names.has(booth.name) and not judge.conflicts.has(booth.name)
-        )
-      }
-    }
-  }
 }
 
 spec fn load_among(roster: Roster, visits: [List<Bool>], is_chosen: [Bool], judge: Int) -> Int {

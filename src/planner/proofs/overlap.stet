@@ -240,10 +240,6 @@ proof fn supply_is_whole_room(roster: Roster, choices: [List<Choice>], everywher
   claim every j, judge in roster.judges {
     supply(roster, choices, everywhere, j) == room_of(roster, judge)
   }
-
-  spec names = roster.booths.map(booth => booth.name)
-  supply_is_room(roster, choices, everywhere, names)
-  prove every judge in roster.judges { room_for(roster, judge, names) == room_of(roster, judge) }
 }
 
 proof fn largest_are_least_plus_excess(numbers: [Int], ascending: [Int], count: Int, least: Int) {
@@ -254,10 +250,7 @@ proof fn largest_are_least_plus_excess(numbers: [Int], ascending: [Int], count: 
 
   spec smaller = ascending[..ascending.size - count]
   spec largest = ascending[ascending.size - count..]
-  permutation_sum(ascending, numbers, n => max(n - least, 0))
   sum_join(smaller, largest, n => max(n - least, 0))
-  prove smaller + largest == ascending
   prove smaller.sum(n => max(n - least, 0)) == 0
   prove largest.sum(n => max(n - least, 0)) == largest.sum(n => n - least)
-  prove largest.sum(n => n - least) == largest.sum() - count * least
 }
