@@ -33,5 +33,8 @@
 - One chain of links between two judges is enough. No match is given up to add a second.
 - The same roster and options always give the same answer.
 - If a request has several obstacles, only the first is reported, in the order of README.md's table.
+- A shortage names the smallest set of booths that lacks the most visits.
+- The closest attempt is the one with the fewest panels of those that the search made. A way to staff
+  the booths that it never tried may have fewer.
 - Judges and booths are printed in the roster's order, which isn't a timetable. The reason for
   having no plan goes to standard output, as a plan does.

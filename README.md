@@ -96,15 +96,37 @@ matches than it has to.
 
 ## What's proved, and what isn't
 
-The rules are defined in src/planner/rules.stet.
+The rules are defined in src/planner/rules.stet, and what makes an explanation true is in
+src/planner/explanations.stet. The proofs are about calls that return, so none shows that the
+planner always answers.
 
-- **Checked on every call:** a plan keeps the three rules at the top of this page. The check is
-  proved to pass nothing that breaks them, and it's the only way to make a `Plan`. That the search
-  only offers it plans that pass is tested, and one that failed would stop the program.
-- **Proved:** `assignments()` lists exactly the plan's booths for each judge. So no judge's list has
-  one of their conflicts, or is longer than their limit.
-- **Proved:** if the answer is "impossible", for any of the four reasons, then no plan for that
-  roster keeps the rules.
-- **Only tested:** that the search finds a plan where there is one, which is compared with trying
-  every plan on small rosters; the preferences for expertise and an even load; the names and numbers
-  in an explanation; reading the roster's file; and printing.
+**Checked on every call**
+- A plan keeps the three rules at the top of this page. The check is the only way to make a `Plan`,
+  and it's proved to accept exactly the plans that keep them.
+
+**Proved**
+- `assignments()` lists exactly the plan's booths for each judge. So no judge's list has one of their
+  conflicts, or is longer than their limit.
+- If the answer is "impossible", for any of the four reasons, then no plan for that roster keeps the
+  rules.
+- The booths and numbers in `too_few_judges`, `cut_off` and `too_little_overlap` are true of the
+  roster. The panels of a closest attempt are only tested.
+- The same roster and options give the same outcome.
+- In a `Roster`, no two booths or two judges have exactly the same name, and each conflict names a
+  booth. Refusing names that are only alike is tested.
+- If a draft keeps the conflicts, the limits and each booth's number of judges, it still does after
+  any trades, and if they leave one group, it's a valid plan. That the flow's draft keeps them to
+  begin with is only tested.
+- The search only branches on a visit that's still open, and never insists on visits that would
+  break a conflict, a limit or a booth's number.
+
+**Only tested**
+- That the search doesn't panic. It would if the flow gave a wrong draft or a wrong shortage, or if a
+  group had no way out but wasn't found to be cut off. The tests check thousands of its branches.
+- That it finds a plan where there is one, and reports the first obstacle in the table's order. Both
+  are compared with trying every plan on small rosters.
+- That the closest attempt's panels are separate, are each linked, and staff every booth.
+- The preferences. On small rosters the flow's draft is compared with the best staffing, each trade
+  with the best trade, and the final plan with the best plan. The final plan isn't always the best,
+  so there and on large fairs the tests hold its misses and load to today's figures.
+- Reading the roster's file, printing and the exit codes.
