@@ -167,3 +167,18 @@ test "keeps its matches and an even load on fairs of forty booths" {
   expect thin.0 <= 250 and thin.1 <= 4421
   expect tight.0 <= 380 and tight.1 <= 3620
 }
+
+// Two of the booths need two judges, so only three judges can be linked.
+test "three biologists get a biology fair, though the physicists have higher limits" {
+  booths = List.filled_by(7, b => Booth {
+    name: "b{b}",
+    subjects: ["biology"],
+    judges_needed: if b < 2 { 2 } else { 1 },
+  })
+
+  biologists = List.filled_by(6, j => Judge { name: "bio{j}", expertise: ["biology"], limit: 3 })
+  physicists = List.filled_by(3, j => Judge { name: "phys{j}", expertise: ["physics"], limit: 4 })
+  roster = Roster.new(booths, biologists + physicists)
+  visits = planned_visits(roster) else panic("there's a plan")
+  expect visits.map(row => row.count(flag => flag)).last_items(3) == [0, 0, 0]
+}
