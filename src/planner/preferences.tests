@@ -182,3 +182,64 @@ test "three biologists get a biology fair, though the physicists have higher lim
   visits = planned_visits(roster) else panic("there's a plan")
   expect visits.map(row => row.count(flag => flag)).last_items(3) == [0, 0, 0]
 }
+
+// Adds judges who know none of the subjects, most of them with more room than anyone else.
+fn with_laymen(edit rng: random.Rng, roster: Roster) -> Roster {
+  var judges = copy roster.judges
+  for _ in 0..rng.between(1, 10) {
+    judges.push(Judge { name: "j{judges.size}", expertise: ["none"], limit: rng.between(1, 30) })
+  }
+
+  rng.shuffle(edit judges)
+  Roster.new(roster.booths, judges)
+}
+
+test "where the experts can do it all, nobody else is given a booth" (seed: u64) {
+  var rng = random.new(seed)
+  booths = List.filled_by(rng.between(1, 15), b => Booth {
+    name: "b{b}",
+    subjects: ["s"],
+    judges_needed: [1, 1, 2, 2, 3][rng.below(5)],
+  })
+
+  judges = List.filled_by(rng.between(3, 30), j => Judge {
+    name: "j{j}",
+    expertise: ["s"],
+    limit: rng.between(1, 6),
+  })
+
+  experts = Roster.new(booths, judges)
+  if planned_visits(experts) is none { return }
+  roster = with_laymen(edit rng, experts)
+  visits = planned_visits(roster) else panic("the experts' plan is still one")
+  expect model_badness(roster, visits).0 == 0
+}
+
+// Every other booth needs two judges, and the rest need one. Each subject has an expert for every
+// visit, which is far more than can be linked.
+fn crowded_fair(edit rng: random.Rng, subject_count: Size) -> Roster {
+  var booths = List<Booth>(), judges = List<Judge>()
+  for subject in 0..subject_count {
+    limit = rng.between(4, 8)
+    for n in 0..rng.between(4, 12) {
+      judges_needed = 2 - n % 2
+      booths.push(Booth { name: "b{booths.size}", subjects: ["s{subject}"], judges_needed })
+      for _ in 0..judges_needed {
+        judges.push(Judge { name: "j{judges.size}", expertise: ["s{subject}"], limit })
+      }
+    }
+  }
+
+  rng.shuffle(edit booths)
+  with_laymen(edit rng, Roster.new(booths, judges))
+}
+
+test "with more judges than can be linked, each further subject costs at most one swap" (
+  seed: u64,
+) {
+  var rng = random.new(seed)
+  subject_count = rng.between(1, 5)
+  roster = crowded_fair(edit rng, subject_count)
+  visits = planned_visits(roster) else panic("there's a plan")
+  expect model_badness(roster, visits).0 <= 2 * (subject_count - 1)
+}
