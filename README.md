@@ -42,7 +42,8 @@ booth's exact name, and an unknown field is refused, so a typo can't silently dr
 | 4 | The output couldn't be written. |
 
 A fair of 2,000 booths and 1,000 judges takes about 2 seconds and 200 MB. Both grow with the number
-of booths times the number of judges: 5,000 and 2,500 take about 15 seconds and 1.2 GB.
+of booths times the number of judges: 5,000 and 2,500 take about 15 seconds and 1.2 GB. A fair
+with more judges than can be linked takes two or three times as long.
 
 ## The library
 
@@ -88,11 +89,14 @@ fn main() {
 ## How it searches
 
 A minimum-cost flow drafts the booths' judges (staffing.stet). If the draft falls into separate
-groups, their judges trade booths until they're linked (linking.stet). That's nearly always enough.
-If it isn't, the planner branches on a visit between two groups, and drafts again (planner.stet).
+groups, their judges trade booths until they're linked (linking.stet). If it uses more judges than
+the booths can link, the planner does the same with two smaller teams, one picked for expertise and
+one for room (team.stet), and keeps the best of the three. That's nearly always enough. If it isn't,
+the planner branches on a visit between two groups, and drafts again (planner.stet).
+
 The problem is NP-hard, so it can give up. In trials, that happened only with dense conflicts, and
-mostly where many booths needed just one judge. Trades are greedy, so a plan may lose more subject
-matches than it has to.
+mostly where many booths needed just one judge. Trades and teams are picked greedily, so a plan may
+lose more subject matches than it has to.
 
 ## What's proved, and what isn't
 
@@ -128,5 +132,6 @@ planner always answers.
 - That the closest attempt's panels are separate, are each linked, and staff every booth.
 - The preferences. On small rosters the flow's draft is compared with the best staffing, each trade
   with the best trade, and the final plan with the best plan. The final plan isn't always the best,
-  so there and on large fairs the tests hold its misses and load to today's figures.
+  so there and on large fairs the tests hold its misses and load to today's figures. On drawn fairs
+  with no conflicts and experts to spare, each further subject may cost at most one swap.
 - Reading the roster's file, printing and the exit codes.

@@ -19,7 +19,7 @@ import ./obstacles {
 import ./roster { Roster }
 import ./rules { Plan, fits, is_valid }
 import ./staffing { staff }
-import ./team { only_team }
+import ./team { expert_team, roomy_team }
 
 pub type Outcome =
   | planned(Plan)
@@ -110,23 +110,45 @@ fn attempt(roster: Roster, linker: Linker, choices: [List<Choice>]) -> Attempt {
 
   // Linking ignores the choices, so only the groups from before it are sure to agree with them.
   drafted_groups = Groups.of(draft)
-  var groups = linker.link(edit draft)
-  if groups.all.size <= 1 { return :linked(draft) }
-
-  // No trade between two judges helps if there are simply too many of them at work.
   linkable = linkable_judges(roster)
-  if draft.rounds.count(round => not round.is_empty()) > linkable {
-    team = only_team(roster, linker.matches, choices, linkable)
-    proof bans_are_safe(roster, choices, team)
-    if staff(roster, linker.matches, team) is :staffed(smaller) {
-      draft = smaller
-      team_groups = linker.link(edit draft)
-      if team_groups.all.size <= 1 { return :linked(draft) }
-      if team_groups.all.size < groups.all.size { groups = team_groups }
+  is_crowded = draft.rounds.count(round => not round.is_empty()) > linkable
+  var groups = linker.link(edit draft)
+
+  // With too many judges at work, trades either fail or stand down whoever happens to have one
+  // booth. A team that's small enough from the start often does better.
+  if is_crowded {
+    experts = expert_team(roster, linker.matches, choices, linkable)
+    roomy = roomy_team(roster, linker.matches, choices, linkable)
+    for team in [experts, roomy] {
+      proof bans_are_safe(roster, choices, team)
+      :staffed(staffed) = staff(roster, linker.matches, team) else continue
+      var smaller = copy staffed
+      team_groups = linker.link(edit smaller)
+      if flaws_of(linker.matches, smaller, team_groups) < flaws_of(linker.matches, draft, groups) {
+        draft = smaller
+        groups = team_groups
+      }
     }
   }
 
+  if groups.all.size <= 1 { return :linked(draft) }
   :split(groups, crossing_visit(roster, linker.matches, choices, drafted_groups))
+}
+
+// Drafts are compared in the order of these fields.
+type Flaws { groups: Int, misses: Int, squared_load: Int }
+
+Flaws is Ordered
+
+fn flaws_of(matches: [List<Bool>], draft: Draft, groups: Groups) -> Flaws {
+  var misses = 0
+  for booth, panel in draft.panels {
+    experts = panel.count(judge => matches[judge][booth])
+    misses += panel.size - experts + Int(experts == 0)
+  }
+
+  squared_load = draft.rounds.sum(round => round.size.pow(2))
+  Flaws { groups: groups.all.size, misses, squared_load }
 }
 
 // Picks an open visit that would lead out of the group with the fewest of them, since a dead end

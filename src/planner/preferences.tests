@@ -4,11 +4,14 @@
 // the figures that it reaches today, on rosters from fixed seeds. Lower them when the search
 // improves. A change that raises one has made those plans worse.
 import random
+import ./choices { first_choices }
+import ./linking { Linker }
 import ./planner { plan }
 import ./roster { Booth, Judge, Roster }
 import ./samples {
   model_badness, model_is_connected, model_staffings, random_roster, tangled_roster, tight_roster,
 }
+import ./staffing { staff }
 
 fn planned_visits(roster: Roster) -> List<List<Bool>>? {
   if plan(roster, max_drafts: 200) is :planned(found) { found.visits } else { none }
@@ -72,7 +75,7 @@ test "stays near the best plan where judges have room to spare" {
     plans: 147,
     extra_misses: 1,
     most_extra_misses: 1,
-    extra_squared_load: 12,
+    extra_squared_load: 8,
   })
 }
 
@@ -90,9 +93,9 @@ test "stays near the best plan where there are more judges than can be linked" {
 
   gap.expect_within(Gap {
     plans: 143,
-    extra_misses: 21,
-    most_extra_misses: 4,
-    extra_squared_load: 26,
+    extra_misses: 5,
+    most_extra_misses: 2,
+    extra_squared_load: 8,
   })
 }
 
@@ -103,7 +106,29 @@ test "stays near the best plan where the search has to branch" {
     if plan(roster, max_drafts: 1) is :gave_up(_) { gap.add(roster) }
   }
 
-  gap.expect_within(Gap { plans: 63, extra_misses: 21, most_extra_misses: 3 })
+  gap.expect_within(Gap { plans: 45, extra_misses: 12, most_extra_misses: 2 })
+}
+
+fn trades_fail_to_link(roster: Roster) -> Bool {
+  matches = roster.subject_matches()
+  :staffed(first) = staff(roster, matches, first_choices(roster)) else return false
+  var draft = copy first
+  Linker.new(roster, matches).link(edit draft).all.size > 1
+}
+
+test "stays near the best plan where it takes a smaller team or a branch" {
+  var rng = random.new(5), gap = Gap {}
+  for _ in 0..1000 {
+    roster = tangled_roster(edit rng, 5)
+    if trades_fail_to_link(roster) { gap.add(roster) }
+  }
+
+  gap.expect_within(Gap {
+    plans: 185,
+    extra_misses: 105,
+    most_extra_misses: 6,
+    extra_squared_load: 2,
+  })
 }
 
 // Each subject has twice as many booths as experts, and each booth needs three, so an even load is
@@ -162,9 +187,9 @@ test "keeps its matches and an even load on fairs of forty booths" {
   crowded = total_badness(rng => random_roster(edit rng, 40, 100, most_limit: 6))
   thin = total_badness(rng => random_roster(edit rng, 40, 60, most_needed: 2, most_limit: 6))
   tight = total_badness(rng => tight_roster(edit rng, 40))
-  expect busy.0 <= 76 and busy.1 <= 4223
-  expect crowded.0 <= 146 and crowded.1 <= 4000
-  expect thin.0 <= 250 and thin.1 <= 4421
+  expect busy.0 <= 74 and busy.1 <= 4221
+  expect crowded.0 <= 41 and crowded.1 <= 3278
+  expect thin.0 <= 40 and thin.1 <= 3563
   expect tight.0 <= 380 and tight.1 <= 3620
 }
 

@@ -1,42 +1,120 @@
-// Picks a small team that's likely to be able to staff the whole fair, for when there are more
-// judges than can be linked.
+// Picks a small team to staff the whole fair, for when there are more judges than can be linked.
+// There are two ways to pick, and neither is always better. Each returns the choices with all but
+// `size` judges banned.
 import ./choices { Choice, only_bans }
 import ./roster { Roster }
 
-// Returns the choices with all but `size` judges banned. Each pick is the judge who could fill the
-// most vacancies that the earlier picks left, and of those, the one who suits the most booths.
-pub fn only_team(
+// Each pick is the judge who could fill the most vacancies as an expert, of those who would leave
+// the team enough room for every visit.
+pub fn expert_team(
   roster: Roster,
   matches: [List<Bool>],
   choices: [List<Choice>],
-  size: Int,
+  size: Size,
+) -> List<List<Choice>> {
+  require size <= roster.judges.size
+  claim only_bans(choices, result)
+
+  allowed = allowed_visits(choices)
+  suited = List.filled_by(
+    allowed.size,
+    j => List.filled_by(roster.booths.size, b => allowed[j][b] and matches[j][b]),
+  )
+
+  needs: List<Int> = roster.booths.map(booth => booth.judges_needed)
+  var for_experts = Vacancies.new(needs, suited), for_anyone = Vacancies.new(needs, allowed)
+
+  // A booth of n judges can link n - 1 more to the team. A judge who finds no such place in their
+  // own subject will cost a miss to link.
+  var links = Vacancies.new(needs.map(need => need - 1), suited)
+
+  // `spare_room` is what the team would have left over, if its other picks were the roomiest.
+  room = rooms(roster, allowed)
+  var others: List<Int> = List.filled_by(room.size, judge => judge).sorted_by(judge => -room[judge])
+  var spare_room = others.first_items(size).sum(judge => room[judge]) - needs.sum()
+  for last in reverse 0..size {
+    displaced_room = room[others[last]]
+    at = others.find_max_by(
+      judge => (
+        displaced_room - room[judge] <= spare_room,
+        min(room[judge], for_experts.reach[judge]),
+        min(room[judge], for_anyone.reach[judge]),
+        links.reach[judge] > 0,
+      )
+    ) else panic("there are judges left to pick")
+    pick = others.remove(at)
+    spare_room -= max(displaced_room - room[pick], 0)
+    for_experts.fill(pick, room[pick])
+    for_anyone.fill(pick, room[pick])
+    links.fill(pick, 1)
+  }
+
+  without(choices, others)
+}
+
+// Each pick is the judge who could fill the most vacancies that the earlier picks left, and of
+// those, the one who suits the most booths. This team is the likelier to get around conflicts.
+pub fn roomy_team(
+  roster: Roster,
+  matches: [List<Bool>],
+  choices: [List<Choice>],
+  size: Size,
 ) -> List<List<Choice>> {
   claim only_bans(choices, result)
 
-  var vacancies: List<Int> = roster.booths.map(booth => booth.judges_needed)
-  var reach: List<Int> = choices.map(row => Int(row.count(choice => choice != :banned)))
+  allowed = allowed_visits(choices)
+  room = rooms(roster, allowed)
+  var vacancies = Vacancies.new(roster.booths.map(booth => booth.judges_needed), allowed)
   suited = matches.map(row => row.count(is_match => is_match))
-  var others = List.filled_by(roster.judges.size, judge => judge)
+  var others: List<Int> = List.filled_by(room.size, judge => judge)
   for _ in 0..size {
-    at = others.find_max_by(judge => (min(roster.judges[judge].limit, reach[judge]), suited[judge]))
+    at = others.find_max_by(judge => (min(room[judge], vacancies.reach[judge]), suited[judge]))
       else break
     pick = others.remove(at)
-    for booth in emptiest_booths(vacancies, choices[pick]).first_items(roster.judges[pick].limit) {
-      vacancies[booth] -= 1
-      if vacancies[booth] > 0 { continue }
-      for judge, row in choices { reach[judge] -= Int(row[booth] != :banned) }
-    }
+    vacancies.fill(pick, room[pick])
   }
 
+  without(choices, others)
+}
+
+fn allowed_visits(choices: [List<Choice>]) -> List<List<Bool>> {
+  choices.map(row => row.map(choice => choice != :banned))
+}
+
+// The most booths that each judge could visit.
+fn rooms(roster: Roster, allowed: [List<Bool>]) -> List<Int> {
+  List.filled_by(allowed.size, j => min(roster.judges[j].limit, allowed[j].count(flag => flag)))
+}
+
+fn without(choices: [List<Choice>], judges: [Int]) -> List<List<Choice>> {
+  claim only_bans(choices, result)
+
   var fewer = copy choices
-  for judge in others { fewer[judge].fill(:banned) }
+  for judge in judges { fewer[judge].fill(:banned) }
   fewer
 }
 
-// The booths with a vacancy that one judge could fill, those with the most vacancies first.
-fn emptiest_booths(vacancies: [Int], row: [Choice]) -> List<Int> {
-  List
-    .filled_by(row.size, booth => booth)
-    .filter(booth => vacancies[booth] > 0 and row[booth] != :banned)
-    .sorted_by(booth => -vacancies[booth])
+// The places that the picks so far would leave empty at each booth.
+type Vacancies {
+  at_booth: List<Int>,
+  can_fill: [List<Bool>],  // A row for each judge, with a flag for each booth.
+  reach: List<Int>,        // The number of booths where each judge could still fill one.
+}
+
+fn Vacancies.new(take at_booth: List<Int>, can_fill: [List<Bool>]) -> Vacancies {
+  vacant = List.filled_by(at_booth.size, booth => booth).filter(booth => at_booth[booth] > 0)
+  Vacancies { at_booth, can_fill, reach: can_fill.map(row => vacant.count(booth => row[booth])) }
+}
+
+// Gives a judge a place at up to `most` booths, those with the most vacancies first.
+fn Vacancies.fill(edit self, judge: Int, most: Size) {
+  emptiest = List
+    .filled_by(@at_booth.size, booth => booth)
+    .filter(booth => @at_booth[booth] > 0 and @can_fill[judge][booth])
+    .sorted_by(booth => -@at_booth[booth])
+  for booth in emptiest.first_items(most) {
+    @at_booth[booth] -= 1
+    if @at_booth[booth] > 0 { continue }
+    for other, row in @can_fill { @reach[other] -= Int(row[booth]) }
+  }
 }

@@ -1,16 +1,31 @@
+import random
 import ./choices { first_choices }
-import ./samples { roster_of }
+import ./samples { random_roster, roster_of }
 
-fn members(roster: Roster, size: Int) -> List<Bool> {
-  only_team(roster, roster.subject_matches(), first_choices(roster), size)
-    .map(row => row.has(:open))
+fn members(team: [List<Choice>]) -> List<Bool> { team.map(row => row.has(:open)) }
+
+fn roomy_members(roster: Roster, size: Size) -> List<Bool> {
+  members(roomy_team(roster, roster.subject_matches(), first_choices(roster), size))
 }
 
 test "the second pick covers what the first can't, though others have more room" {
   roster = roster_of([2, 1, 1, 1], [9, 9, 9], [(0, 3), (1, 3), (2, 1), (2, 2)])
-  expect members(roster, 2) == [true, false, true]
+  expect roomy_members(roster, 2) == [true, false, true]
 }
 
 test "a judge is only as useful as their limit allows" {
-  expect members(roster_of([1, 1, 1], [1, 3, 2]), 1) == [false, true, false]
+  expect roomy_members(roster_of([1, 1, 1], [1, 3, 2]), 1) == [false, true, false]
+}
+
+test "the experts' team has room for every visit, if any team of its size has" (seed: u64) {
+  var rng = random.new(seed)
+  roster = random_roster(edit rng, rng.between(1, 8), 12, most_limit: 6)
+  size = rng.between(1, 12)
+  visit_count = roster.booths.sum(booth => Int(booth.judges_needed))
+  room = roster.judges.map(judge => min(judge.limit, roster.booths.size - judge.conflicts.size))
+  if room.sorted().last_items(size).sum() < visit_count { return }
+
+  is_member = members(expert_team(roster, roster.subject_matches(), first_choices(roster), size))
+  team = List.filled_by(room.size, judge => judge).filter(judge => is_member[judge])
+  expect team.size <= size and team.sum(judge => room[judge]) >= visit_count
 }
