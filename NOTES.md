@@ -7,6 +7,13 @@
   judge has to see them all.
 - **May a judge visit a booth outside their expertise?** Yes. The spec lets links override a subject
   match, so expertise is a preference, and is never the reason that a request is impossible.
+- **Is a good plan enough, or does it have to have the fewest misses?** A good one is taken to be
+  enough, so the preferences below are aims. The planner stops at its first linked plan, whatever
+  `--max-drafts` is, and where conflicts are many an expert may sit idle who could have been used.
+  The alternative is to keep improving the plan, which takes longer.
+- **Should a blank subject, or an invisible mark in a name, be ignored?** Today both count. So
+  `"subjects": [""]` doesn't suit everyone as `[]` does, and two names that differ only by an
+  invisible mark are two judges or booths. The alternative is to refuse them, or drop them on reading.
 
 ## Rules that must always hold
 1. No judge is sent to a booth that they have a conflict with.
@@ -36,5 +43,6 @@
 - A shortage names the smallest set of booths that lacks the most visits.
 - The closest attempt is the one with the fewest panels of those that the search made. A way to staff
   the booths that it never tried may have fewer.
+- A control character or a direction mark in a name is printed as U+FFFD.
 - Judges and booths are printed in the roster's order, which isn't a timetable. The reason for
   having no plan goes to standard output, as a plan does.

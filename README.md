@@ -94,9 +94,10 @@ the booths can link, the planner does the same with two smaller teams, one picke
 one for room (team.stet), and keeps the best of the three. That's nearly always enough. If it isn't,
 the planner branches on a visit between two groups, and drafts again (planner.stet).
 
-The problem is NP-hard, so it can give up. In trials, that happened only with dense conflicts, and
-mostly where many booths needed just one judge. Trades and teams are picked greedily, so a plan may
-lose more subject matches than it has to.
+The problem is NP-hard, so it can give up, even where there's a plan. In trials, that mostly took
+dense conflicts. But where nearly every booth needs just one judge, it happened on fairs of 20
+booths with two conflicts to a judge. Trades and teams are picked greedily, so a plan may lose more
+subject matches than it has to.
 
 ## What's proved, and what isn't
 

@@ -63,7 +63,8 @@ fn FlowProblem.add_judge(edit self, judge: Int, load: Int, most: Int) {
 }
 
 // Adds to the required visits until every booth has its judges. Of the ways to do that, it picks
-// one with the best subject matches, and of those, one with the most even load.
+// one with the best subject matches, and of those, one with the most even load. The tolls take no
+// account of required visits, so with one of those a booth's last expert may be overvalued.
 pub fn staff(roster: Roster, matches: [List<Bool>], choices: [List<Choice>]) -> Staffing {
   proved require fits(roster, matches)
     and covers(roster, choices)
