@@ -3,7 +3,7 @@ import ./obstacles { Overlap, Shortage }
 import ./roster { Booth, Judge }
 import ./samples {
   model_is_connected, model_is_staffed, model_is_valid, model_staffings, random_roster, roster_of,
-  tangled_roster, three_wings, varied_roster, visits_of,
+  tangled_roster, three_wings, varied_roster, visits_of, winged_roster, Wing,
 }
 
 test "a fair with no booths has an empty plan" {
@@ -245,4 +245,9 @@ test "a limit as large as an Int acts like a limit of every booth" {
       expect unlimited == roomy
     }
   }
+}
+
+test "seven floaters with two visits each link eight wings" {
+  roster = winged_roster([Wing { booths: 4, need: 2, judges: 3 }; 8], floaters: [2; 7])
+  expect plan(roster) is :planned(_)
 }

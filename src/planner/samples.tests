@@ -238,3 +238,27 @@ pub fn draft_of(visits: [List<Bool>]) -> Draft {
 
   draft
 }
+
+// Each wing has its own subject and its own judges, who have conflicts with all the other wings and
+// room to spare. The floaters know no subject, and have these limits.
+pub fn winged_roster(wings: [Wing], floaters: [Int]) -> Roster {
+  var booths = List<Booth>(), judges = List<Judge>()
+  for w, wing in wings {
+    for _ in 0..wing.booths {
+      booths.push(Booth { name: "b{booths.size}", subjects: ["s{w}"], judges_needed: wing.need })
+    }
+  }
+
+  for w, wing in wings {
+    expertise: List<Text> = ["s{w}"]
+    conflicts = booths.filter(booth => booth.subjects != expertise).map(booth => booth.name)
+    for _ in 0..wing.judges {
+      judges.push(Judge { name: "j{judges.size}", expertise, limit: wing.booths, conflicts })
+    }
+  }
+
+  for limit in floaters { judges.push(Judge { name: "j{judges.size}", limit }) }
+  Roster.new(booths, judges)
+}
+
+pub data Wing { booths: Int, need: Int, judges: Int }
