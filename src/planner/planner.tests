@@ -251,3 +251,26 @@ test "seven floaters with two visits each link eight wings" {
   roster = winged_roster([Wing { booths: 4, need: 2, judges: 3 }; 8], floaters: [2; 7])
   expect plan(roster) is :planned(_)
 }
+
+// A chain of floaters is always a plan here. They have no visit to spare, and there are too many
+// branches for the search to recover from wasting one early.
+test "wings are linked by as few floaters as can do it" (seed: u64) {
+  var rng = random.new(seed)
+  wings = List.filled_by(rng.between(2, 12), _ => {
+    need = rng.between(2, 4)
+    Wing { booths: rng.between(3, 8), need, judges: need + rng.between(0, 1) }
+  })
+
+  var floaters = List<Int>(), unlinked = wings.size - 1
+  while unlinked > 0 {
+    links = min(rng.between(1, 2), unlinked)
+    floaters.push(links + 1)
+    unlinked -= links
+  }
+
+  in_order = winged_roster(wings, floaters)
+  var booths = copy in_order.booths, judges = copy in_order.judges
+  rng.shuffle(edit booths)
+  rng.shuffle(edit judges)
+  expect plan(Roster.new(booths, judges)) is :planned(_)
+}
