@@ -179,8 +179,16 @@ fn crossing_visit(
   crossings.retain(
     visit => tightest == groups.of_booth(visit.booth) or tightest == groups.of_judge(visit.judge)
   )
+
+  // Required visits are spread out, since a booth that they fill has no place left for a judge who
+  // would tie it to its own group.
+  required = List.filled_by(roster.booths.size, b => choices.count(row => row[b] == :required))
   crossings.min_by(
-    visit => (groups.of_judge(visit.judge) is none, not matches[visit.judge][visit.booth])
+    visit => (
+      groups.of_judge(visit.judge) is none,
+      not matches[visit.judge][visit.booth],
+      required[visit.booth],
+    )
   ) else panic("a group with no way out is cut off")
 }
 

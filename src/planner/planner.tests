@@ -182,7 +182,7 @@ fn open_visits(choices: [List<Choice>]) -> List<Visit> {
 
 test "thousands of the search's branches each end soundly, or go on from an open visit" {
   var rng = random.new(4), tally = Tally {}
-  for _ in 0..500 {
+  for _ in 0..600 {
     try_branches(varied_roster(edit rng, rng.between(3, 12)), edit tally)
   }
 
