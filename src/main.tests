@@ -153,3 +153,17 @@ test "a mistake in the roster is reported, and nothing is planned" with scenario
   )
   expect_run(roster, CommandResult { exit_code: 2, stderr: "judge-planner: {message}\n" })
 }
+
+test "spaces before a judge's name don't put their booths on another judge's list" with scenarios {
+  expect_run(roster_json(1, "A", [(1, "A"), (1, "")]).replace("J2", "  J2"), CommandResult {
+    stdout: """
+      J1: 0 booths (limit 1)
+      J2: 1 booth (limit 1)
+        A
+
+      Working judges, all linked through shared booths: 1 of 2
+      Visits outside a judge's expertise: 0 of 1
+
+      """,
+  })
+}
