@@ -1,0 +1,41 @@
+import random
+import unicode
+import ./planner { plan }
+import ./roster { Booth, Judge, Roster }
+
+// Puts characters that take up no ink, or that could move the cursor, on both sides of a name.
+fn padded(edit rng: random.Rng, name: Str) -> Text {
+  pieces: List<Text> = [" ", " ", "\t", "\n", "\r", "\u{A0}", "\u{200B}", "\u{2028}", "\u{3000}"]
+  sides = List.filled_by(2, _ => rng.sample(pieces, rng.between(0, 3)).join(""))
+  sides[0] + name + sides[1]
+}
+
+// Reads a printed plan as a person would: a line that starts at the margin is a judge, and the
+// indented ones below it are their booths. Only the letters and digits of a name are kept.
+fn read_back(printed: Str) -> List<List<Text>> {
+  var lists = List<List<Text>>()
+  for line in printed.lines() {
+    first = line.char_list().first() else break
+    if not first.is_space() and unicode.char_width(first) > 0 { lists.push([]) }
+    expect not lists.is_empty()
+    lists[lists.size - 1].push(bare(line.cut(':').0))
+  }
+
+  lists
+}
+
+fn bare(name: Str) -> Text {
+  name.char_list().filter(c => c is 'a'..='z' | '0'..='9').map(c => "{c}").join("")
+}
+
+test "a printed plan reads as the plan, whatever is around its names" (seed: u64) {
+  var rng = random.new(seed)
+  roster = Roster.new(
+    List.filled_by(4, b => Booth { name: padded(edit rng, "b{b}"), judges_needed: 2 }),
+    List.filled_by(6, j => Judge { name: padded(edit rng, "j{j}"), limit: 3 }),
+  )
+
+  :planned(found) = plan(roster) else panic("there's a plan")
+  expect read_back(describe(:planned(found)))
+    == found.assignments().map(list => [bare(list.judge)] + list.booths.map(name => bare(name)))
+}
