@@ -43,6 +43,7 @@
 - A shortage names the smallest set of booths that lacks the most visits.
 - The closest attempt is the one with the fewest panels of those that the search made. A way to staff
   the booths that it never tried may have fewer.
-- A control character or a direction mark in a name is printed as U+FFFD.
+- A judge's name heads their booths without any spaces or invisible marks that it begins with. Any
+  other control character or direction mark in a name is printed as U+FFFD.
 - Judges and booths are printed in the roster's order, which isn't a timetable. The reason for
   having no plan goes to standard output, as a plan does.

@@ -2,6 +2,7 @@
 pub module
 
 import printf
+import unicode
 import ./obstacles { Obstacle, Panel }
 import ./planner { Outcome }
 import ./rules { Plan }
@@ -31,9 +32,8 @@ fn plan_lines(plan: Plan) -> List<Text> {
   var lines = List<Text>(), working = 0, visits = 0, misses = 0
   for judge, assignment in plan.assignments() {
     load = assignment.booths.size
-    lines.push(
-      "{assignment.judge}: {load.with_noun("booth")} (limit {plan.roster.judges[judge].limit})"
-    )
+    limit = plan.roster.judges[judge].limit
+    lines.push("{unindented(assignment.judge)}: {load.with_noun("booth")} (limit {limit})")
     for booth in assignment.booths {
       is_match = matches[judge][positions[booth]]
       lines.push(if is_match { "  {booth}" } else { "  {booth} (outside their expertise)" })
@@ -84,3 +84,8 @@ fn panel_lines(panels: [Panel]) -> List<Text> {
 }
 
 fn indented(names: [Text]) -> List<Text> { names.map(name => "  {name}") }
+
+// Only indentation tells a booth from a judge, so a judge's name has to start at the margin.
+fn unindented(name: Str) -> Str {
+  unicode.split_prefix_where(name, c => c.is_space() or unicode.is_default_ignorable(c)).1
+}
