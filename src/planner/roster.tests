@@ -32,3 +32,11 @@ test "one shared subject is a match, whatever its case" {
   )
   expect roster.subject_matches() == [[true, false, true], [false, false, true]]
 }
+
+test "an empty cell in both lists doesn't make a physicist an expert in biology" {
+  roster = Roster.new(
+    [booth("Mold", ["biology", ""])],
+    [Judge { name: "Ada", expertise: ["physics", ""], limit: 1 }],
+  )
+  expect roster.subject_matches() == [[false]]
+}
