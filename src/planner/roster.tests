@@ -1,3 +1,5 @@
+import random
+
 fn booth(name: Str, subjects: List<Text> = []) -> Booth {
   Booth { name, subjects, judges_needed: 2 }
 }
@@ -39,4 +41,26 @@ test "an empty cell in both lists doesn't make a physicist an expert in biology"
     [Judge { name: "Ada", expertise: ["physics", ""], limit: 1 }],
   )
   expect roster.subject_matches() == [[false]]
+}
+
+// Returns the subjects as someone might type them, with blanks in among them.
+fn as_typed(edit rng: random.Rng, subjects: [Text]) -> List<Text> {
+  blanks: List<Text> = ["", " ", "\t", "\u{A0}"]
+  var typed =
+    subjects.map(subject => if rng.chance(0.5) { " {subject.upper_ascii()}" } else { subject })
+  typed += rng.sample(blanks, rng.between(0, 2))
+  rng.shuffle(edit typed)
+  typed
+}
+
+test "a match goes by the subjects that are meant, however they're typed" (seed: u64) {
+  var rng = random.new(seed)
+  subjects: List<Text> = ["art", "biology", "physics"]
+  wanted = rng.sample(subjects, rng.between(0, 2))
+  known = rng.sample(subjects, rng.between(0, 2))
+  roster = Roster.new(
+    [booth("Mold", as_typed(edit rng, wanted))],
+    [Judge { name: "Ada", expertise: as_typed(edit rng, known), limit: 1 }],
+  )
+  expect roster.subject_matches() == [[wanted.is_empty() or Set.of(wanted).has_any(Set.of(known))]]
 }
