@@ -11,9 +11,9 @@
   enough, so the preferences below are aims. The planner stops at its first linked plan, whatever
   `--max-drafts` is, and where conflicts are many an expert may sit idle who could have been used.
   The alternative is to keep improving the plan, which takes longer.
-- **Should a blank subject, or an invisible mark in a name, be ignored?** Today both count. So
-  `"subjects": [""]` doesn't suit everyone as `[]` does, and two names that differ only by an
-  invisible mark are two judges or booths. The alternative is to refuse them, or drop them on reading.
+- **Should an invisible mark in a name be ignored?** Today it counts. So two names that differ only
+  by one are two judges or booths, though they look alike in print, and a conflict with one such
+  booth doesn't cover the other. The alternative is to refuse them as repeats.
 
 ## Rules that must always hold
 1. No judge is sent to a booth that they have a conflict with.
@@ -32,7 +32,8 @@
 - Every booth and judge needs a name. Two booths, or two judges, can't have names that differ only
   in case or in the spaces around them.
 - A booth suits a judge who knows any one of its subjects, whatever the case. A booth with no
-  subjects suits everyone, and a judge with no expertise suits only those.
+  subjects suits everyone, and a judge with no expertise suits only those. A blank subject or
+  expertise is ignored.
 - A visit outside a judge's expertise counts as one miss, and a booth with no expert as one more.
   Fewer misses come before an even load, so a scarce expert may work to their limit while others
   rest.

@@ -96,11 +96,16 @@ pub fn Roster.conflicts_of(self, judge: Judge) -> List<Bool> {
 // Returns a row for each judge, with a flag for each booth that suits their expertise. A booth
 // suits a judge who knows any of its subjects, and one with no subjects suits everyone.
 pub fn Roster.subject_matches(self) -> List<List<Bool>> {
-  subjects = @booths.map(booth => booth.subjects.map(subject => unicode.name_key(subject)))
+  subjects = @booths.map(booth => subject_keys(booth.subjects))
   @judges.map(judge => {
-    known = Set.of(judge.expertise.map(subject => unicode.name_key(subject)))
+    known = Set.of(subject_keys(judge.expertise))
     subjects.map(wanted => wanted.is_empty() or wanted.any(subject => known.has(subject)))
   })
+}
+
+// A blank, such as a spreadsheet's empty cell, isn't a subject.
+fn subject_keys(subjects: [Text]) -> List<Text> {
+  subjects.map(subject => unicode.name_key(subject)).filter(key => not key.is_empty())
 }
 
 // Whether these are names of booths, each given once and in the roster's order.
