@@ -11,6 +11,10 @@
   enough, so the preferences below are aims. The planner stops at its first linked plan, whatever
   `--max-drafts` is, and where conflicts are many an expert may sit idle who could have been used.
   The alternative is to keep improving the plan, which takes longer.
+- **How long should the search try before it gives up?** The default is a count of drafts, so that
+  the answer doesn't depend on the machine. On a large fair with dense conflicts, it can give up
+  within a second on a plan that a few more drafts would find. The alternative is a higher default,
+  which makes a hopeless request slower to answer.
 - **Should an invisible mark in a name be ignored?** Today it counts. So two names that differ only
   by one are two judges or booths, though they look alike in print, and a conflict with one such
   booth doesn't cover the other. The alternative is to refuse them as repeats.

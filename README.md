@@ -99,6 +99,11 @@ dense conflicts. But where nearly every booth needs just one judge, it happened 
 booths with two conflicts to a judge. Trades and teams are picked greedily, so a plan may lose more
 subject matches than it has to.
 
+By default the search makes about ten million drafts, divided by the booths times the judges. That
+usually takes a second or two, but can take most of a minute where each judge has over 100 booths.
+On a large fair it's few drafts, such as 17 for 1,000 booths and 600 judges, and a linking visit by
+an otherwise idle judge can take one each. So if a large fair is given up on, try `--max-drafts 100`.
+
 ## What's proved, and what isn't
 
 The rules are defined in src/planner/rules.stet, and what makes an explanation true is in
@@ -129,10 +134,11 @@ planner always answers.
 - That the search doesn't panic. It would if the flow gave a wrong draft or a wrong shortage, or if a
   group had no way out but wasn't found to be cut off. The tests check thousands of its branches.
 - That it finds a plan where there is one, and reports the first obstacle in the table's order. Both
-  are compared with trying every plan on small rosters.
+  are compared with trying every plan on small rosters. It also has to link drawn fairs of up to
+  twelve separate wings, by as few floating judges as can do it.
 - That the closest attempt's panels are separate, are each linked, and staff every booth.
 - The preferences. On small rosters the flow's draft is compared with the best staffing, each trade
   with the best trade, and the final plan with the best plan. The final plan isn't always the best,
   so there and on large fairs the tests hold its misses and load to today's figures. On drawn fairs
   with no conflicts and experts to spare, each further subject may cost at most one swap.
-- Reading the roster's file, printing and the exit codes.
+- Reading the roster's file, matching subjects, printing and the exit codes.
