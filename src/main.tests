@@ -10,6 +10,15 @@ fn expect_run(roster: [u8], expected: CommandResult, options: Str = "") {
   })
 }
 
+// Each argument is the items of a JSON list.
+fn fair_json(judges_per_booth: Int, booths: Str, judges: Str) -> Text {
+  "\{\"judges_per_booth\": {judges_per_booth}, \"booths\": [{booths}], \"judges\": [{judges}]}"
+}
+
+fn refusal(message: Str) -> CommandResult {
+  CommandResult { exit_code: 2, stderr: "judge-planner: {message}\n" }
+}
+
 // The booths are named by letters, and the judges, each a limit and their conflicts, by numbers.
 fn roster_json(judges_per_booth: Int, booths: Str, judges: [(Int, Str)]) -> Text {
   booth_list = booths.char_list().map(name => "\{\"name\": \"{name}\"}").join(", ")
@@ -20,7 +29,7 @@ fn roster_json(judges_per_booth: Int, booths: Str, judges: [(Int, Str)]) -> Text
     })
     .join(", ")
 
-  "\{\"judges_per_booth\": {judges_per_booth}, \"booths\": [{booth_list}], \"judges\": [{judge_list}]}"
+  fair_json(judges_per_booth, booth_list, judge_list)
 }
 
 test "prints each judge's booths" with scenarios {
@@ -151,7 +160,7 @@ test "a mistake in the roster is reported, and nothing is planned" with scenario
     (roster_json(1, " ", []), "every booth and judge needs a name"),
     (roster_json(1, "A", [(-1, "")]), `"judges[0].limit": can't be negative`),
   )
-  expect_run(roster, CommandResult { exit_code: 2, stderr: "judge-planner: {message}\n" })
+  expect_run(roster, refusal(message))
 }
 
 test "spaces before a judge's name don't put their booths on another judge's list" with scenarios {
@@ -166,4 +175,75 @@ test "spaces before a judge's name don't put their booths on another judge's lis
 
       """,
   })
+}
+
+test "a judge who's pasted in again with an invisible mark is refused" with scenarios {
+  again = each("\u{FEFF}Ada", "A\u{AD}da", "\u{200B} ADA")
+  judges = `{"name": "Ada", "limit": 1, "conflicts": ["Mold"]}, `
+    + "\{\"name\": \"{again}\", \"limit\": 1}, "
+    + `{"name": "Bo", "limit": 1}`
+  expect_run(fair_json(2, `{"name": "Mold"}`, judges), refusal("two judges are named \"{again}\""))
+}
+
+test "an invisible mark doesn't make a second booth, or a name" with scenarios {
+  (booths, judges, message) = each(
+    (`{"name": "Mold"}, {"name": "Mold\u200B"}`, "", "two booths are named \"Mold\u{200B}\""),
+    (`{"name": "\u200B \u200B"}`, "", "every booth and judge needs a name"),
+    ("", `{"name": "\u200B \u200B", "limit": 1}`, "every booth and judge needs a name"),
+  )
+  expect_run(fair_json(1, booths, judges), refusal(message))
+}
+
+test "an invisible mark doesn't hide a booth's subject from its expert" with scenarios {
+  booth = `{"name": "Mold", "subjects": ["biology\u200B"]}`
+  judges = `{"name": "Ada", "expertise": ["physics"], "limit": 1}, `
+    + `{"name": "Bo", "expertise": ["biology"], "limit": 1}`
+  expect_run(fair_json(1, booth, judges), CommandResult {
+    stdout: """
+      Ada: 0 booths (limit 1)
+      Bo: 1 booth (limit 1)
+        Mold
+
+      Working judges, all linked through shared booths: 1 of 2
+      Visits outside a judge's expertise: 0 of 1
+
+      """,
+  })
+}
+
+test "an invisible mark by itself isn't a subject" with scenarios {
+  booth = `{"name": "Mold", "subjects": ["biology", "\u200B"]}`
+  judge = `{"name": "Ada", "expertise": ["physics", "\u200B"], "limit": 1}`
+  expect_run(fair_json(1, booth, judge), CommandResult {
+    stdout: """
+      Ada: 1 booth (limit 1)
+        Mold (outside their expertise)
+
+      Working judges, all linked through shared booths: 1 of 1
+      Visits outside a judge's expertise: 1 of 1
+
+      """,
+  })
+}
+
+test "a booth keeps its invisible mark, and a conflict has to have it too" with scenarios {
+  booth = `{"name": "Mold\u200B"}`
+  judges = `{"name": "Ada", "limit": 1, "conflicts": ["Mold\u200B"]}, {"name": "Bo", "limit": 1}`
+  match each(true, false) {
+    true => expect_run(fair_json(1, booth, judges), CommandResult {
+      stdout: """
+        Ada: 0 booths (limit 1)
+        Bo: 1 booth (limit 1)
+          Mold\u{200B}
+
+        Working judges, all linked through shared booths: 1 of 2
+        Visits outside a judge's expertise: 0 of 1
+
+        """,
+    })
+    false => expect_run(
+      fair_json(1, booth, judges.replace(`\u200B`, "")),
+      refusal(`Ada has a conflict with "Mold", but no booth has exactly that name`),
+    )
+  }
 }
