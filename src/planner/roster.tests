@@ -64,3 +64,82 @@ test "a match goes by the subjects that are meant, however they're typed" (seed:
   )
   expect roster.subject_matches() == [[wanted.is_empty() or Set.of(wanted).has_any(Set.of(known))]]
 }
+
+// These come from Unicode's DerivedCoreProperties.txt, and not from the library that the code asks.
+const default_ignorable_ranges: List<(Int, Int)> = [
+  (0xAD, 0xAD),
+  (0x34F, 0x34F),
+  (0x61C, 0x61C),
+  (0x115F, 0x1160),
+  (0x17B4, 0x17B5),
+  (0x180B, 0x180F),
+  (0x200B, 0x200F),
+  (0x202A, 0x202E),
+  (0x2060, 0x206F),
+  (0x3164, 0x3164),
+  (0xFE00, 0xFE0F),
+  (0xFEFF, 0xFEFF),
+  (0xFFA0, 0xFFA0),
+  (0xFFF0, 0xFFF8),
+  (0x1BCA0, 0x1BCA3),
+  (0x1D173, 0x1D17A),
+  (0xE0000, 0xE0FFF),
+]
+
+// Puts up to three invisible marks anywhere in the text.
+fn marked(edit rng: random.Rng, text: Str) -> Text {
+  var chars = text.char_list()
+  for (first, last) in rng.sample(default_ignorable_ranges, rng.between(0, 3)) {
+    mark = Char.of(u32(rng.between(first, last))) else panic("each of these is a character")
+    chars.insert(rng.between(0, chars.size), mark)
+  }
+
+  chars.map(c => "{c}").join("")
+}
+
+// Each is a way to type a word, and the word that it means. The last has a Cyrillic letter.
+const spellings: List<(Text, Text)> = [
+  ("", ""),
+  (" \u{A0}", ""),
+  ("Zo\u{E9}", "zoé"),
+  (" ZOE\u{301} ", "zoé"),
+  ("Zoe", "zoe"),
+  ("Zo e", "zo e"),
+  ("Z\u{43E}e", "z\u{43E}e"),
+]
+
+test "invisible marks never change whether a name is blank or repeated" (seed: u64) {
+  var rng = random.new(seed)
+  for (one, one_means) in spellings {
+    for (other, other_means) in spellings {
+      names: List<Text> = [marked(edit rng, one), marked(edit rng, other)]
+      booths = names.map(name => booth(name))
+      judges = names.map(name => judge(name))
+      if one_means == "" or other_means == "" {
+        expect Roster.new(booths, []) fails :blank_name
+        expect Roster.new([], judges) fails :blank_name
+      } else if one_means == other_means {
+        expect Roster.new(booths, []) fails :repeated_booth(_)
+        expect Roster.new([], judges) fails :repeated_judge(_)
+      } else {
+        roster = Roster.new(booths, judges)
+        expect roster.booths == booths and roster.judges == judges
+      }
+    }
+  }
+}
+
+test "invisible marks never change whether a subject is blank or matches" (seed: u64) {
+  var rng = random.new(seed)
+  for (wanted, wanted_means) in spellings {
+    for (known, known_means) in spellings {
+      subject = marked(edit rng, wanted)
+      roster = Roster.new(
+        [booth("Mold", [subject]), booth("Kites", [subject, "physics"])],
+        [Judge { name: "Ada", expertise: [marked(edit rng, known)], limit: 1 }],
+      )
+      is_known = wanted_means != "" and wanted_means == known_means
+      expect roster.subject_matches() == [[is_known or wanted_means == "", is_known]]
+    }
+  }
+}
