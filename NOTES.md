@@ -15,9 +15,6 @@
   the answer doesn't depend on the machine. On a large fair with dense conflicts, it can give up
   within a second on a plan that a few more drafts would find. The alternative is a higher default,
   which makes a hopeless request slower to answer.
-- **Should an invisible mark in a name be ignored?** Today it counts. So two names that differ only
-  by one are two judges or booths, though they look alike in print, and a conflict with one such
-  booth doesn't cover the other. The alternative is to refuse them as repeats.
 
 ## Rules that must always hold
 1. No judge is sent to a booth that they have a conflict with.
@@ -28,13 +25,13 @@
 5. A request is only called impossible if no plan could keep rules 1 to 4.
 6. When there's no plan, the answer says what went unmet, and whether that's proven or the search
    gave up.
+7. Adding invisible marks to a name or a subject never makes a repeat acceptable, a blank count, or a
+   match change.
 
 ## Other rules
 - A booth needs at least one judge. A judge's limit may be 0.
 - A judge may be left with no booths, and then needs no link. That's unavoidable when there are more
   judges than the booths can link.
-- Every booth and judge needs a name. Two booths, or two judges, can't have names that differ only
-  in case or in the spaces around them.
 - A booth suits a judge who knows any one of its subjects, whatever the case. A booth with no
   subjects suits everyone, and a judge with no expertise suits only those. A blank subject or
   expertise is ignored.

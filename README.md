@@ -33,6 +33,13 @@ It prints each judge's booths, and marks any that are outside their expertise. T
 `subjects`, `judges_needed`, `expertise` and `conflicts` may be left out. A conflict has to be a
 booth's exact name, and an unknown field is refused, so a typo can't silently drop a conflict.
 
+Every booth and judge needs a name, and no two booths or two judges may have the same one. Case,
+surrounding spaces and whether an accent was typed as a character of its own don't count in that, or
+in matching subjects. Nor do invisible marks, which are Unicode's default-ignorable characters,
+wherever they stand. Names that look alike in other ways stay different, such as "Ada" with a Latin
+A and with a Cyrillic one, or "Ann Lee" with another kind of space inside. So a judge who's listed
+both ways is two judges, and a conflict of one doesn't cover the other.
+
 | Exit code | Meaning |
 |-|-|
 | 0 | A plan was printed. |
@@ -123,7 +130,7 @@ planner always answers.
   roster. The panels of a closest attempt are only tested.
 - The same roster and options give the same outcome.
 - In a `Roster`, no two booths or two judges have exactly the same name, and each conflict names a
-  booth. Refusing names that are only alike is tested.
+  booth. Refusing names that differ only in case, spaces or invisible marks is tested.
 - If a draft keeps the conflicts, the limits and each booth's number of judges, it still does after
   any trades, and if they leave one group, it's a valid plan. That the flow's draft keeps them to
   begin with is only tested.

@@ -55,7 +55,7 @@ pub fn Roster.new(take booths: List<Booth>, take judges: List<Judge>) -> Roster 
 
   booth_names = booths.map(booth => booth.name)
   judge_names = judges.map(judge => judge.name)
-  if (booth_names + judge_names).any(name => unicode.trim(name).is_empty()) { fail :blank_name }
+  if (booth_names + judge_names).any(name => key_of(name).is_empty()) { fail :blank_name }
   if first_repeated(booth_names) is some(name) { fail :repeated_booth(name) }
   if first_repeated(judge_names) is some(name) { fail :repeated_judge(name) }
 
@@ -70,15 +70,21 @@ pub fn Roster.new(take booths: List<Booth>, take judges: List<Judge>) -> Roster 
   Roster { booths, judges }
 }
 
-// Names that differ only in case or in the spaces around them count as the same.
+// Names and subjects are compared by this key, which is empty for a blank. It ignores invisible
+// marks, case, surrounding spaces and how an accent was typed. The marks are dropped first, since
+// one may stand outside the spaces, or between a letter and its accent.
+fn key_of(typed: Str) -> Text {
+  unicode.name_key(unicode.split_where(typed, c => unicode.is_default_ignorable(c)).join(""))
+}
+
 fn first_repeated(names: [Text]) -> Text? {
   claim if result is none { are_distinct(names) }
 
   var seen = Set<Text>()
   for at, name in names {
-    invariant every earlier in 0..at { seen.has(unicode.name_key(names[earlier])) }
+    invariant every earlier in 0..at { seen.has(key_of(names[earlier])) }
 
-    if not seen.add(unicode.name_key(name)) { return name }
+    if not seen.add(key_of(name)) { return name }
   }
 
   none
@@ -105,7 +111,7 @@ pub fn Roster.subject_matches(self) -> List<List<Bool>> {
 
 // A blank, such as a spreadsheet's empty cell, isn't a subject.
 fn subject_keys(subjects: [Text]) -> List<Text> {
-  subjects.map(subject => unicode.name_key(subject)).filter(key => not key.is_empty())
+  subjects.map(subject => key_of(subject)).filter(key => not key.is_empty())
 }
 
 // Whether these are names of booths, each given once and in the roster's order.
