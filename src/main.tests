@@ -115,10 +115,14 @@ test "says when the booths leave too little overlap" with scenarios {
   })
 }
 
-test "tells a complete search from one that gave up" with scenarios {
-  // Only J7 can go between the three pairs of booths, and has room for two visits.
+// Only J7 can go between the three pairs of booths, and has room for two visits.
+fn three_wings() -> Text {
   conflicts: List<Text> = ["CDEF", "CDEF", "ABEF", "ABEF", "ABCD", "ABCD", ""]
-  roster = roster_json(2, "ABCDEF", conflicts.map(booths => (2, booths[..])))
+  roster_json(2, "ABCDEF", conflicts.map(booths => (2, booths[..])))
+}
+
+test "tells a complete search from one that gave up" with scenarios {
+  roster = three_wings()
   closest = """
     The closest attempt had 2 panels with no booth in common:
       Judges: J1, J2, J5, J6, J7
@@ -246,4 +250,21 @@ test "a booth keeps its invisible mark, and a conflict has to have it too" with 
       refusal(`Ada has a conflict with "Mold", but no booth has exactly that name`),
     )
   }
+}
+
+test "the closest attempt has each name on a line of its own" with scenarios {
+  roster = three_wings()
+    .replace(`"J1"`, `"Lee, Ann"`)
+    .replace(`"J2"`, `"Bo"`)
+    .replace(`"A"`, `"Salt, Ice and Roads"`)
+    .replace(`"B"`, `"Mold"`)
+  (options, code) = each(("--max-drafts 1", 3), ("", 1))
+  scenarios.run(main, autostart: false, files: [], () => {
+    write_file("fair.json", roster)
+    run = run_command("fair.json {options}")
+    expect run.exit_code == code
+    lines = run.stdout.lines()
+    expect lines.has("  Judges:") and lines.has("  Booths:")
+    for name in ["Lee, Ann", "Bo", "Salt, Ice and Roads", "Mold"] { expect lines.has("    {name}") }
+  })
 }
