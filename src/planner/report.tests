@@ -39,3 +39,37 @@ test "a printed plan reads as the plan, whatever is around its names" (seed: u64
   expect read_back(describe(:planned(found)))
     == found.assignments().map(list => [bare(list.judge)] + list.booths.map(name => bare(name)))
 }
+
+// Reads the panels that end a report, taking each line under a heading as one name.
+fn read_panels(printed: Str) -> List<Panel> {
+  var panels = List<Panel>(), is_booth = false
+  for line in printed.lines() {
+    if line.strip_prefix("    ") is some(name) {
+      expect not panels.is_empty()
+      edit panel = panels[panels.size - 1]
+      if is_booth { panel.booths.push(name) } else { panel.judges.push(name) }
+    } else {
+      if line == "  Judges:" { panels.push(Panel { judges: [], booths: [] }) }
+      is_booth = line == "  Booths:"
+    }
+  }
+
+  panels
+}
+
+// Draws names from pieces that could pass for a separator or a heading.
+fn awkward_names(edit rng: random.Rng) -> List<Text> {
+  pieces: List<Text> = ["Lee", ", ", " and ", "; ", "\"", "  ", "Judges:", "Booths:"]
+  List.filled_by(rng.between(1, 4), _ => rng.sample(pieces, rng.between(1, 3)).join(""))
+}
+
+test "a printed closest attempt reads as its panels, whatever is in their names" (seed: u64) {
+  var rng = random.new(seed)
+  panels = List.filled_by(rng.between(2, 4), _ => {
+    judges = awkward_names(edit rng)
+    Panel { judges, booths: awkward_names(edit rng) }
+  })
+
+  expect read_panels(describe(:gave_up(panels))) == panels
+  expect read_panels(describe(:impossible(:always_split(panels)))) == panels
+}
