@@ -44,7 +44,7 @@
 - If a request has several obstacles, only the first is reported, in the order of README.md's table.
 - A shortage names the smallest set of booths that lacks the most visits.
 - The closest attempt is the one with the fewest panels of those that the search made. A way to staff
-  the booths that it never tried may have fewer.
+  the booths that it never tried may have fewer. Its panels are printed with one name to a line.
 - A judge's name heads their booths without any spaces or invisible marks that it begins with. Any
   other control character or direction mark in a name is printed as U+FFFD.
 - Judges and booths are printed in the roster's order, which isn't a timetable. The reason for

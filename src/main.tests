@@ -125,10 +125,23 @@ test "tells a complete search from one that gave up" with scenarios {
   roster = three_wings()
   closest = """
     The closest attempt had 2 panels with no booth in common:
-      Judges: J1, J2, J5, J6, J7
-        Booths: A, B, E, F
-      Judges: J3, J4
-        Booths: C, D
+      Judges:
+        J1
+        J2
+        J5
+        J6
+        J7
+      Booths:
+        A
+        B
+        E
+        F
+      Judges:
+        J3
+        J4
+      Booths:
+        C
+        D
 
     """
   proven = """

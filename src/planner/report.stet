@@ -76,8 +76,8 @@ fn obstacle_lines(obstacle: Obstacle) -> List<Text> {
 fn panel_lines(panels: [Panel]) -> List<Text> {
   var lines: List<Text> = ["The closest attempt had {panels.size} panels with no booth in common:"]
   for panel in panels {
-    lines.push("  Judges: {panel.judges.join(", ")}")
-    lines.push("    Booths: {panel.booths.join(", ")}")
+    lines += indented(["Judges:"] + indented(panel.judges))
+    lines += indented(["Booths:"] + indented(panel.booths))
   }
 
   lines
