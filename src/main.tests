@@ -151,7 +151,7 @@ test "tells a complete search from one that gave up" with scenarios {
 
     """
   gave_up = """
-    No plan: the search gave up. One may still exist, and a higher --max-drafts searches longer.
+    No plan: the search gave up after 1 draft. One may still exist, and a higher --max-drafts searches longer.
     Unmet: linking all the judges.
     Every booth can be staffed, but no way to link the judges was found.
 
@@ -279,5 +279,20 @@ test "the closest attempt has each name on a line of its own" with scenarios {
     lines = run.stdout.lines()
     expect lines.has("  Judges:") and lines.has("  Booths:")
     for name in ["Lee, Ann", "Bo", "Salt, Ice and Roads", "Mold"] { expect lines.has("    {name}") }
+  })
+}
+
+test "a search that gives up says how many drafts it made" with scenarios {
+  scenarios.run(main, autostart: false, files: [], () => {
+    write_file("fair.json", three_wings())
+    expect run_command("fair.json --max-drafts 3").stdout.lines()[0]
+      == "No plan: the search gave up after 3 drafts. One may still exist, and a higher --max-drafts searches longer."
+  })
+}
+
+test "the help promises no length of time" with scenarios {
+  scenarios.run(main, autostart: false, files: [], () => {
+    help = run_command("--help").stdout
+    expect help.contains("--max-drafts") and not help.contains("seconds")
   })
 }
