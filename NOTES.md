@@ -27,6 +27,8 @@
    gave up.
 7. Adding invisible marks to a name or a subject never makes a repeat acceptable, a blank count, or a
    match change.
+8. The same roster and options always give the same answer, and a search never makes more drafts than
+   it was allowed.
 
 ## Other rules
 - A booth needs at least one judge. A judge's limit may be 0.
@@ -40,7 +42,6 @@
   rest.
 - An even load means similar numbers of booths, and not similar shares of each judge's limit.
 - One chain of links between two judges is enough. No match is given up to add a second.
-- The same roster and options always give the same answer.
 - If a request has several obstacles, only the first is reported, in the order of README.md's table.
 - A shortage names the smallest set of booths that lacks the most visits.
 - The closest attempt is the one with the fewest panels of those that the search made. A way to staff

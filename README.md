@@ -45,7 +45,7 @@ both ways is two judges, and a conflict of one doesn't cover the other.
 | 0 | A plan was printed. |
 | 1 | The request is proven impossible. The output says what can't be met. |
 | 2 | The roster or the command line has a mistake. |
-| 3 | The search gave up, and a plan may still exist. `--max-drafts N` sets how long it tries. |
+| 3 | The search gave up, and a plan may still exist. It says after how many drafts, and `--max-drafts N` sets that. |
 | 4 | The output couldn't be written. |
 
 A fair of 2,000 booths and 1,000 judges takes about 2 seconds and 200 MB. Both grow with the number
@@ -79,12 +79,13 @@ fn main() {
     :planned(plan) => for assignment in plan.assignments() {
       Console.print("{assignment.judge}: {assignment.booths.join(", ")}")
     }
-    :impossible(_) | :gave_up(_) => Console.print(report.describe(outcome))
+    :impossible(_) | :gave_up(_, _) => Console.print(report.describe(outcome))
   }
 }
 ```
 
-`:gave_up` holds the separate panels of the closest attempt, and `:impossible` holds an obstacle:
+`:gave_up` holds the separate panels of the closest attempt and the number of drafts that were made.
+`:impossible` holds an obstacle:
 
 | Obstacle | Meaning |
 |-|-|
@@ -129,6 +130,8 @@ planner always answers.
 - The booths and numbers in `too_few_judges`, `cut_off` and `too_little_overlap` are true of the
   roster. The panels of a closest attempt are only tested.
 - The same roster and options give the same outcome.
+- The search never makes more drafts than it's allowed. If it gives up, it has made them all, and the
+  answer holds that number. A draft and its tries with smaller teams count as one.
 - In a `Roster`, no two booths or two judges have exactly the same name, and each conflict names a
   booth. Refusing names that differ only in case, spaces or invisible marks is tested.
 - If a draft keeps the conflicts, the limits and each booth's number of judges, it still does after

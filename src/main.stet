@@ -9,7 +9,7 @@ import ./roster_file
 // Assigns a fair's judges to its booths, so that all their scores can be compared.
 data Options {
   roster: cli.File,         // a JSON file that lists the booths and judges
-  max_drafts: DraftCount?,  // give up after N drafts (by default, some seconds' worth)
+  max_drafts: DraftCount?,  // give up after N drafts (the default depends on the fair's size)
 }
 
 Options is cli.Cli { roster as "ROSTER", max_drafts as "--max-drafts N" }
@@ -20,7 +20,7 @@ const exit_output_lost = 4
 table exit_code(outcome: Outcome) -> u8 {
   :planned(_)    => 0
   :impossible(_) => 1
-  :gave_up(_)    => 3
+  :gave_up(_, _) => 3
 }
 
 fn complain(code: u8, message: Str) -> u8 {

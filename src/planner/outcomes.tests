@@ -54,7 +54,7 @@ fn reported_reason(roster: Roster) -> Reason? {
   match plan(roster) {
     :planned(_) => none
     :impossible(obstacle) => reason_of(obstacle)
-    :gave_up(_) => panic("a roster this small can be searched completely")
+    :gave_up(_, _) => panic("a roster this small can be searched completely")
   }
 }
 
@@ -106,7 +106,7 @@ test "a shortage is the fair's worst, and names no booth that doesn't add to it"
 
 fn closest_attempt(outcome: Outcome) -> List<Panel>? {
   match outcome {
-    :gave_up(panels) | :impossible(:always_split(panels)) => panels
+    :gave_up(panels, _) | :impossible(:always_split(panels)) => panels
     :planned(_) | :impossible(_) => none
   }
 }
@@ -159,7 +159,7 @@ test "the closest attempt has separate panels that staff every booth, and only g
       expect panels.size <= (earlier else panels.size)
       got_closer += Int(panels.size < (earlier else 0))
       earlier = panels.size
-      if outcome is :gave_up(_) { given_up += 1 } else { always_split += 1 }
+      if outcome is :gave_up(_, _) { given_up += 1 } else { always_split += 1 }
     }
   }
 
@@ -193,7 +193,7 @@ test "a longer search never changes an answer that a shorter one reached" {
   for _ in 0..300 {
     roster = tangled_roster(edit rng, rng.between(4, 6))
     var max_drafts = 1
-    while plan(roster, max_drafts) is :gave_up(_) { max_drafts *= 2 }
+    while plan(roster, max_drafts) is :gave_up(_, _) { max_drafts *= 2 }
     expect plan(roster, max_drafts) == plan(roster)
     searched += Int(max_drafts > 1)
   }

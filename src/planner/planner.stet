@@ -25,8 +25,8 @@ pub type Outcome =
   | planned(Plan)
   | impossible(Obstacle)
   // Every booth can be staffed, but no way to link the judges was found or ruled out. These are the
-  // separate panels of the closest attempt.
-  | gave_up(List<Panel>)
+  // separate panels of the closest attempt, and the number of drafts that were made.
+  | gave_up(List<Panel>, drafts: Int)
 
 pub type DraftCount = Int where it >= 1, "must be at least 1"
 
@@ -50,10 +50,18 @@ pub fn plan(roster: Roster, max_drafts: DraftCount? = none) -> Outcome uses noth
   // search.
   claim if result is :impossible(obstacle) { is_true_of(roster, obstacle) }
 
+  // Each attempt is one draft. The search never makes more than it's allowed, and only gives up
+  // when it has made them all.
+  claim attempt.calls.size <= (max_drafts else default_max_drafts(roster))
+  claim if result is :gave_up(_, drafts) {
+    drafts == attempt.calls.size and drafts == (max_drafts else default_max_drafts(roster))
+  }
+
+  allowed = max_drafts else default_max_drafts(roster)
   matches = roster.subject_matches()
   linker = Linker.new(roster, matches)
   var untried: List<List<List<Choice>>> = [first_choices(roster)]
-  var closest: Groups? = none, drafts_left: Int = max_drafts else default_max_drafts(roster)
+  var closest: Groups? = none, drafts_made = 0
   while untried.pop() is some(choices) {
     invariant every branch in untried { covers(roster, branch) and is_safe(roster, branch) }
     invariant every visits: List<List<Bool>> {
@@ -63,9 +71,10 @@ pub fn plan(roster: Roster, max_drafts: DraftCount? = none) -> Outcome uses noth
     }
 
     invariant if closest is none { untried.size == 1 and is_as_requested(roster, untried[0]) }
+    invariant drafts_made == attempt.calls.size and drafts_made <= allowed
 
-    if drafts_left == 0 { return :gave_up(panels_of(roster, closest)) }
-    drafts_left -= 1
+    if drafts_made == allowed { return :gave_up(panels_of(roster, closest), drafts_made) }
+    drafts_made += 1
     match attempt(roster, linker, choices) {
       :linked(draft) => return :planned(checked(roster, draft))
       // An obstacle to the first draft is in the request itself. A later one only ends a branch.

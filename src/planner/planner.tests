@@ -48,7 +48,7 @@ test "agrees with trying every plan" (seed: u64) {
   match plan(roster) {
     :planned(found) => expect model_is_valid(roster, found.visits)
     :impossible(_) => expect not model_staffings(roster).any(visits => model_is_connected(visits))
-    :gave_up(_) => panic("a roster this small can be searched completely")
+    :gave_up(_, _) => panic("a roster this small can be searched completely")
   }
 }
 
@@ -58,14 +58,17 @@ test "a complete search proves that one judge can't link three wings with two vi
 }
 
 test "a search that's cut short says so, and doesn't claim that there's no plan" {
-  expect plan(three_wings(2), max_drafts: each(1, 2)) is :gave_up(panels) and panels.size == 2
+  max_drafts = each(1, 2)
+  expect plan(three_wings(2), max_drafts) is :gave_up(panels, drafts)
+    and panels.size == 2
+    and drafts == max_drafts
 }
 
 test "agrees with trying every plan, where conflicts make links scarce" {
   var rng = random.new(1), searched_plans = 0, searched_refusals = 0
   for _ in 0..1500 {
     roster = scarce_roster(edit rng, rng.between(3, 6))
-    if plan(roster, max_drafts: 1) is not :gave_up(_) { continue }
+    if plan(roster, max_drafts: 1) is not :gave_up(_, _) { continue }
     has_plan = model_staffings(roster).any(visits => model_is_connected(visits))
     match plan(roster) {
       :planned(found) => {
@@ -76,7 +79,7 @@ test "agrees with trying every plan, where conflicts make links scarce" {
         expect not has_plan
         searched_refusals += 1
       }
-      :gave_up(_) => panic("a roster this small can be searched completely")
+      :gave_up(_, _) => panic("a roster this small can be searched completely")
     }
   }
 
@@ -210,7 +213,7 @@ test "agrees with trying every plan, where the search takes more than ten drafts
   var rng = random.new(6), plans = 0, refusals = 0
   for _ in 0..1200 {
     roster = tangled_roster(edit rng, 6)
-    if plan(roster, max_drafts: 10) is not :gave_up(_) { continue }
+    if plan(roster, max_drafts: 10) is not :gave_up(_, _) { continue }
     match plan(roster) {
       :planned(found) => {
         expect model_is_valid(roster, found.visits)
@@ -220,7 +223,7 @@ test "agrees with trying every plan, where the search takes more than ten drafts
         expect not model_staffings(roster).any(visits => model_is_connected(visits))
         refusals += 1
       }
-      :gave_up(_) => panic("a roster this small can be searched completely")
+      :gave_up(_, _) => panic("a roster this small can be searched completely")
     }
   }
 

@@ -103,7 +103,7 @@ test "stays near the best plan where the search has to branch" {
   var rng = random.new(5), gap = Gap {}
   for _ in 0..1000 {
     roster = tangled_roster(edit rng, 5)
-    if plan(roster, max_drafts: 1) is :gave_up(_) { gap.add(roster) }
+    if plan(roster, max_drafts: 1) is :gave_up(_, _) { gap.add(roster) }
   }
 
   gap.expect_within(Gap { plans: 45, extra_misses: 12, most_extra_misses: 2 })

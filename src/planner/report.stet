@@ -14,8 +14,8 @@ pub fn describe(outcome: Outcome) -> Text uses nothing {
     :planned(plan) => plan_lines(plan)
     :impossible(obstacle) =>
       ["No plan: the request is proven impossible."] + obstacle_lines(obstacle)
-    :gave_up(panels) => [
-      "No plan: the search gave up. One may still exist, and a higher --max-drafts searches longer.",
+    :gave_up(panels, drafts) => [
+      "No plan: the search gave up after {drafts_in_words(drafts)}. One may still exist, and a higher --max-drafts searches longer.",
       unlinked,
       "Every booth can be staffed, but no way to link the judges was found.",
     ] + panel_lines(panels)
@@ -23,6 +23,11 @@ pub fn describe(outcome: Outcome) -> Text uses nothing {
 
   // A line break in a name could otherwise pass for a line of the plan.
   lines.map(line => printf.replace_control_chars(line) + "\n").join("")
+}
+
+// Unlike `with_noun`, this puts no commas in the number, since --max-drafts takes none.
+fn drafts_in_words(drafts: Int) -> Text {
+  if drafts == 1 { "1 draft" } else { "{drafts} drafts" }
 }
 
 fn plan_lines(plan: Plan) -> List<Text> {

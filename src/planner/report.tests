@@ -70,6 +70,10 @@ test "a printed closest attempt reads as its panels, whatever is in their names"
     Panel { judges, booths: awkward_names(edit rng) }
   })
 
-  expect read_panels(describe(:gave_up(panels))) == panels
+  expect read_panels(describe(:gave_up(panels, 1))) == panels
   expect read_panels(describe(:impossible(:always_split(panels)))) == panels
+}
+
+test "the number of drafts is printed as --max-drafts would take it" {
+  expect describe(:gave_up([], 12345)).contains("gave up after 12345 drafts.")
 }
