@@ -39,6 +39,21 @@ def make_wings(wing_count, floater_count):
     }
 
 
+# Each wing has its own subject, 50 booths, and judges who have a conflict with every other wing.
+def make_large_wings(wing_count, wing_judges, limit, floaters, judges_per_booth=3):
+    names = [f"Booth {n}" for n in range(50 * wing_count)]
+    judges = [
+        {"expertise": [f"s{w}"], "limit": limit, "conflicts": names[: 50 * w] + names[50 * w + 50 :]}
+        for w in range(wing_count)
+        for _ in range(wing_judges)
+    ] + [{"expertise": [], "limit": most, "conflicts": []} for most in floaters]
+    return {
+        "judges_per_booth": judges_per_booth,
+        "booths": [{"name": name, "subjects": [f"s{n // 50}"]} for n, name in enumerate(names)],
+        "judges": [{"name": f"Judge {n}", **judge} for n, judge in enumerate(judges)],
+    }
+
+
 def run(fair):
     with open("fair.json", "w") as file:
         json.dump(fair, file)
@@ -108,6 +123,12 @@ expect_plan(make_fair(2000, 1000, judges_per_booth=4, limit=10), most_misses=160
 expect_plan(make_fair(1000, 1001, judges_per_booth=2, limit=2), most_misses=163, most_squared_load=3998)
 # With three times as many judges as can be linked.
 expect_plan(make_fair(500, 1500, judges_per_booth=2, limit=3), most_misses=19, most_squared_load=1998)
+
+# In wings that only the floaters can link.
+expect_plan(make_large_wings(20, wing_judges=30, limit=8, floaters=[8] * 10), most_misses=22, most_squared_load=14966)
+expect_plan(make_large_wings(20, wing_judges=30, limit=8, floaters=[2] * 19), most_misses=38, most_squared_load=14734)
+expect_plan(make_large_wings(40, wing_judges=25, limit=10, floaters=[8] * 10), most_misses=45, most_squared_load=35850)
+expect_plan(make_large_wings(40, wing_judges=25, limit=6, floaters=[2] * 39), most_misses=78, most_squared_load=35298)
 
 # Each run is a new process, with its own addresses and clock, and many of these plans would tie.
 repeated = make_fair(200, 300, judges_per_booth=2, limit=3)
