@@ -1,6 +1,7 @@
 #!/usr/bin/env python3
 # Runs the built program on large fairs, and checks the rules on what it prints.
 import json
+import math
 import os
 import random
 import re
@@ -39,19 +40,44 @@ def make_wings(wing_count, floater_count):
     }
 
 
-# Each wing has its own subject, 50 booths, and judges who have a conflict with every other wing.
-def make_large_wings(wing_count, wing_judges, limit, floaters, judges_per_booth=3):
-    names = [f"Booth {n}" for n in range(50 * wing_count)]
-    judges = [
-        {"expertise": [f"s{w}"], "limit": limit, "conflicts": names[: 50 * w] + names[50 * w + 50 :]}
-        for w in range(wing_count)
-        for _ in range(wing_judges)
-    ] + [{"expertise": [], "limit": most, "conflicts": []} for most in floaters]
+# Each wing has its own subject, and judges who have a conflict with every other wing. It's given as
+# its number of booths, the judges that each needs, its number of judges, and their limit.
+def make_subject_wings(wings, floaters):
+    names = [f"Booth {n}" for n in range(sum(wing[0] for wing in wings))]
+    booths, judges = [], []
+    for w, (booth_count, need, judge_count, limit) in enumerate(wings):
+        start, end = len(booths), len(booths) + booth_count
+        booths += [{"name": name, "subjects": [f"s{w}"], "judges_needed": need} for name in names[start:end]]
+        judges += [{"expertise": [f"s{w}"], "limit": limit, "conflicts": names[:start] + names[end:]}] * judge_count
+    judges += [{"expertise": [], "limit": limit, "conflicts": []} for limit in floaters]
     return {
-        "judges_per_booth": judges_per_booth,
-        "booths": [{"name": name, "subjects": [f"s{n // 50}"]} for n, name in enumerate(names)],
+        "judges_per_booth": 1,
+        "booths": booths,
         "judges": [{"name": f"Judge {n}", **judge} for n, judge in enumerate(judges)],
     }
+
+
+def make_large_wings(wing_count, wing_judges, limit, floaters):
+    return make_subject_wings([(50, 3, wing_judges, limit)] * wing_count, floaters)
+
+
+# Each wing's judges can staff it, and up to `most_spare` of them aren't needed for that. There are
+# just enough floaters to chain the wings.
+def draw_wings(rng, most_booths, most_spare):
+    wings = []
+    for _ in range(rng.randint(30, 40)):
+        booth_count, need, limit = rng.randint(1, most_booths), rng.randint(2, 4), rng.randint(2, 10)
+        fewest = math.ceil(booth_count * need / min(limit, booth_count))
+        wings.append((booth_count, need, fewest + rng.randint(0, most_spare), limit))
+    floaters, unlinked = [], len(wings) - 1
+    while unlinked > 0:
+        links = min(rng.choice([1, 1, 2, 7]), unlinked)
+        floaters.append(links + 1)
+        unlinked -= links
+    fair = make_subject_wings(wings, floaters)
+    rng.shuffle(fair["booths"])
+    rng.shuffle(fair["judges"])
+    return fair
 
 
 def run(fair):
@@ -91,7 +117,7 @@ def count_misses(fair, rounds, output):
 
 
 # The two bounds are what the planner reaches today. Lower them when it improves.
-def expect_plan(fair, most_misses, most_squared_load):
+def expect_plan(fair, most_misses, most_squared_load=math.inf):
     result = run(fair)
     assert result.returncode == 0, result.stdout[:500] + result.stderr
     rounds = read_rounds(result.stdout)
@@ -102,7 +128,8 @@ def expect_plan(fair, most_misses, most_squared_load):
         assert not set(booths) & set(judge["conflicts"]), judge["name"]
         for booth in booths:
             panels[booth].add(judge["name"])
-    assert all(len(panel) == fair["judges_per_booth"] for panel in panels.values())
+    for booth in fair["booths"]:
+        assert len(panels[booth["name"]]) == booth.get("judges_needed", fair["judges_per_booth"]), booth
 
     unreached = {judge for judge, booths in rounds.items() if booths}
     waiting = [unreached.pop()]
@@ -129,6 +156,13 @@ expect_plan(make_large_wings(20, wing_judges=30, limit=8, floaters=[8] * 10), mo
 expect_plan(make_large_wings(20, wing_judges=30, limit=8, floaters=[2] * 19), most_misses=38, most_squared_load=14734)
 expect_plan(make_large_wings(40, wing_judges=25, limit=10, floaters=[8] * 10), most_misses=45, most_squared_load=35850)
 expect_plan(make_large_wings(40, wing_judges=25, limit=6, floaters=[2] * 39), most_misses=78, most_squared_load=35298)
+
+# Whatever the wings are like, there's a plan, and only the floaters' visits are misses.
+rng = random.Random(2)
+for most_booths in [2, 10, 50]:
+    for most_spare in [0, 3, 25]:
+        drawn = draw_wings(rng, most_booths, most_spare)
+        expect_plan(drawn, most_misses=sum(judge["limit"] for judge in drawn["judges"] if not judge["expertise"]))
 
 # Each run is a new process, with its own addresses and clock, and many of these plans would tie.
 repeated = make_fair(200, 300, judges_per_booth=2, limit=3)
