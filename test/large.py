@@ -175,7 +175,7 @@ assert short.returncode == 1 and "only 5000 of the 6000 visits" in short.stdout,
 # With one floater too few, and too many branches to show it, the search has to stop by itself.
 wings = make_wings(12, floater_count=10)
 endless = run(wings)
-assert endless.returncode == 3 and "gave up" in endless.stdout, endless.stdout + endless.stderr
+assert endless.returncode == 3 and "gave up after 11018 drafts." in endless.stdout, endless.stdout + endless.stderr
 booths, judges = re.findall(r"Booth \d+", endless.stdout), re.findall(r"Judge \d+", endless.stdout)
 assert sorted(booths) == sorted(booth["name"] for booth in wings["booths"]), endless.stdout
 assert len(judges) == len(set(judges)) and "had 2 panels" in endless.stdout, endless.stdout

@@ -30,9 +30,12 @@ pub type Outcome =
 
 pub type DraftCount = Int where it >= 1, "must be at least 1"
 
-// Enough drafts for a search of some seconds. Each takes time for every pair of a judge and a
+// A large fair has few quick drafts, but an organizer would rather wait than be sent away.
+pub fn default_max_drafts(roster: Roster) -> DraftCount { quick_drafts(roster) + 100 }
+
+// As many drafts as usually take a second or two. Each takes time for every pair of a judge and a
 // booth, and a little more to set up.
-pub fn default_max_drafts(roster: Roster) -> DraftCount {
+fn quick_drafts(roster: Roster) -> DraftCount {
   1 + 10_000_000 / (roster.judges.size * roster.booths.size + 100)
 }
 
