@@ -64,6 +64,61 @@ pub fn Linker.link(self, edit draft: Draft) -> Groups {
   }
 }
 
+// Puts idle judges to work, where that joins groups that `link` left apart.
+pub fn Linker.recruit(self, edit draft: Draft) -> Groups {
+  claim result.describes(draft)
+  claim if (old draft).staffs(@roster) { draft.staffs(@roster) }
+  claim if (old draft).staffs(@roster) and result.all.size <= 1 {
+    every visits: List<List<Bool>> {
+      if draft.is_shown_by(visits) { is_valid(@roster, visits) }
+    }
+  }
+
+  // Those with the most conflicts go first, to save the others for links that only they can make.
+  idle = List
+    .filled_by(draft.rounds.size, judge => judge)
+    .filter(judge => draft.rounds[judge].is_empty())
+    .sorted_by(judge => (-@conflicts[judge].count(flag => flag), -@roster.judges[judge].limit))
+  var groups = Groups.of(draft)
+  for judge in idle {
+    invariant groups.describes(draft)
+    invariant if (old draft).staffs(@roster) { draft.staffs(@roster) }
+
+    if groups.all.size <= 1 { break }
+    var trial = copy draft
+    joined = @send_around(edit trial, judge)
+    if joined.all.size < groups.all.size {
+      draft = trial
+      groups = joined
+    }
+  }
+
+  proof linked_draft_is_valid(@roster, groups, draft)
+  groups
+}
+
+// Has an idle judge take a booth from each group that they can. Each after the first joins two.
+fn Linker.send_around(self, edit draft: Draft, judge: Int) -> Groups {
+  claim result.describes(draft)
+  claim if (old draft).staffs(@roster) { draft.staffs(@roster) }
+
+  loop {
+    invariant if (old draft).staffs(@roster) { draft.staffs(@roster) }
+
+    groups = Groups.of(draft)
+    var best: Trade? = none
+    for giver in 0..draft.rounds.size {
+      invariant if best is some(trade) { is_allowed(@roster, draft, trade) }
+
+      if groups.of_judge(giver) == groups.of_judge(judge) { continue }
+      @consider_trades(draft, groups, giver, judge, edit best)
+    }
+
+    trade = best else return groups
+    @make_trade(edit draft, trade)
+  }
+}
+
 fn Linker.make_trade(self, edit draft: Draft, trade: Trade) {
   proved require is_allowed(@roster, draft, trade)
   claim if (old draft).staffs(@roster) { draft.staffs(@roster) }

@@ -2,8 +2,8 @@ import random
 import ./choices { first_choices }
 import ./roster { Booth, Judge }
 import ./samples {
-  draft_of, model_badness, model_is_connected, model_is_staffed, random_roster, roster_of,
-  tight_roster, varied_roster, visits_of,
+  Wing, chained_roster, draft_of, model_badness, model_is_connected, model_is_staffed,
+  random_roster, roster_of, tight_roster, varied_roster, visits_of,
 }
 import ./staffing { staff }
 
@@ -128,4 +128,33 @@ test "each trade is the best of all that would join its group to another" {
   }
 
   expect gifts >= 20 and swaps >= 20 and stuck >= 20
+}
+
+test "an idle judge is only recruited to join groups" {
+  // The idle j4 may only visit the first booth, and j5 may visit both.
+  roster = roster_of([2, 2], [2; 6], [(0, 1), (1, 1), (2, 0), (3, 0), (4, 1)])
+  matches = roster.subject_matches()
+  var draft = draft_of(visits_of(["x.", "x.", ".x", ".x", "..", ".."]))
+  expect Linker.new(roster, matches).recruit(edit draft).all.size == 1
+  expect draft.visits() == visits_of(["..", "x.", "..", ".x", "..", "xx"])
+}
+
+test "recruits link any wings that their own judges can staff" (seed: u64) {
+  var rng = random.new(seed)
+  wings = List.filled_by(rng.between(2, 8), _ => {
+    booths = rng.between(1, 6)
+    need = rng.between(2, 4)
+    limit = rng.between(2, 6)
+    fewest = (booths * need).ceil_div(min(limit, booths))
+    Wing { booths, need, judges: fewest + [0, 1, 3, 15][rng.below(4)], limit }
+  })
+
+  roster = chained_roster(edit rng, wings)
+  matches = roster.subject_matches()
+  :staffed(first) = staff(roster, matches, first_choices(roster)) else panic("there's a plan")
+  var draft = copy first
+  linker = Linker.new(roster, matches)
+  _ = linker.link(edit draft)
+  _ = linker.recruit(edit draft)
+  expect model_is_staffed(roster, draft.visits()) and model_is_connected(draft.visits())
 }

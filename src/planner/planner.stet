@@ -64,7 +64,7 @@ pub fn plan(roster: Roster, max_drafts: DraftCount? = none) -> Outcome uses noth
   matches = roster.subject_matches()
   linker = Linker.new(roster, matches)
   var untried: List<List<List<Choice>>> = [first_choices(roster)]
-  var closest: Groups? = none, drafts_made = 0
+  var first_draft: Draft? = none, closest: Groups? = none, drafts_made = 0
   while untried.pop() is some(choices) {
     invariant every branch in untried { covers(roster, branch) and is_safe(roster, branch) }
     invariant every visits: List<List<Bool>> {
@@ -77,12 +77,21 @@ pub fn plan(roster: Roster, max_drafts: DraftCount? = none) -> Outcome uses noth
     invariant drafts_made == attempt.calls.size and drafts_made <= allowed
 
     if drafts_made == allowed { return :gave_up(panels_of(roster, closest), drafts_made) }
+
+    // Branching spends a draft on each visit of an idle judge, but staffs the booths afresh around
+    // it, so it goes first. If it's slow to find a plan, idle judges are recruited all at once.
+    if drafts_made == quick_drafts(roster) and first_draft is some(first) {
+      var draft = copy first
+      if linker.recruit(edit draft).all.size <= 1 { return :planned(checked(roster, draft)) }
+    }
+
     drafts_made += 1
     match attempt(roster, linker, choices) {
       :linked(draft) => return :planned(checked(roster, draft))
       // An obstacle to the first draft is in the request itself. A later one only ends a branch.
       :blocked(obstacle) => if closest is none { return :impossible(obstacle) }
-      :split(groups, crossing) => {
+      :split(traded, groups, crossing) => {
+        if first_draft is none { first_draft = traded }
         if closest is not some(best) or groups.all.size < best.all.size { closest = groups }
         untried.push(with_banned(roster, choices, crossing))
         untried.push(with_required(roster, choices, crossing))
@@ -98,12 +107,17 @@ pub proof fn same_request_same_outcome(one: Roster, other: Roster, max_drafts: D
   claim plan(one, max_drafts) == plan(other, max_drafts)
 }
 
-type Attempt = linked(Draft) | blocked(Obstacle) | split(Groups, crossing: Visit)
+type Attempt =
+  | linked(Draft)
+  | blocked(Obstacle)
+  // The groups may be a smaller team's. The draft never is, since a team can use up the judges who
+  // alone could link it.
+  | split(traded: Draft, Groups, crossing: Visit)
 
 fn attempt(roster: Roster, linker: Linker, choices: [List<Choice>]) -> Attempt {
   proved require fits(roster, linker.matches)
   proved require covers(roster, choices) and is_safe(roster, choices)
-  claim if result is :split(_, visit) { is_marked(choices, visit.judge, visit.booth, :open) }
+  claim if result is :split(_, _, visit) { is_marked(choices, visit.judge, visit.booth, :open) }
   claim if result is :blocked(_) { is_hopeless(roster, choices) }
   claim if result is :blocked(obstacle) and is_as_requested(roster, choices) {
     is_true_of(roster, obstacle)
@@ -125,6 +139,7 @@ fn attempt(roster: Roster, linker: Linker, choices: [List<Choice>]) -> Attempt {
   linkable = linkable_judges(roster)
   is_crowded = draft.rounds.count(round => not round.is_empty()) > linkable
   var groups = linker.link(edit draft)
+  traded = copy draft
 
   // With too many judges at work, trades either fail or stand down whoever happens to have one
   // booth. A team that's small enough from the start often does better.
@@ -144,7 +159,7 @@ fn attempt(roster: Roster, linker: Linker, choices: [List<Choice>]) -> Attempt {
   }
 
   if groups.all.size <= 1 { return :linked(draft) }
-  :split(groups, crossing_visit(roster, linker.matches, choices, drafted_groups))
+  :split(traded, groups, crossing_visit(roster, linker.matches, choices, drafted_groups))
 }
 
 // Drafts are compared in the order of these fields.

@@ -2,8 +2,9 @@ import random
 import ./obstacles { Overlap, Shortage }
 import ./roster { Booth, Judge }
 import ./samples {
-  model_is_connected, model_is_staffed, model_is_valid, model_staffings, random_roster, roster_of,
-  tangled_roster, three_wings, varied_roster, visits_of, winged_roster, Wing,
+  chained_roster, model_is_connected, model_is_staffed, model_is_valid, model_staffings,
+  random_roster, roster_of, tangled_roster, three_wings, varied_roster, visits_of, winged_roster,
+  Wing,
 }
 
 test "a fair with no booths has an empty plan" {
@@ -119,7 +120,7 @@ fn checked_attempt(roster: Roster, choices: [List<Choice>]) -> Attempt {
     :linked(draft) => expect model_is_valid(roster, draft.visits())
     :blocked(_) => {}
     // Branching on a visit that's already settled would never end.
-    :split(groups, crossing) =>
+    :split(_, groups, crossing) =>
       expect groups.all.size >= 2 and choices[crossing.judge][crossing.booth] == :open
   }
 
@@ -135,7 +136,7 @@ fn Tally.add(edit self, made: Attempt) {
     :blocked(:cut_off(_)) => @cut_off += 1
     :blocked(:too_little_overlap(_)) => @thin += 1
     :blocked(:always_split(_)) => panic("only a whole search can show that")
-    :split(_, _) => @split += 1
+    :split(_, _, _) => @split += 1
   }
 }
 
@@ -148,7 +149,7 @@ fn try_branches(roster: Roster, edit tally: Tally) {
     choices = untried.pop() else return
     made = checked_attempt(roster, choices)
     tally.add(made)
-    if made is :split(_, crossing) {
+    if made is :split(_, _, crossing) {
       untried.push(with_banned(roster, choices, crossing))
       untried.push(with_required(roster, choices, crossing))
     }
@@ -264,16 +265,5 @@ test "wings are linked by as few floaters as can do it" (seed: u64) {
     Wing { booths: rng.between(3, 8), need, judges: need + rng.between(0, 1) }
   })
 
-  var floaters = List<Int>(), unlinked = wings.size - 1
-  while unlinked > 0 {
-    links = min(rng.between(1, 2), unlinked)
-    floaters.push(links + 1)
-    unlinked -= links
-  }
-
-  in_order = winged_roster(wings, floaters)
-  var booths = copy in_order.booths, judges = copy in_order.judges
-  rng.shuffle(edit booths)
-  rng.shuffle(edit judges)
-  expect plan(Roster.new(booths, judges)) is :planned(_)
+  expect plan(chained_roster(edit rng, wings)) is :planned(_)
 }

@@ -239,8 +239,8 @@ pub fn draft_of(visits: [List<Bool>]) -> Draft {
   draft
 }
 
-// Each wing has its own subject and its own judges, who have conflicts with all the other wings and
-// room to spare. The floaters know no subject, and have these limits.
+// Each wing has its own subject and its own judges, who have conflicts with all the other wings,
+// and room to spare unless it gives a limit. The floaters know no subject, and have these limits.
 pub fn winged_roster(wings: [Wing], floaters: [Int]) -> Roster {
   var booths = List<Booth>(), judges = List<Judge>()
   for w, wing in wings {
@@ -253,7 +253,12 @@ pub fn winged_roster(wings: [Wing], floaters: [Int]) -> Roster {
     expertise: List<Text> = ["s{w}"]
     conflicts = booths.filter(booth => booth.subjects != expertise).map(booth => booth.name)
     for _ in 0..wing.judges {
-      judges.push(Judge { name: "j{judges.size}", expertise, limit: wing.booths, conflicts })
+      judges.push(Judge {
+        name: "j{judges.size}",
+        expertise,
+        limit: wing.limit else wing.booths,
+        conflicts,
+      })
     }
   }
 
@@ -261,4 +266,20 @@ pub fn winged_roster(wings: [Wing], floaters: [Int]) -> Roster {
   Roster.new(booths, judges)
 }
 
-pub data Wing { booths: Int, need: Int, judges: Int }
+pub data Wing { booths: Int, need: Int, judges: Int, limit: Int? = none }
+
+// Adds just enough floaters to chain the wings, and shuffles the roster.
+pub fn chained_roster(edit rng: random.Rng, wings: [Wing]) -> Roster {
+  var floaters = List<Int>(), unlinked = wings.size - 1
+  while unlinked > 0 {
+    links = min(rng.between(1, 2), unlinked)
+    floaters.push(links + 1)
+    unlinked -= links
+  }
+
+  in_order = winged_roster(wings, floaters)
+  var booths = copy in_order.booths, judges = copy in_order.judges
+  rng.shuffle(edit booths)
+  rng.shuffle(edit judges)
+  Roster.new(booths, judges)
+}
