@@ -80,11 +80,11 @@ def draw_wings(rng, most_booths, most_spare):
     return fair
 
 
-def run(fair):
+def run(fair, *options):
     with open("fair.json", "w") as file:
         json.dump(fair, file)
     return subprocess.run(
-        [os.environ["PROGRAM"], "fair.json"], capture_output=True, text=True, timeout=120
+        [os.environ["PROGRAM"], "fair.json", *options], capture_output=True, text=True, timeout=120
     )
 
 
@@ -179,3 +179,7 @@ assert endless.returncode == 3 and "gave up after 11018 drafts." in endless.stdo
 booths, judges = re.findall(r"Booth \d+", endless.stdout), re.findall(r"Judge \d+", endless.stdout)
 assert sorted(booths) == sorted(booth["name"] for booth in wings["booths"]), endless.stdout
 assert len(judges) == len(set(judges)) and "had 2 panels" in endless.stdout, endless.stdout
+
+# Here the floaters are recruited before the 18th draft, and come closer than any branch by then.
+near = run(make_large_wings(20, wing_judges=30, limit=8, floaters=[2] * 18), "--max-drafts", "18")
+assert near.returncode == 3 and "after 18 drafts." in near.stdout and "had 2 panels" in near.stdout, near.stdout[:500]

@@ -82,7 +82,9 @@ pub fn plan(roster: Roster, max_drafts: DraftCount? = none) -> Outcome uses noth
     // it, so it goes first. If it's slow to find a plan, idle judges are recruited all at once.
     if drafts_made == quick_drafts(roster) and first_draft is some(first) {
       var draft = copy first
-      if linker.recruit(edit draft).all.size <= 1 { return :planned(checked(roster, draft)) }
+      groups = linker.recruit(edit draft)
+      if groups.all.size <= 1 { return :planned(checked(roster, draft)) }
+      keep_closer(edit closest, groups)
     }
 
     drafts_made += 1
@@ -92,7 +94,7 @@ pub fn plan(roster: Roster, max_drafts: DraftCount? = none) -> Outcome uses noth
       :blocked(obstacle) => if closest is none { return :impossible(obstacle) }
       :split(traded, groups, crossing) => {
         if first_draft is none { first_draft = traded }
-        if closest is not some(best) or groups.all.size < best.all.size { closest = groups }
+        keep_closer(edit closest, groups)
         untried.push(with_banned(roster, choices, crossing))
         untried.push(with_required(roster, choices, crossing))
       }
@@ -105,6 +107,10 @@ pub fn plan(roster: Roster, max_drafts: DraftCount? = none) -> Outcome uses noth
 pub proof fn same_request_same_outcome(one: Roster, other: Roster, max_drafts: DraftCount?) {
   require one == other
   claim plan(one, max_drafts) == plan(other, max_drafts)
+}
+
+fn keep_closer(edit closest: Groups?, groups: Groups) {
+  if closest is not some(best) or groups.all.size < best.all.size { closest = groups }
 }
 
 type Attempt =
