@@ -1,20 +1,7 @@
 # Notes
 
 ## Open questions about the spec
-- **Is the number of judges that a booth needs exact, or a minimum?** It's taken as exact, so that
-  every project is judged as often as was asked. The planner never adds a visit to link judges, and
-  "impossible" means impossible without extra visits. So if every booth needs one judge, a single
-  judge has to see them all.
-- **May a judge visit a booth outside their expertise?** Yes. The spec lets links override a subject
-  match, so expertise is a preference, and is never the reason that a request is impossible.
-- **Is a good plan enough, or does it have to have the fewest misses?** A good one is taken to be
-  enough, so the preferences below are aims. The planner stops at its first linked plan, whatever
-  `--max-drafts` is, and where conflicts are many an expert may sit idle who could have been used.
-  The alternative is to keep improving the plan, which takes longer.
-- **How long should the search try before it gives up?** The default is a count of drafts, so that
-  the answer doesn't depend on the machine. On a large fair with dense conflicts, it can give up
-  within a second on a plan that a few more drafts would find. The alternative is a higher default,
-  which makes a hopeless request slower to answer.
+None.
 
 ## Rules that must always hold
 1. No judge is sent to a booth that they have a conflict with.
@@ -31,6 +18,12 @@
    it was allowed.
 
 ## Other rules
+- A booth's number of judges is exact. No visit is added to link judges, and "impossible" means
+  impossible without extra visits. So if every booth needs one judge, a single judge has to see them
+  all.
+- Expertise is a preference, and is never the reason that a request is impossible.
+- A good plan is enough, so the preferences below are aims. The planner stops at its first linked
+  plan, whatever `--max-drafts` is, and an expert may sit idle who could have been used.
 - A booth needs at least one judge. A judge's limit may be 0.
 - A judge may be left with no booths, and then needs no link. That's unavoidable when there are more
   judges than the booths can link.

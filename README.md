@@ -100,17 +100,34 @@ A minimum-cost flow drafts the booths' judges (staffing.stet). If the draft fall
 groups, their judges trade booths until they're linked (linking.stet). If it uses more judges than
 the booths can link, the planner does the same with two smaller teams, one picked for expertise and
 one for room (team.stet), and keeps the best of the three. That's nearly always enough. If it isn't,
-the planner branches on a visit between two groups, and drafts again (planner.stet).
+the planner branches on a visit between two groups, and drafts again (planner.stet). If that's slow
+to find a plan, it goes back once to the first draft, and recruits idle judges to take a booth from
+each group that they can. Failing that, it goes on branching.
 
 The problem is NP-hard, so it can give up, even where there's a plan. In trials, that mostly took
 dense conflicts. But where nearly every booth needs just one judge, it happened on fairs of 20
 booths with two conflicts to a judge. Trades and teams are picked greedily, so a plan may lose more
 subject matches than it has to.
 
-By default the search makes about ten million drafts, divided by the booths times the judges. That
-usually takes a second or two, but can take most of a minute where each judge has over 100 booths.
-On a large fair it's few drafts, such as 17 for 1,000 booths and 600 judges, and a linking visit by
-an otherwise idle judge can take one each. So if a large fair is given up on, try `--max-drafts 100`.
+With no option, it plans a fair of up to 40 wings and 2,000 booths, where each wing's judges have a
+conflict with all the other wings, whenever floating judges with no conflicts can chain the wings.
+
+The default for `--max-drafts` is a count, and never a clock:
+
+    101 + 10,000,000 / (booths × judges + 100), rounded down
+
+That's 117 for 1,000 booths and 600 judges. Idle judges are recruited just before the last 100 of
+those drafts, whatever `--max-drafts` is, so a search that stops sooner does without them.
+
+The search stops at its first plan, so only a fair that it gives up on has to pay for every draft:
+
+| A fair that it gives up on | Takes about |
+|-|-|
+| A small one | a few seconds, or most of a minute where each judge has over 100 booths |
+| 2,000 booths in 40 wings, with 1,000 judges | 15 seconds |
+| The same with 2,400 judges, which is more than can be linked at two to a booth | 3 or 4 minutes |
+
+A larger one takes longer still, up to some 100 times as long as it does with `--max-drafts 1`.
 
 ## What's proved, and what isn't
 
@@ -131,12 +148,12 @@ planner always answers.
   roster. The panels of a closest attempt are only tested.
 - The same roster and options give the same outcome.
 - The search never makes more drafts than it's allowed. If it gives up, it has made them all, and the
-  answer holds that number. A draft and its tries with smaller teams count as one.
+  answer holds that number. A draft counts as one with its trades, smaller teams and recruits.
 - In a `Roster`, no two booths or two judges have exactly the same name, and each conflict names a
   booth. Refusing names that differ only in case, spaces or invisible marks is tested.
 - If a draft keeps the conflicts, the limits and each booth's number of judges, it still does after
-  any trades, and if they leave one group, it's a valid plan. That the flow's draft keeps them to
-  begin with is only tested.
+  any trades and recruits, and if they leave one group, it's a valid plan. That the flow's draft keeps
+  them to begin with is only tested.
 - The search only branches on a visit that's still open, and never insists on visits that would
   break a conflict, a limit or a booth's number.
 
@@ -145,7 +162,7 @@ planner always answers.
   group had no way out but wasn't found to be cut off. The tests check thousands of its branches.
 - That it finds a plan where there is one, and reports the first obstacle in the table's order. Both
   are compared with trying every plan on small rosters. It also has to link drawn fairs of up to
-  twelve separate wings, by as few floating judges as can do it.
+  40 separate wings, by as few floating judges as can do it.
 - That the closest attempt's panels are separate, are each linked, and staff every booth.
 - The preferences. On small rosters the flow's draft is compared with the best staffing, each trade
   with the best trade, and the final plan with the best plan. The final plan isn't always the best,
