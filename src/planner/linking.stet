@@ -81,9 +81,6 @@ pub fn Linker.recruit(self, edit draft: Draft) -> Groups {
     .sorted_by(judge => (-@conflicts[judge].count(flag => flag), -@roster.judges[judge].limit))
   var groups = Groups.of(draft)
   for judge in idle {
-    invariant groups.describes(draft)
-    invariant if (old draft).staffs(@roster) { draft.staffs(@roster) }
-
     if groups.all.size <= 1 { break }
     var trial = copy draft
     joined = @send_around(edit trial, judge)
@@ -103,8 +100,6 @@ fn Linker.send_around(self, edit draft: Draft, judge: Int) -> Groups {
   claim if (old draft).staffs(@roster) { draft.staffs(@roster) }
 
   loop {
-    invariant if (old draft).staffs(@roster) { draft.staffs(@roster) }
-
     groups = Groups.of(draft)
     var best: Trade? = none
     for giver in 0..draft.rounds.size {

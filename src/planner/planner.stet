@@ -73,6 +73,7 @@ pub fn plan(roster: Roster, max_drafts: DraftCount? = none) -> Outcome uses noth
       }
     }
 
+    // Until a draft has been split, the only branch is the request itself.
     invariant if closest is none { untried.size == 1 and is_as_requested(roster, untried[0]) }
     invariant drafts_made == attempt.calls.size and drafts_made <= allowed
 

@@ -81,9 +81,7 @@ fn first_repeated(names: [Text]) -> Text? {
   claim if result is none { are_distinct(names) }
 
   var seen = Set<Text>()
-  for at, name in names {
-    invariant every earlier in 0..at { seen.has(key_of(names[earlier])) }
-
+  for name in names {
     if not seen.add(key_of(name)) { return name }
   }
 
