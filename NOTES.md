@@ -1,7 +1,10 @@
 # Notes
 
 ## Open questions about the spec
-None.
+- Is a judge or booth "listed twice" in an earlier plan if the two names aren't exactly the same? The
+  ticket drops a visit to do under an inexact name, but rule 7 says that an invisible mark never makes
+  a repeat acceptable. So names that differ only in invisible marks are refused as a repeat. "ada"
+  beside "Ada" is another judge, whose visits to do are dropped, though a roster would refuse the pair.
 
 ## Rules that must always hold
 1. No judge is sent to a booth that they have a conflict with.
@@ -9,13 +12,16 @@ None.
 3. Every booth gets exactly as many different judges as it needs.
 4. Every working judge can be reached from every other through shared booths, even if that costs a
    better subject match.
-5. A request is only called impossible if no plan could keep rules 1 to 4.
+5. A request is only called impossible if no plan could keep rules 1 to 4 and the visits already
+   done. Visits to do never make it so.
 6. When there's no plan, the answer says what went unmet, and whether that's proven or the search
    gave up.
 7. Adding invisible marks to a name or a subject never makes a repeat acceptable, a blank count, or a
    match change.
 8. The same roster and options always give the same answer, and a search never makes more drafts than
    it was allowed.
+9. Every done visit of an earlier plan is in the new plan, which keeps rules 1 to 4.
+10. An earlier plan that is still a valid plan for the roster comes back unchanged.
 
 ## Other rules
 - A booth's number of judges is exact. No visit is added to link judges, and "impossible" means
@@ -37,9 +43,16 @@ None.
 - One chain of links between two judges is enough. No match is given up to add a second.
 - If a request has several obstacles, only the first is reported, in the order of README.md's table.
 - A shortage names the smallest set of booths that lacks the most visits.
+- An explanation's numbers include the done visits, both in what's needed and in what's allowed. The
+  team in `too_little_overlap` is the judges with the most room, whether or not they have done a visit.
 - The closest attempt is the one with the fewest panels of those that the search made. A way to staff
   the booths that it never tried may have fewer. Its panels are printed with one name to a line.
 - A judge's name heads their booths without any spaces or invisible marks that it begins with. Any
   other control character or direction mark in a name is printed as U+FFFD.
 - Judges and booths are printed in the roster's order, which isn't a timetable. The reason for
   having no plan goes to standard output, as a plan does.
+- In a repair, dropping fewer visits to do comes before misses and load, and is an aim as they are. A
+  judge who has done a visit is working, and has to be linked even if they have left.
+- In the changes, a judge's dropped booths that are no longer in the roster are in the order of that
+  judge's own list. A renamed judge or booth counts as one that left and one that's new.
+- If an earlier plan has several mistakes, only one is reported, and a mistake in the roster comes first.
