@@ -1,15 +1,18 @@
-// judge-planner ROSTER [--max-drafts N]
+// judge-planner ROSTER [--max-drafts N] [--json]
 import cli
 import io
 import system
+import ./plan_file
 import ./planner/planner { DraftCount, Outcome, plan }
 import ./planner/report
+import ./planner/rounds { rounds_of }
 import ./roster_file
 
 // Assigns a fair's judges to its booths, so that all their scores can be compared.
 data Options {
   roster: cli.File,         // a JSON file that lists the booths and judges
   max_drafts: DraftCount?,  // give up after N drafts (the default depends on the fair's size)
+  json: Bool,               // print the plan as JSON
 }
 
 Options is cli.Cli { roster as "ROSTER", max_drafts as "--max-drafts N" }
@@ -32,7 +35,13 @@ fn main() -> u8 {
   contents = io.read(options.roster.path()) catch e { return complain(exit_bad_input, "{e}") }
   roster = roster_file.parse(contents) catch e { return complain(exit_bad_input, "{e}") }
   outcome = plan(roster, options.max_drafts)
-  io.with_stdout(add => add(report.describe(outcome))) catch e {
+  answer = if options.json and outcome is :planned(found) {
+    plan_file.format(rounds_of(found))
+  } else {
+    report.describe(outcome)
+  }
+
+  io.with_stdout(add => add(answer)) catch e {
     return complain(exit_output_lost, "the output is incomplete: {e}")
   }
 

@@ -296,3 +296,24 @@ test "the help promises no length of time" with scenarios {
     expect help.contains("--max-drafts") and not help.contains("seconds")
   })
 }
+
+test "--json prints every judge, under their exact name" with scenarios {
+  roster = roster_json(1, "AB", [(0, ""), (2, "")]).replace("J2", ` \"J\n2`)
+  stdout = [
+    `{"judges": [`,
+    `  {"name":"J1","done":[],"to_do":[]},`,
+    `  {"name":" \"J\n2","done":[],"to_do":["A","B"]}`,
+    "]}\n",
+  ].join("\n")
+  expect_run(roster, CommandResult { stdout }, "--json")
+}
+
+test "with no plan, --json gives the usual text" with scenarios {
+  options = each("", "--max-drafts 1")
+  scenarios.run(main, autostart: false, files: [], () => {
+    write_file("fair.json", three_wings())
+    usual = run_command("fair.json {options}")
+    expect usual.stdout.starts_with("No plan")
+    expect run_command("fair.json --json {options}") == usual
+  })
+}
