@@ -73,8 +73,10 @@ pub fn Roster.new(take booths: List<Booth>, take judges: List<Judge>) -> Roster 
 // Names and subjects are compared by this key, which is empty for a blank. It ignores invisible
 // marks, case, surrounding spaces and how an accent was typed. The marks are dropped first, since
 // one may stand outside the spaces, or between a letter and its accent.
-fn key_of(typed: Str) -> Text {
-  unicode.name_key(unicode.split_where(typed, c => unicode.is_default_ignorable(c)).join(""))
+fn key_of(typed: Str) -> Text { unicode.name_key(without_marks(typed)) }
+
+internal fn without_marks(typed: Str) -> Text {
+  unicode.split_where(typed, c => unicode.is_default_ignorable(c)).join("")
 }
 
 fn first_repeated(names: [Text]) -> Text? {
