@@ -3,8 +3,9 @@
 part proofs/choices
 
 import ./draft { Visit }
+import ./history { History }
 import ./roster { Roster }
-import ./rules { goes, is_valid }
+import ./rules { completes, goes, is_possible, is_valid, is_valid_start }
 
 pub type Choice = open | required | banned
 
@@ -31,15 +32,11 @@ pub spec fn solves(roster: Roster, choices: [List<Choice>], visits: [List<Bool>]
 }
 
 // Whether the choices hold only what the request itself says, and no guess of the search's.
-pub spec fn is_as_requested(roster: Roster, choices: [List<Choice>]) -> Bool {
-  every j, judge in roster.judges {
-    every b, booth in roster.booths {
-      is_marked(
-        choices,
-        j,
-        b,
-        if judge.conflicts.has(booth.name) or judge.limit == 0 { :banned } else { :open },
-      )
+pub spec fn is_as_requested(roster: Roster, done: [List<Bool>], choices: [List<Choice>]) -> Bool {
+  every j in 0..roster.judges.size {
+    every b in 0..roster.booths.size {
+      is_marked(choices, j, b, :required) == goes(done, j, b)
+        and is_marked(choices, j, b, :banned) == not is_possible(roster, done, j, b)
     }
   }
 }
@@ -86,16 +83,30 @@ pub spec fn only_bans(before: [List<Choice>], after: [List<Choice>]) -> Bool {
   }
 }
 
-// Bans the conflicts and the judges who can't work, and leaves everything else open.
-pub fn first_choices(roster: Roster) -> List<List<Choice>> {
-  claim covers(roster, result) and is_as_requested(roster, result) and is_safe(roster, result)
+// Requires the done visits, and bans the conflicts and any more visits for a judge or a booth with
+// no room left. Everything else is open.
+pub fn first_choices(roster: Roster, history: History = History.blank()) -> List<List<Choice>> {
+  proved require is_valid_start(roster, history.done)
+  claim covers(roster, result) and is_safe(roster, result)
+  claim is_as_requested(roster, history.done, result)
   claim every visits: List<List<Bool>> {
-    if is_valid(roster, visits) { solves(roster, result, visits) }
+    if completes(roster, history.done, visits) { solves(roster, result, visits) }
   }
 
-  roster.judges.map(judge => roster.conflicts_of(judge).map(is_conflict => {
-    if is_conflict or judge.limit == 0 { Choice.banned } else { Choice.open }
-  }))
+  judges = List.filled_by(roster.judges.size, j => j)
+  booths = List.filled_by(roster.booths.size, b => b)
+  is_vacant = List.filled_by(
+    booths.size,
+    b => judges.count(j => history.is_done(j, b)) < roster.booths[b].judges_needed,
+  )
+  List.filled_by(judges.size, j => {
+    has_room = booths.count(b => history.is_done(j, b)) < roster.judges[j].limit
+    is_conflict = roster.conflicts_of(roster.judges[j])
+    List.filled_by(booths.size, b => {
+      if history.is_done(j, b) { return Choice.required }
+      if has_room and is_vacant[b] and not is_conflict[b] { Choice.open } else { Choice.banned }
+    })
+  })
 }
 
 pub fn with_banned(roster: Roster, choices: [List<Choice>], visit: Visit) -> List<List<Choice>> {

@@ -47,6 +47,16 @@ internal fn History.new(roster: Roster, earlier: [Round]) -> History fails Earli
   History { done, planned: table_of(roster, earlier, with_to_do: true) }
 }
 
+internal fn History.is_done(self, judge: Int, booth: Int) -> Bool {
+  claim result == goes(@done, judge, booth)
+
+  not @done.is_empty() and @done[judge][booth]
+}
+
+internal fn History.has_worked(self, judge: Int) -> Bool {
+  not @done.is_empty() and @done[judge].has(true)
+}
+
 fn refuse_repeats(earlier: [Round]) fails EarlierPlanError {
   if first_repeat(earlier.map(round => round.judge)) is some(name) { fail :repeated_judge(name) }
   for round in earlier {

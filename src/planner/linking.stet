@@ -4,6 +4,7 @@ part proofs/linking
 
 import ./draft { Draft, Visit }
 import ./groups { Groups, one_group_is_connected }
+import ./history { History }
 import ./roster { Roster }
 import ./rules { is_valid, workload }
 
@@ -11,6 +12,7 @@ import ./rules { is_valid, workload }
 pub type Linker {
   pub readonly roster: read Roster,
   pub readonly matches: [List<Bool>],
+  pub readonly history: History,
   conflicts: List<List<Bool>>,
 }
   claim @conflicts.size == @roster.judges.size and every j, row in @conflicts {
@@ -19,8 +21,17 @@ pub type Linker {
     }
   }
 
-pub fn Linker.new(roster: Roster, matches: [List<Bool>]) -> Linker {
-  Linker { roster, matches, conflicts: roster.judges.map(judge => roster.conflicts_of(judge)) }
+pub fn Linker.new(
+  roster: Roster,
+  matches: [List<Bool>],
+  history: History = History.blank(),
+) -> Linker {
+  Linker {
+    roster,
+    matches,
+    history,
+    conflicts: roster.judges.map(judge => roster.conflicts_of(judge)),
+  }
 }
 
 // A booth that one judge could pass to another, and the number of subject matches that would cost.
@@ -204,7 +215,10 @@ fn Linker.best_offer(
   var best: Offer? = none
   for booth in draft.rounds[giver] {
     visit = Visit { judge: giver, booth }
-    if @conflicts[taker][booth] or not can_spare(visit) { continue }
+    if @conflicts[taker][booth] or not can_spare(visit) or @history.is_done(giver, booth) {
+      continue
+    }
+
     lost_matches = @lost_matches(draft, visit, taker)
     if best is some(earlier) and earlier.lost_matches <= lost_matches { continue }
     best = Offer { booth, lost_matches }

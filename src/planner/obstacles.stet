@@ -1,14 +1,16 @@
 // The reasons that a request can be impossible. Each function that returns one is proved to do so
-// only when no valid plan fits the choices, however its evidence was found.
+// only when no valid plan fits the choices, however its evidence was found. The choices already
+// hold the done visits, so only the claims read `done`.
 pub module
 
 part explanations, proofs/obstacles, proofs/overlap
 
 import graph
 import ./choices { Choice, covers, is_as_requested, is_marked, solves }
-import ./roster { Judge, Roster }
+import ./roster { Roster }
 import ./rules {
-  all_reach, are_linked, goes, is_working, panel_size, reaches, workload, Chain, reaches_with_more,
+  all_reach, are_linked, goes, is_possible, is_working, panel_size, reaches, workload, Chain,
+  reaches_with_more,
 }
 
 pub type Obstacle =
@@ -19,7 +21,7 @@ pub type Obstacle =
   // the panels of the closest attempt.
   | always_split(List<Panel>)
 
-// Together these booths need more visits than the limits and conflicts allow them.
+// Together these booths need more visits than the limits, conflicts and done visits allow them.
 pub data Shortage { booths: List<Text>, needed: i128, available: Int }
 
 // The booths can link only so many judges, and no team of that size can make all the visits.
@@ -33,11 +35,16 @@ internal spec fn is_hopeless(roster: Roster, choices: [List<Choice>]) -> Bool {
 }
 
 // Counts the visits that the flagged booths need and the most that they could get.
-internal fn shortage(roster: Roster, choices: [List<Choice>], is_short: [Bool]) -> Obstacle? {
+internal fn shortage(
+  roster: Roster,
+  choices: [List<Choice>],
+  is_short: [Bool],
+  done: [List<Bool>] = [],
+) -> Obstacle? {
   proved require covers(roster, choices) and is_short.size == roster.booths.size
   claim if result is not none { is_hopeless(roster, choices) }
-  claim if result is some(obstacle) and is_as_requested(roster, choices) {
-    obstacle is :too_few_judges(found) and is_true_shortage(roster, found)
+  claim if result is some(obstacle) and is_as_requested(roster, done, choices) {
+    obstacle is :too_few_judges(found) and is_true_shortage(roster, found, done)
   }
 
   var needed: i128 = 0
@@ -58,7 +65,7 @@ internal fn shortage(roster: Roster, choices: [List<Choice>], is_short: [Bool]) 
   }
 
   booths = roster.booth_names(is_short)
-  proof supply_is_room(roster, choices, is_short, booths)
+  proof supply_is_room(roster, done, choices, is_short, booths)
   :too_few_judges(Shortage { booths, needed, available })
 }
 
@@ -84,11 +91,15 @@ fn visits_available(
 }
 
 // Looks for booths that no judge can tie to the rest.
-internal fn division(roster: Roster, choices: [List<Choice>]) -> Obstacle? {
+internal fn division(
+  roster: Roster,
+  choices: [List<Choice>],
+  done: [List<Bool>] = [],
+) -> Obstacle? {
   proved require covers(roster, choices)
   claim if result is not none { is_hopeless(roster, choices) }
-  claim if result is some(obstacle) and is_as_requested(roster, choices) {
-    obstacle is :cut_off(names) and is_truly_cut_off(roster, names)
+  claim if result is some(obstacle) and is_as_requested(roster, done, choices) {
+    obstacle is :cut_off(names) and is_truly_cut_off(roster, names, done)
   }
 
   is_inside = smallest_island(roster, choices)
@@ -158,11 +169,15 @@ fn capacities(roster: Roster, choices: [List<Choice>], everywhere: [Bool]) -> Li
 }
 
 // Checks whether the judges with the most room, up to as many as can be linked, have enough.
-internal fn thin_overlap(roster: Roster, choices: [List<Choice>]) -> Obstacle? {
+internal fn thin_overlap(
+  roster: Roster,
+  choices: [List<Choice>],
+  done: [List<Bool>] = [],
+) -> Obstacle? {
   proved require covers(roster, choices)
   claim if result is not none { is_hopeless(roster, choices) }
-  claim if result is some(obstacle) and is_as_requested(roster, choices) {
-    obstacle is :too_little_overlap(found) and is_true_overlap(roster, found)
+  claim if result is some(obstacle) and is_as_requested(roster, done, choices) {
+    obstacle is :too_little_overlap(found) and is_true_overlap(roster, found, done)
   }
 
   linkable = linkable_judges(roster)
@@ -189,11 +204,15 @@ internal fn thin_overlap(roster: Roster, choices: [List<Choice>]) -> Obstacle? {
     linked_team_meets_demand(roster, choices, everywhere, visits, least)
   }
 
-  prove if is_as_requested(roster, choices) {
-    is_sum_of_largest(available, linkable, roster.judges.map(judge => room_of(roster, judge)))
+  prove if is_as_requested(roster, done, choices) {
+    is_sum_of_largest(
+      available,
+      linkable,
+      range_list(0, roster.judges.size).map(j => room_of(roster, done, j)),
+    )
   } by {
-    supply_is_whole_room(roster, choices, everywhere)
-    prove room == roster.judges.map(judge => room_of(roster, judge))
+    supply_is_whole_room(roster, done, choices, everywhere)
+    prove room == range_list(0, roster.judges.size).map(j => room_of(roster, done, j))
     prove least == ascending[room.size - linkable]
     prove available == linkable * least + room.sum(capacity => max(capacity - least, 0))
     largest_are_least_plus_excess(room, ascending, linkable, least)

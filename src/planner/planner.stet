@@ -12,12 +12,15 @@ import ./choices {
 }
 import ./draft { Draft, Visit }
 import ./groups { Groups }
+import ./history { EarlierPlanError, History }
 import ./linking { Linker }
 import ./obstacles {
-  Obstacle, Panel, division, is_hopeless, is_true_of, linkable_judges, shortage, thin_overlap,
+  Obstacle, Panel, division, is_hopeless, is_true_given, is_true_of, linkable_judges, shortage,
+  thin_overlap,
 }
 import ./roster { Roster }
-import ./rules { Plan, fits, is_valid }
+import ./rounds { Round }
+import ./rules { Plan, completes, fits, is_valid, is_valid_start, keeps_done }
 import ./staffing { staff }
 import ./team { expert_team, roomy_team }
 
@@ -60,21 +63,51 @@ pub fn plan(roster: Roster, max_drafts: DraftCount? = none) -> Outcome uses noth
     drafts == attempt.calls.size and drafts == (max_drafts else default_max_drafts(roster))
   }
 
-  allowed = max_drafts else default_max_drafts(roster)
+  search(roster, History.blank(), max_drafts else default_max_drafts(roster))
+}
+
+// Plans again, keeping every done visit of the earlier plan.
+pub fn replan(roster: Roster, earlier: [Round], max_drafts: DraftCount? = none) -> Outcome
+    fails EarlierPlanError uses nothing {
+  history = History.new(roster, earlier)
+  unchanged = Plan.new(roster, history.planned) catch _ {
+    return search(roster, history, max_drafts else default_max_drafts(roster))
+  }
+
+  :planned(unchanged)
+}
+
+fn search(roster: Roster, history: History, allowed: DraftCount) -> Outcome {
+  proved require is_valid_start(roster, history.done)
+  claim if result is :planned(found) {
+    found.roster == roster and keeps_done(roster, history.done, found.visits)
+  }
+
+  claim if result is :impossible(_) {
+    every visits: List<List<Bool>> { not completes(roster, history.done, visits) }
+  }
+
+  claim if result is :impossible(obstacle) { is_true_given(roster, obstacle, history.done) }
+  claim attempt.calls.size <= allowed
+  claim if result is :gave_up(_, drafts) { drafts == attempt.calls.size and drafts == allowed }
+
   matches = roster.subject_matches()
-  linker = Linker.new(roster, matches)
-  var untried: List<List<List<Choice>>> = [first_choices(roster)]
+  linker = Linker.new(roster, matches, history)
+  var untried: List<List<List<Choice>>> = [first_choices(roster, history)]
   var first_draft: Draft? = none, closest: Groups? = none, drafts_made = 0
   while untried.pop() is some(choices) {
     invariant every branch in untried { covers(roster, branch) and is_safe(roster, branch) }
     invariant every visits: List<List<Bool>> {
-      if is_valid(roster, visits) {
+      if completes(roster, history.done, visits) {
         any branch in untried { solves(roster, branch, visits) }
       }
     }
 
     // Until a draft has been split, the only branch is the request itself.
-    invariant if closest is none { untried.size == 1 and is_as_requested(roster, untried[0]) }
+    invariant if closest is none {
+      untried.size == 1 and is_as_requested(roster, history.done, untried[0])
+    }
+
     invariant drafts_made == attempt.calls.size and drafts_made <= allowed
 
     if drafts_made == allowed { return :gave_up(panels_of(roster, closest), drafts_made) }
@@ -84,13 +117,13 @@ pub fn plan(roster: Roster, max_drafts: DraftCount? = none) -> Outcome uses noth
     if drafts_made == quick_drafts(roster) and first_draft is some(first) {
       var draft = copy first
       groups = linker.recruit(edit draft)
-      if groups.all.size <= 1 { return :planned(checked(roster, draft)) }
+      if groups.all.size <= 1 { return :planned(checked(roster, history, draft)) }
       keep_closer(edit closest, groups)
     }
 
     drafts_made += 1
     match attempt(roster, linker, choices) {
-      :linked(draft) => return :planned(checked(roster, draft))
+      :linked(draft) => return :planned(checked(roster, history, draft))
       // An obstacle to the first draft is in the request itself. A later one only ends a branch.
       :blocked(obstacle) => if closest is none { return :impossible(obstacle) }
       :split(traded, groups, crossing) => {
@@ -126,18 +159,22 @@ fn attempt(roster: Roster, linker: Linker, choices: [List<Choice>]) -> Attempt {
   proved require covers(roster, choices) and is_safe(roster, choices)
   claim if result is :split(_, _, visit) { is_marked(choices, visit.judge, visit.booth, :open) }
   claim if result is :blocked(_) { is_hopeless(roster, choices) }
-  claim if result is :blocked(obstacle) and is_as_requested(roster, choices) {
-    is_true_of(roster, obstacle)
+  claim if result is :blocked(obstacle) and is_as_requested(roster, linker.history.done, choices) {
+    is_true_given(roster, obstacle, linker.history.done)
   }
 
+  history = linker.history
   var draft = match staff(roster, linker.matches, choices) {
     :staffed(staffed) => staffed
     :short(booths) => {
-      return :blocked(shortage(roster, choices, booths) else panic("a minimum cut is a shortage"))
+      return :blocked(
+        shortage(roster, choices, booths, history.done) else panic("a minimum cut is a shortage")
+      )
     }
   }
 
-  if (division(roster, choices) else thin_overlap(roster, choices)) is some(obstacle) {
+  if (division(roster, choices, history.done) else thin_overlap(roster, choices, history.done))
+      is some(obstacle) {
     return :blocked(obstacle)
   }
 
@@ -151,8 +188,8 @@ fn attempt(roster: Roster, linker: Linker, choices: [List<Choice>]) -> Attempt {
   // With too many judges at work, trades either fail or stand down whoever happens to have one
   // booth. A team that's small enough from the start often does better.
   if is_crowded {
-    experts = expert_team(roster, linker.matches, choices, linkable)
-    roomy = roomy_team(roster, linker.matches, choices, linkable)
+    experts = expert_team(roster, linker.matches, choices, linkable, history)
+    roomy = roomy_team(roster, linker.matches, choices, linkable, history)
     for team in [experts, roomy] {
       proof bans_are_safe(roster, choices, team)
       :staffed(staffed) = staff(roster, linker.matches, team) else continue
@@ -226,8 +263,17 @@ fn crossing_visit(
   ) else panic("a group with no way out is cut off")
 }
 
-fn checked(roster: Roster, draft: Draft) -> Plan {
-  Plan.new(roster, draft.visits()) catch rule { panic("a linked draft broke a rule: {rule}") }
+fn checked(roster: Roster, history: History, draft: Draft) -> Plan {
+  claim result.roster == roster and keeps_done(roster, history.done, result.visits)
+
+  visits = draft.visits()
+  if any j, row in history.done {
+    any b, is_done in row { is_done and not visits[j][b] }
+  } {
+    panic("a linked draft lost a done visit")
+  }
+
+  Plan.new(roster, visits) catch rule { panic("a linked draft broke a rule: {rule}") }
 }
 
 fn panels_of(roster: Roster, closest: Groups?) -> List<Panel> {

@@ -81,6 +81,36 @@ pub spec fn is_valid(roster: Roster, visits: [List<Bool>]) -> Bool {
     and is_connected(visits)
 }
 
+pub spec fn keeps_done(roster: Roster, done: [List<Bool>], visits: [List<Bool>]) -> Bool {
+  every judge in 0..roster.judges.size {
+    every booth in 0..roster.booths.size {
+      if goes(done, judge, booth) { goes(visits, judge, booth) }
+    }
+  }
+}
+
+// Whether the visits are a valid plan that has all the done ones.
+pub spec fn completes(roster: Roster, done: [List<Bool>], visits: [List<Bool>]) -> Bool {
+  is_valid(roster, visits) and keeps_done(roster, done, visits)
+}
+
+// Whether the done visits break no conflict, limit or booth's number.
+pub spec fn is_valid_start(roster: Roster, done: [List<Bool>]) -> Bool {
+  avoids_conflicts(roster, done)
+    and keeps_limits(roster, done)
+    and every b, booth in roster.booths { panel_size(roster, done, b) <= booth.judges_needed }
+}
+
+// Whether a visit is done, or could be made as well as those that are.
+pub spec fn is_possible(roster: Roster, done: [List<Bool>], judge: Int, booth: Int) -> Bool {
+  0 <= judge < roster.judges.size
+    and 0 <= booth < roster.booths.size
+    and (goes(done, judge, booth)
+      or (not roster.judges[judge].conflicts.has(roster.booths[booth].name)
+        and workload(roster, done, judge) < roster.judges[judge].limit
+        and panel_size(roster, done, booth) < roster.booths[booth].judges_needed))
+}
+
 pub type Plan { pub readonly roster: Roster, pub readonly visits: List<List<Bool>> }
   // No plan has a conflict, an overworked judge, a booth with the wrong number of judges, or two
   // working judges who can't be compared.

@@ -2,6 +2,7 @@
 import random
 import ./draft { Draft, Visit }
 import ./roster { Booth, Judge, Roster }
+import ./rounds { Round }
 
 // Booths are named b0, b1 and so on, and judges j0, j1. A conflict is a (judge, booth) pair.
 pub fn roster_of(needs: [Int], limits: [Int], conflicts: [(Int, Int)] = []) -> Roster {
@@ -282,4 +283,37 @@ pub fn chained_roster(edit rng: random.Rng, wings: [Wing]) -> Roster {
   rng.shuffle(edit booths)
   rng.shuffle(edit judges)
   Roster.new(booths, judges)
+}
+
+// Draws an earlier plan. Its done visits break no rule, but those to do may break any.
+pub fn random_rounds(edit rng: random.Rng, roster: Roster) -> List<Round> {
+  done_odds = [3, 8, 30][rng.below(3)]
+  var rounds = List<Round>()
+  for judge in roster.judges {
+    var round = Round { judge: judge.name }
+    for booth in roster.booths {
+      is_allowed = round.done.size < judge.limit
+        and not judge.conflicts.has(booth.name)
+        and rounds.count(other => other.done.has(booth.name)) < booth.judges_needed
+      if is_allowed and rng.below(done_odds) == 0 {
+        round.done.push(booth.name)
+      } else if rng.below(3) == 0 {
+        round.to_do.push(booth.name)
+      }
+    }
+
+    rounds.push(round)
+  }
+
+  rounds
+}
+
+pub fn model_has_done(earlier: [Round], judge: Judge, booth: Booth) -> Bool {
+  earlier.any(round => round.judge == judge.name and round.done.has(booth.name))
+}
+
+pub fn model_keeps_done(roster: Roster, earlier: [Round], visits: [List<Bool>]) -> Bool {
+  every j, judge in roster.judges {
+    every b, booth in roster.booths { visits[j][b] or not model_has_done(earlier, judge, booth) }
+  }
 }

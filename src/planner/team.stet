@@ -1,7 +1,8 @@
 // Picks a small team to staff the whole fair, for when there are more judges than can be linked.
 // There are two ways to pick, and neither is always better. Each returns the choices with all but
-// `size` judges banned.
+// `size` judges banned. Those who have done a visit are picked first, and are never banned.
 import ./choices { Choice, only_bans }
+import ./history { History }
 import ./roster { Roster }
 
 // Each pick is the judge who could fill the most vacancies as an expert, of those who would leave
@@ -11,11 +12,13 @@ pub fn expert_team(
   matches: [List<Bool>],
   choices: [List<Choice>],
   size: Size,
+  history: History = History.blank(),
 ) -> List<List<Choice>> {
   require size <= roster.judges.size
   claim only_bans(choices, result)
 
   allowed = allowed_visits(choices)
+  has_worked = List.filled_by(allowed.size, judge => history.has_worked(judge))
   suited = List.filled_by(
     allowed.size,
     j => List.filled_by(roster.booths.size, b => allowed[j][b] and matches[j][b]),
@@ -36,6 +39,7 @@ pub fn expert_team(
     displaced_room = room[others[last]]
     at = others.find_max_by(
       judge => (
+        has_worked[judge],
         displaced_room - room[judge] <= spare_room,
         min(room[judge], for_experts.reach[judge]),
         min(room[judge], for_anyone.reach[judge]),
@@ -49,7 +53,7 @@ pub fn expert_team(
     links.fill(pick, 1)
   }
 
-  without(choices, others)
+  without(choices, others.filter(judge => not has_worked[judge]))
 }
 
 // Each pick is the judge who could fill the most vacancies that the earlier picks left, and of
@@ -59,22 +63,25 @@ pub fn roomy_team(
   matches: [List<Bool>],
   choices: [List<Choice>],
   size: Size,
+  history: History = History.blank(),
 ) -> List<List<Choice>> {
   claim only_bans(choices, result)
 
   allowed = allowed_visits(choices)
+  has_worked = List.filled_by(allowed.size, judge => history.has_worked(judge))
   room = rooms(roster, allowed)
   var vacancies = Vacancies.new(roster.booths.map(booth => booth.judges_needed), allowed)
   suited = matches.map(row => row.count(is_match => is_match))
   var others: List<Int> = List.filled_by(room.size, judge => judge)
   for _ in 0..size {
-    at = others.find_max_by(judge => (min(room[judge], vacancies.reach[judge]), suited[judge]))
-      else break
+    at = others.find_max_by(
+      judge => (has_worked[judge], min(room[judge], vacancies.reach[judge]), suited[judge])
+    ) else break
     pick = others.remove(at)
     vacancies.fill(pick, room[pick])
   }
 
-  without(choices, others)
+  without(choices, others.filter(judge => not has_worked[judge]))
 }
 
 fn allowed_visits(choices: [List<Choice>]) -> List<List<Bool>> {

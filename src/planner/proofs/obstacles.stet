@@ -31,12 +31,18 @@ spec fn supply(roster: Roster, choices: [List<Choice>], is_chosen: [Bool], judge
   )
 }
 
-// Before the search has made any choices, a judge's supply can be read from the roster.
-proof fn supply_is_room(roster: Roster, choices: [List<Choice>], is_chosen: [Bool], names: [Text]) {
+// Before the search has made any choices, a judge's supply can be read from the request.
+proof fn supply_is_room(
+  roster: Roster,
+  done: [List<Bool>],
+  choices: [List<Choice>],
+  is_chosen: [Bool],
+  names: [Text],
+) {
   require every b, booth in roster.booths { names.has(booth.name) == is_set(is_chosen, b) }
-  claim if is_as_requested(roster, choices) {
-    every j, judge in roster.judges {
-      supply(roster, choices, is_chosen, j) == room_for(roster, judge, names)
+  claim if is_as_requested(roster, done, choices) {
+    every j in 0..roster.judges.size {
+      supply(roster, choices, is_chosen, j) == room_for(roster, done, j, names)
     }
   }
 }

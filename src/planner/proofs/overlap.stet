@@ -234,11 +234,16 @@ proof fn linked_team_meets_demand(
   }
 }
 
-proof fn supply_is_whole_room(roster: Roster, choices: [List<Choice>], everywhere: [Bool]) {
-  require is_as_requested(roster, choices),
+proof fn supply_is_whole_room(
+  roster: Roster,
+  done: [List<Bool>],
+  choices: [List<Choice>],
+  everywhere: [Bool],
+) {
+  require is_as_requested(roster, done, choices),
     every b in 0..roster.booths.size { is_set(everywhere, b) }
-  claim every j, judge in roster.judges {
-    supply(roster, choices, everywhere, j) == room_of(roster, judge)
+  claim every j in 0..roster.judges.size {
+    supply(roster, choices, everywhere, j) == room_of(roster, done, j)
   }
 }
 

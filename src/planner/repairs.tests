@@ -1,0 +1,139 @@
+// Planning again from an earlier plan. The slow models here follow README.md.
+import random
+import ./obstacles { Obstacle, Panel }
+import ./planner { plan, replan }
+import ./roster { Booth, Judge, Roster }
+import ./rounds { Round, rounds_of }
+import ./rules { Plan }
+import ./samples {
+  model_has_done, model_is_connected, model_is_valid, model_keeps_done, model_staffings,
+  random_roster, random_rounds, subsets_of, tangled_roster, varied_roster,
+}
+
+// The most visits that a judge can have at these booths, with the done visits kept.
+fn room_at(earlier: [Round], judge: Judge, booths: [Booth]) -> Int {
+  left =
+    judge.limit - earlier.filter(round => round.judge == judge.name).sum(round => round.done.size)
+  open = booths.count(booth => {
+    not model_has_done(earlier, judge, booth)
+      and not judge.conflicts.has(booth.name)
+      and earlier.count(round => round.done.has(booth.name)) < booth.judges_needed
+  })
+
+  booths.count(booth => model_has_done(earlier, judge, booth)) + min(left, open)
+}
+
+fn shortfall_at(roster: Roster, earlier: [Round], booths: [Booth]) -> Int {
+  booths.sum(booth => Int(booth.judges_needed))
+    - roster.judges.sum(judge => room_at(earlier, judge, booths))
+}
+
+fn expect_done_kept(earlier: [Round], panels: [Panel]) {
+  for round in earlier {
+    for booth in round.done {
+      expect panels.any(panel => panel.judges.has(round.judge) and panel.booths.has(booth))
+    }
+  }
+}
+
+// Returns the obstacle's place in README.md's table.
+fn expect_true(roster: Roster, earlier: [Round], obstacle: Obstacle) -> Int {
+  match obstacle {
+    :too_few_judges(shortage) => {
+      worst = subsets_of(roster.booths)
+          .min_by(booths => (-shortfall_at(roster, earlier, booths), booths.size))
+        else panic("the empty set is a subset")
+      expect shortage.booths == worst.map(booth => booth.name)
+      expect shortage.needed == worst.sum(booth => Int(booth.judges_needed))
+      expect shortage.needed - shortage.available == shortfall_at(roster, earlier, worst)
+      0
+    }
+    :cut_off(names) => {
+      inside = roster.booths.filter(booth => names.has(booth.name))
+      outside = roster.booths.filter(booth => not names.has(booth.name))
+      for judge in roster.judges {
+        expect inside.all(one => outside.all(other => room_at(earlier, judge, [one, other]) < 2))
+      }
+
+      1
+    }
+    :too_little_overlap(overlap) => {
+      rooms = roster.judges.map(judge => room_at(earlier, judge, roster.booths))
+      expect overlap.available == rooms.sorted().last_items(overlap.linkable).sum()
+      2
+    }
+    :always_split(panels) => {
+      expect_done_kept(earlier, panels)
+      3
+    }
+  }
+}
+
+test "agrees with trying every plan that keeps the done visits" {
+  var rng = random.new(1), plans = 0, refusals = [0; 4]
+  for turn in 0..2000 {
+    roster = if turn % 2 == 0 {
+      tangled_roster(edit rng, rng.between(2, 5))
+    } else {
+      random_roster(edit rng, rng.between(1, 4), rng.between(2, 5))
+    }
+
+    earlier = random_rounds(edit rng, roster)
+    match replan(roster, earlier) {
+      :planned(found) => {
+        expect model_is_valid(roster, found.visits)
+        expect model_keeps_done(roster, earlier, found.visits)
+        plans += 1
+      }
+      :impossible(obstacle) => {
+        expect not model_staffings(roster)
+          .any(visits => model_keeps_done(roster, earlier, visits) and model_is_connected(visits))
+        refusals[expect_true(roster, earlier, obstacle)] += 1
+      }
+      :gave_up(_, _) => panic("a roster this small can be searched completely")
+    }
+  }
+
+  expect plans >= 200 and refusals.all(count => count >= 20)
+}
+
+test "neither a trade nor a smaller team loses a done visit, in a plan or a closest attempt" {
+  var rng = random.new(2), plans = 0, given_up = 0
+  for _ in 0..1000 {
+    roster = varied_roster(edit rng, rng.between(0, 12))
+    earlier = random_rounds(edit rng, roster)
+    match replan(roster, earlier, max_drafts: rng.between(1, 8)) {
+      :planned(found) => {
+        expect model_keeps_done(roster, earlier, found.visits)
+        plans += 1
+      }
+      :gave_up(panels, _) => {
+        expect_done_kept(earlier, panels)
+        given_up += 1
+      }
+      :impossible(_) => {}
+    }
+  }
+
+  expect plans >= 50 and given_up >= 50
+}
+
+test "any valid plan comes back unchanged, however poor and however much is done" (seed: u64) {
+  var rng = random.new(seed)
+  roster = random_roster(edit rng, rng.between(0, 4), rng.between(2, 5))
+  valid = model_staffings(roster).filter(visits => model_is_connected(visits))
+  visits = rng.choice(valid) else return
+  var earlier = rounds_of(Plan.new(roster, visits))
+  for edit round in earlier {
+    round.done = round.to_do.split_off(rng.between(0, round.to_do.size))
+  }
+
+  rng.shuffle(edit earlier)
+  expect replan(roster, earlier, max_drafts: 1) is :planned(found) and found.visits == visits
+}
+
+test "an earlier plan with no visits gives the same answer as none" (seed: u64) {
+  var rng = random.new(seed)
+  roster = varied_roster(edit rng, rng.between(0, 10))
+  expect replan(roster, [], max_drafts: 20) == plan(roster, max_drafts: 20)
+}
