@@ -53,6 +53,16 @@ internal fn History.is_done(self, judge: Int, booth: Int) -> Bool {
   not @done.is_empty() and @done[judge][booth]
 }
 
+// Whether a visit would be an addition to the earlier plan. Every draft has as many visits as any
+// other, so the one that adds the fewest also drops the fewest.
+internal fn History.is_added(self, judge: Int, booth: Int) -> Bool {
+  not @planned.is_empty() and not @planned[judge][booth]
+}
+
+internal fn History.planned_load(self, judge: Int) -> Int {
+  if @planned.is_empty() { 0 } else { @planned[judge].count(is_planned => is_planned) }
+}
+
 internal fn History.has_worked(self, judge: Int) -> Bool {
   not @done.is_empty() and @done[judge].has(true)
 }

@@ -1,5 +1,6 @@
-// Joins a draft's groups by moving booths between their judges, giving up as few subject matches as
-// it can find a way to. It's greedy, so it may stop short where a plan exists.
+// Joins a draft's groups by moving booths between their judges, giving up as few earlier visits and
+// then subject matches as it can find a way to. It's greedy, so it may stop short where a plan
+// exists.
 part proofs/linking
 
 import ./draft { Draft, Visit }
@@ -34,14 +35,15 @@ pub fn Linker.new(
   }
 }
 
-// A booth that one judge could pass to another, and the number of subject matches that would cost.
-type Offer { booth: Int, lost_matches: Int }
+// A booth that one judge could pass to another, and the earlier visits and subject matches that
+// would cost.
+type Offer { booth: Int, lost_visits: Int, lost_matches: Int }
 
 // The giver passes a booth to the taker, who's in another group, and may get one in return.
 type Trade { giver: Int, taker: Int, given: Int, returned: Int?, cost: Cost }
 
 // Costs are compared in the order of these fields.
-type Cost { lost_matches: Int, unevenness: Int }
+type Cost { lost_visits: Int, lost_matches: Int, unevenness: Int }
 
 Cost is Ordered
 
@@ -177,6 +179,7 @@ fn Linker.consider_trades(
   taker_load = draft.rounds[taker].size
   if taker_load < @roster.judges[taker].limit {
     cost = Cost {
+      lost_visits: given.lost_visits,
       lost_matches: given.lost_matches,
       unevenness: taker_load + 1 - draft.rounds[giver].size,
     }
@@ -185,7 +188,12 @@ fn Linker.consider_trades(
   }
 
   if not is_leaving and @best_offer(draft, taker, giver, _ => true) is some(returned) {
-    cost = Cost { lost_matches: given.lost_matches + returned.lost_matches, unevenness: 0 }
+    cost = Cost {
+      lost_visits: given.lost_visits + returned.lost_visits,
+      lost_matches: given.lost_matches + returned.lost_matches,
+      unevenness: 0,
+    }
+
     keep_cheaper(edit best, Trade {
       giver,
       taker,
@@ -220,8 +228,13 @@ fn Linker.best_offer(
     }
 
     lost_matches = @lost_matches(draft, visit, taker)
-    if best is some(earlier) and earlier.lost_matches <= lost_matches { continue }
-    best = Offer { booth, lost_matches }
+    lost_visits = Int(@history.is_added(taker, booth)) - Int(@history.is_added(giver, booth))
+    if best is some(earlier)
+        and (earlier.lost_visits, earlier.lost_matches) <= (lost_visits, lost_matches) {
+      continue
+    }
+
+    best = Offer { booth, lost_visits, lost_matches }
   }
 
   best

@@ -66,7 +66,8 @@ pub fn plan(roster: Roster, max_drafts: DraftCount? = none) -> Outcome uses noth
   search(roster, History.blank(), max_drafts else default_max_drafts(roster))
 }
 
-// Plans again, keeping every done visit of the earlier plan.
+// Plans again, keeping every done visit of the earlier plan, and as many of those to do as it can
+// find a way to.
 pub fn replan(roster: Roster, earlier: [Round], max_drafts: DraftCount? = none) -> Outcome
     fails EarlierPlanError uses nothing {
   history = History.new(roster, earlier)
@@ -164,7 +165,7 @@ fn attempt(roster: Roster, linker: Linker, choices: [List<Choice>]) -> Attempt {
   }
 
   history = linker.history
-  var draft = match staff(roster, linker.matches, choices) {
+  var draft = match staff(roster, linker.matches, choices, history) {
     :staffed(staffed) => staffed
     :short(booths) => {
       return :blocked(
@@ -192,10 +193,10 @@ fn attempt(roster: Roster, linker: Linker, choices: [List<Choice>]) -> Attempt {
     roomy = roomy_team(roster, linker.matches, choices, linkable, history)
     for team in [experts, roomy] {
       proof bans_are_safe(roster, choices, team)
-      :staffed(staffed) = staff(roster, linker.matches, team) else continue
+      :staffed(staffed) = staff(roster, linker.matches, team, history) else continue
       var smaller = copy staffed
       team_groups = linker.link(edit smaller)
-      if flaws_of(linker.matches, smaller, team_groups) < flaws_of(linker.matches, draft, groups) {
+      if flaws_of(linker, smaller, team_groups) < flaws_of(linker, draft, groups) {
         draft = smaller
         groups = team_groups
       }
@@ -207,19 +208,20 @@ fn attempt(roster: Roster, linker: Linker, choices: [List<Choice>]) -> Attempt {
 }
 
 // Drafts are compared in the order of these fields.
-type Flaws { groups: Int, misses: Int, squared_load: Int }
+type Flaws { groups: Int, added: Int, misses: Int, squared_load: Int }
 
 Flaws is Ordered
 
-fn flaws_of(matches: [List<Bool>], draft: Draft, groups: Groups) -> Flaws {
-  var misses = 0
+fn flaws_of(linker: Linker, draft: Draft, groups: Groups) -> Flaws {
+  var added = 0, misses = 0
   for booth, panel in draft.panels {
-    experts = panel.count(judge => matches[judge][booth])
+    added += panel.count(judge => linker.history.is_added(judge, booth))
+    experts = panel.count(judge => linker.matches[judge][booth])
     misses += panel.size - experts + Int(experts == 0)
   }
 
   squared_load = draft.rounds.sum(round => round.size.pow(2))
-  Flaws { groups: groups.all.size, misses, squared_load }
+  Flaws { groups: groups.all.size, added, misses, squared_load }
 }
 
 // Picks an open visit that would lead out of the group with the fewest of them, since a dead end

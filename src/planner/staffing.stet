@@ -6,6 +6,7 @@ import graph
 import random
 import ./choices { Choice, covers, is_within_rules }
 import ./draft { Draft, Visit }
+import ./history { History }
 import ./roster { Roster }
 import ./rules { fits }
 
@@ -46,15 +47,22 @@ fn FlowProblem.connect(edit self, from: Int, to: Int, capacity: Int, cost: Int =
   @costs.push(u32(cost))
 }
 
-// A toll costs more than any visit adds to a judge's load, so expertise comes first. The last
-// judge through pays double, because that leaves the booth with no expert at all.
-fn FlowProblem.add_booth(edit self, booth: Int, vacancies: Int) {
+// A toll costs more than any visit adds to a judge's load, so expertise comes first.
+fn FlowProblem.toll(self) -> Int { @booth_count + 1 }
+
+// Keeping the earlier plan comes before both. A chain of handovers passes each judge and booth at
+// most once, so it can never save as much as one added visit costs.
+fn FlowProblem.addition_cost(self) -> Int { (2 * min(@booth_count, @judge_count) + 1) * @toll() }
+
+// The last judge through pays double, because that leaves the booth with no expert, unless one has
+// been.
+fn FlowProblem.add_booth(edit self, booth: Int, vacancies: Int, has_had_expert: Bool) {
   if vacancies == 0 { return }
-  toll = @booth_count + 1
+  toll = @toll()
   @demand += vacancies
   @connect(source, @booth_node(booth), vacancies)
   @connect(@booth_node(booth), @toll_node(booth), vacancies - 1, toll)
-  @connect(@booth_node(booth), @toll_node(booth), 1, 2 * toll)
+  @connect(@booth_node(booth), @toll_node(booth), 1, if has_had_expert { toll } else { 2 * toll })
 }
 
 // Each visit costs a judge more than the one before it, which spreads the load.
@@ -63,9 +71,15 @@ fn FlowProblem.add_judge(edit self, judge: Int, load: Int, most: Int) {
 }
 
 // Adds to the required visits until every booth has its judges. Of the ways to do that, it picks
-// one with the best subject matches, and of those, one with the most even load. The tolls take no
-// account of required visits, so with one of those a booth's last expert may be overvalued.
-pub fn staff(roster: Roster, matches: [List<Bool>], choices: [List<Choice>]) -> Staffing {
+// one that drops the fewest earlier visits, then one with the best subject matches, and then one
+// with the most even load. The tolls take no account of required visits that aren't done, so with
+// one of those a booth's last expert may be overvalued.
+pub fn staff(
+  roster: Roster,
+  matches: [List<Bool>],
+  choices: [List<Choice>],
+  history: History = History.blank(),
+) -> Staffing {
   proved require fits(roster, matches)
     and covers(roster, choices)
     and is_within_rules(roster, choices)
@@ -93,14 +107,20 @@ pub fn staff(roster: Roster, matches: [List<Bool>], choices: [List<Choice>]) -> 
       }
 
       match choices[judge][booth] {
-        :open => problem.connect(from, judge_node(judge), 1)
+        :open => {
+          cost = if history.is_added(judge, booth) { problem.addition_cost() } else { 0 }
+          problem.connect(from, judge_node(judge), 1, cost)
+        }
         :required => draft.add(Visit { judge, booth })
         :banned => {}
       }
     }
 
     // A capacity has to fit in a u32, and one judge too many is as hopeless as any larger number.
-    problem.add_booth(booth, min(details.judges_needed, judge_count + 1) - draft.panels[booth].size)
+    vacancies = min(details.judges_needed, judge_count + 1) - draft.panels[booth].size
+    has_had_expert =
+      draft.panels[booth].any(judge => matches[judge][booth] and history.is_done(judge, booth))
+    problem.add_booth(booth, vacancies, has_had_expert)
   }
 
   for judge, details in roster.judges {

@@ -1,6 +1,7 @@
 // Picks a small team to staff the whole fair, for when there are more judges than can be linked.
 // There are two ways to pick, and neither is always better. Each returns the choices with all but
 // `size` judges banned. Those who have done a visit are picked first, and are never banned.
+// Those with the most visits in an earlier plan go before the rest.
 import ./choices { Choice, only_bans }
 import ./history { History }
 import ./roster { Roster }
@@ -19,6 +20,7 @@ pub fn expert_team(
 
   allowed = allowed_visits(choices)
   has_worked = List.filled_by(allowed.size, judge => history.has_worked(judge))
+  planned = List.filled_by(allowed.size, judge => history.planned_load(judge))
   suited = List.filled_by(
     allowed.size,
     j => List.filled_by(roster.booths.size, b => allowed[j][b] and matches[j][b]),
@@ -41,6 +43,7 @@ pub fn expert_team(
       judge => (
         has_worked[judge],
         displaced_room - room[judge] <= spare_room,
+        min(room[judge], planned[judge]),
         min(room[judge], for_experts.reach[judge]),
         min(room[judge], for_anyone.reach[judge]),
         links.reach[judge] > 0,
@@ -69,13 +72,19 @@ pub fn roomy_team(
 
   allowed = allowed_visits(choices)
   has_worked = List.filled_by(allowed.size, judge => history.has_worked(judge))
+  planned = List.filled_by(allowed.size, judge => history.planned_load(judge))
   room = rooms(roster, allowed)
   var vacancies = Vacancies.new(roster.booths.map(booth => booth.judges_needed), allowed)
   suited = matches.map(row => row.count(is_match => is_match))
   var others: List<Int> = List.filled_by(room.size, judge => judge)
   for _ in 0..size {
     at = others.find_max_by(
-      judge => (has_worked[judge], min(room[judge], vacancies.reach[judge]), suited[judge])
+      judge => (
+        has_worked[judge],
+        min(room[judge], planned[judge]),
+        min(room[judge], vacancies.reach[judge]),
+        suited[judge],
+      )
     ) else break
     pick = others.remove(at)
     vacancies.fill(pick, room[pick])
