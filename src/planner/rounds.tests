@@ -12,3 +12,25 @@ test "every judge has a round, and what was done stays done, in the roster's ord
     Round { judge: "j3", to_do: ["b1", "b2"] },
   ]
 }
+
+test "a plan has no changes from itself" {
+  expect changes(chain(), rounds_of(chain(), [Round { judge: "j1", done: ["b2"] }])).is_empty()
+}
+
+test "changes are in the roster's order, and then in the earlier plan's" {
+  earlier = [
+    Round { judge: "Zed", to_do: ["y", "b1", "x", "b0"] },
+    Round { judge: "j2", to_do: ["x", "b2", "y", "b0"] },
+    Round { judge: "Idle" },
+    Round { judge: "J0", to_do: ["b0"] },
+    Round { judge: "j3", to_do: ["b2", "b1"] },
+    Round { judge: "j1", done: ["b1"], to_do: ["B0"] },
+  ]
+  expect changes(chain(), earlier) == [
+    Change { judge: "j0", added: ["b0"] },
+    Change { judge: "j1", dropped: ["B0"], added: ["b0", "b2"] },
+    Change { judge: "j2", dropped: ["b0", "b2", "x", "y"] },
+    Change { judge: "Zed", dropped: ["b0", "b1", "y", "x"] },
+    Change { judge: "J0", dropped: ["b0"] },
+  ]
+}
