@@ -1,5 +1,5 @@
 // These tests run the real main on a simulated machine.
-import server/scenarios { CommandResult, run_command, write_file }
+import server/scenarios { CommandResult, read_file, run_command, write_file }
 
 const example: [u8] = embed "../examples/fair.json"
 
@@ -316,4 +316,224 @@ test "with no plan, --json gives the usual text" with scenarios {
     expect usual.stdout.starts_with("No plan")
     expect run_command("fair.json --json {options}") == usual
   })
+}
+
+// A roster and an earlier plan. Each list holds the items of a JSON list, with ' for a quote.
+data Day {
+  booths: List<Text> = [`{'name': 'Mold'}`, `{'name': 'Kite'}`, `{'name': 'Oven'}`],
+  judges: List<Text> = [judge("Ada", 2), judge("Bo", 2), judge("Cy", 2), judge("Dee", 2)],
+  earlier: List<Text> = [
+    `{'name': 'Ada', 'to_do': ['Mold']}`,
+    `{'name': 'Bo', 'to_do': ['Mold', 'Kite']}`,
+    `{'name': 'Cy', 'to_do': ['Kite', 'Oven']}`,
+    `{'name': 'Dee', 'to_do': ['Oven']}`,
+  ],
+}
+
+fn judge(name: Str, limit: Int, fields: Str = "") -> Text {
+  "\{'name': '{name}', 'limit': {limit}{fields}}"
+}
+
+fn items(list: [Text]) -> Text { list.join(", ").replace("'", "\"") }
+
+fn Day.run(self, options: Str = "") -> CommandResult {
+  var ran = CommandResult {}
+  scenarios.run(main, autostart: false, files: [], () => {
+    earlier = "\{\"judges\": [{items(@earlier)}]}"
+    write_file("fair.json", fair_json(2, items(@booths), items(@judges)))
+    write_file("plan.json", earlier)
+    ran = run_command("fair.json --from plan.json {options}")
+    expect read_file("plan.json") == earlier
+  })
+
+  ran
+}
+
+fn Day.changes(self) -> Text {
+  ran = @run()
+  expect ran.exit_code == 0
+  ran.stdout.cut_text("\n\nChanges from the earlier plan: ").1 else panic("no changes were printed")
+}
+
+fn bo_left_after_mold() -> Day {
+  var day = Day {}
+  day.judges[1] = judge("Bo", 1)
+  day.earlier[1] = `{'name': 'Bo', 'done': ['Mold'], 'to_do': ['Kite']}`
+  day
+}
+
+test "a valid plan comes back as it was, though a new judge is the only expert" with scenarios {
+  var day = Day {}
+  day.booths[0] = `{'name': 'Mold', 'subjects': ['biology']}`
+  day.judges.push(judge("Eli", 2, ", 'expertise': ['biology']"))
+  printed = day.run().stdout
+  expect printed.contains("Eli: 0 booths")
+  expect printed.ends_with("\n\nChanges from the earlier plan: 0 dropped, 0 added\n")
+}
+
+test "what --json prints comes back unchanged, whatever is in the names" with scenarios {
+  odd = each(`\"\\`, `\n\r\u0000\u007F`, `\u200B\uFEFF`, `\u202E\u2028\uD83E\uDDEA `)
+  roster = roster_json(2, "ABC", [(2, ""); 5]).replace("J", "{odd}J").replace("B", "B{odd}")
+  scenarios.run(main, autostart: false, files: [], () => {
+    write_file("fair.json", roster)
+    first = run_command("fair.json --json")
+    write_file("plan.json", first.stdout)
+    expect first.exit_code == 0 and run_command("fair.json --json --from plan.json") == first
+  })
+}
+
+test "a no-show's booths go to the others, and his changes are last if he's out of the roster"
+    with scenarios {
+  var day = Day {}
+  (ada, bo, dee) = ("Ada:\n  + Kite\n", "Bo:\n  - Mold\n  - Kite\n", "Dee:\n  + Mold\n")
+  if each(true, false) {
+    day.judges[1] = judge("Bo", 0)
+    expect day.changes() == "2 dropped, 2 added\n{ada}{bo}{dee}"
+  } else {
+    _ = day.judges.remove(1)
+    expect day.changes() == "2 dropped, 2 added\n{ada}{dee}{bo}"
+  }
+}
+
+test "a done visit stays done, and an expert who would split the panels is passed over"
+    with scenarios {
+  var day = bo_left_after_mold()
+  day.booths[1] = `{'name': 'Kite', 'subjects': ['physics']}`
+  day.judges[3] = judge("Dee", 2, ", 'expertise': ['physics']")
+  text = """
+    Ada: 2 booths (limit 2)
+      Mold
+      Kite (outside their expertise)
+    Bo: 1 booth (limit 1)
+      Mold (done)
+    Cy: 2 booths (limit 2)
+      Kite (outside their expertise)
+      Oven
+    Dee: 1 booth (limit 2)
+      Oven
+
+    Working judges, all linked through shared booths: 4 of 4
+    Visits outside a judge's expertise: 2 of 6
+
+    Changes from the earlier plan: 1 dropped, 1 added
+    Ada:
+      + Kite
+    Bo:
+      - Kite
+
+    """
+  as_json = [
+    `{"judges": [`,
+    `  {"name":"Ada","done":[],"to_do":["Mold","Kite"]},`,
+    `  {"name":"Bo","done":["Mold"],"to_do":[]},`,
+    `  {"name":"Cy","done":[],"to_do":["Kite","Oven"]},`,
+    `  {"name":"Dee","done":[],"to_do":["Oven"]}`,
+    "]}\n",
+  ].join("\n")
+  (options, stdout) = each(("", text), ("--json --max-drafts 1", as_json))
+  expect day.run(options) == CommandResult { stdout }
+}
+
+test "the mark for a done visit comes last" with scenarios {
+  var day = bo_left_after_mold()
+  day.booths[0] = `{'name': 'Mold', 'subjects': ['biology']}`
+  expect day.run().stdout.lines().has("  Mold (outside their expertise) (done)")
+}
+
+test "a judge moves to link one who has left, unless her own visit is done" with scenarios {
+  var day = bo_left_after_mold()
+  day.judges[0] = judge("Ada", 1)
+  if each(true, false) {
+    expect day.changes()
+      == "2 dropped, 2 added\nAda:\n  - Mold\n  + Kite\nBo:\n  - Kite\nDee:\n  + Mold\n"
+  } else {
+    day.earlier[0] = `{'name': 'Ada', 'done': ['Mold']}`
+    expect day.run(each("", "--json")) == CommandResult {
+      exit_code: 1,
+      stdout: """
+        No plan: the request is proven impossible, given the visits already done.
+        Unmet: linking all the judges.
+        Limits, conflicts and the visits already done let nobody visit both the rest of the fair and any of:
+          Mold
+
+        """,
+    }
+  }
+}
+
+test "a done visit can leave a booth short, where a visit to do can't" with scenarios {
+  var day = bo_left_after_mold()
+  day.judges[0] = judge("Ada", 2, ", 'conflicts': ['Kite']")
+  day.judges[3] = judge("Dee", 2, ", 'conflicts': ['Kite']")
+  if each(true, false) {
+    expect day.run() == CommandResult {
+      exit_code: 1,
+      stdout: """
+        No plan: the request is proven impossible, given the visits already done.
+        Unmet: enough judges for each booth.
+        Limits, conflicts and the visits already done allow only 1 of the 2 visits needed at:
+          Kite
+
+        """,
+    }
+  } else {
+    day.earlier = Day {}.earlier
+    expect day.changes() == "1 dropped, 1 added\nBo:\n  - Mold\nDee:\n  + Mold\n"
+  }
+}
+
+test "with no visit done, an impossible request reads as it does without --from" with scenarios {
+  expect Day { judges: [] }.run().stdout.lines().first_items(3) == [
+    "No plan: the request is proven impossible.",
+    "Unmet: enough judges for each booth.",
+    "Limits and conflicts allow only 0 of the 6 visits needed at:",
+  ]
+}
+
+test "a withdrawn booth's visits are dropped, unless one is done" with scenarios {
+  var day = Day {}
+  day.booths[2] = `{'name': 'Volcano'}`
+  day.judges[0] = judge("Ada", 2, ", 'conflicts': ['Volcano']")
+  if each(true, false) {
+    expect day.changes()
+      == "2 dropped, 2 added\nCy:\n  - Oven\n  + Volcano\nDee:\n  - Oven\n  + Volcano\n"
+  } else {
+    day.earlier[2] = `{'name': 'Cy', 'done': ['Oven'], 'to_do': ['Kite']}`
+    expect day.run()
+      == refusal(`the earlier plan: Cy has done "Oven", but no booth has exactly that name`)
+  }
+}
+
+test "a name in the changes can't pass for another line" with scenarios {
+  var day = Day {}
+  day.earlier.push(`{'name': '\u200B  + Eli\nAda', 'to_do': ['Pond\n  + \u202EKite']}`)
+  expect day.changes()
+    == "1 dropped, 0 added\n+ Eli\u{FFFD}Ada:\n  - Pond\u{FFFD}  + \u{FFFD}Kite\n"
+}
+
+test "a mistake in the earlier plan is refused, with who or what is at fault" with scenarios {
+  (earlier, message) = each(
+    (`{'name': 'Ada', 'done': ['Mold']}`, `Ada has done "Mold", but has a conflict with it`),
+    (`{'name': 'Bo', 'done': ['Mold', 'Kite']}`, "Bo has done more booths than their limit"),
+    (`{'name': 'Ada', 'done': ['Mold'], 'to_do': ['Mold']}`, `"Mold" is listed twice under Ada`),
+    (`{'name': 'Ada'}, {'name': 'Ada'}`, `"Ada" is listed twice`),
+    (
+      `{'name': 'ada', 'done': ['Oven']}`,
+      `"ada" has done a visit, but no judge has exactly that name`,
+    ),
+    (
+      `{'name': 'Ada'}, {'todo': [], 'name': 'Bo'}`,
+      `under Bo, "judges[1]": line 1: todo isn't allowed here. Did you mean to_do?`,
+    ),
+  )
+  var day = Day { earlier: [earlier] }
+  day.judges[0] = judge("Ada", 2, ", 'conflicts': ['Mold']")
+  day.judges[1] = judge("Bo", 1)
+  expect day.run() == refusal("the earlier plan: {message}")
+}
+
+test "a booth that too many judges have done is refused" with scenarios {
+  earlier = ["Ada", "Bo", "Dee"].map(name => "\{'name': '{name}', 'done': ['Mold']}")
+  expect Day { earlier }.run()
+    == refusal(`the earlier plan: "Mold" has been done by more judges than it needs`)
 }

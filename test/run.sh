@@ -22,6 +22,7 @@ echo "{$booths, \"judges\": []}" > unstaffed.json
 expect_run 0 'Ada: 1 booth (limit 1)' staffed.json
 expect_run 1 'proven impossible' unstaffed.json
 expect_run 2 'no such file or folder' missing.json
+expect_run 2 'no such file or folder' staffed.json --from missing.json
 expect_run 2 'must be at least 1' staffed.json --max-drafts 0
 expect_run 0 usage --help
 

@@ -1,5 +1,6 @@
 import random
 import unicode
+import ./obstacles { Overlap, Shortage }
 import ./planner { plan }
 import ./roster { Booth, Judge, Roster }
 
@@ -76,4 +77,17 @@ test "a printed closest attempt reads as its panels, whatever is in their names"
 
 test "the number of drafts is printed as --max-drafts would take it" {
   expect describe(:gave_up([], 12345)).contains("gave up after 12345 drafts.")
+}
+
+test "once a visit is done, no explanation blames limits and conflicts alone" {
+  obstacle: Obstacle = each(
+    Obstacle.too_few_judges(Shortage { booths: ["b0"], needed: 2, available: 1 }),
+    :cut_off(["b0"]),
+    :too_little_overlap(Overlap { linkable: 1, needed: 3, available: 2 }),
+    :always_split([]),
+  )
+  begun = describe_repair(:impossible(obstacle), [Round { judge: "j0", done: ["b1"] }])
+  expect begun.count("the visits already done") == 2 and not begun.contains("Limits and conflicts")
+  expect describe_repair(:impossible(obstacle), [Round { judge: "j0", to_do: ["b1"] }])
+    == describe(:impossible(obstacle))
 }
