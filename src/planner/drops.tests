@@ -4,11 +4,11 @@ import random
 import ./choices { first_choices }
 import ./history { History }
 import ./planner { plan, replan }
-import ./roster { Roster }
+import ./roster { Judge, Roster }
 import ./rounds { Round, rounds_of }
 import ./samples {
-  model_badness, model_is_connected, model_keeps_done, model_staffings, random_roster,
-  random_rounds, tangled_roster, Wing, winged_roster,
+  chained_roster, model_badness, model_is_connected, model_keeps_done, model_staffings,
+  random_roster, random_rounds, tangled_roster, Wing, winged_roster,
 }
 import ./staffing { staff }
 
@@ -96,5 +96,23 @@ test "a repair drops nearly as few visits as any could" {
     )
   )
   expect [roomy.0, crowded.0, tangled.0, winged.0] == [136, 51, 104, 291]
-  expect roomy.1 == 0 and crowded.1 <= 1 and tangled.1 == 0 and winged.1 <= 5
+  expect roomy.1 == 0 and crowded.1 <= 1 and tangled.1 == 0 and winged.1 <= 1
+}
+
+test "a stand-in takes over from a floater, and nobody else loses a visit" (seed: u64) {
+  var rng = random.new(seed)
+  wings = List.filled_by(rng.between(2, 8), _ => {
+    need = rng.between(2, 4)
+    Wing { booths: rng.between(3, 6), need, judges: need + rng.between(0, 2) }
+  })
+
+  whole = chained_roster(edit rng, wings)
+  :planned(first) = plan(whole) else panic("there's a plan")
+  earlier = rounds_of(first)
+  floater = whole.judges.find_where(judge => judge.expertise.is_empty()) else panic("there's one")
+  var judges = whole.judges + [Judge { name: "stand-in", limit: whole.judges[floater].limit }]
+  judges[floater].limit = 0
+  roster = Roster.new(whole.booths, judges)
+  expect replan(roster, earlier, max_drafts: 1) is :planned(found)
+    and model_drops(roster, earlier, found.visits) == earlier[floater].to_do.size
 }

@@ -59,6 +59,8 @@ internal fn History.is_added(self, judge: Int, booth: Int) -> Bool {
   not @planned.is_empty() and not @planned[judge][booth]
 }
 
+internal fn History.is_blank(self) -> Bool { not @planned.any(row => row.has(true)) }
+
 internal fn History.planned_load(self, judge: Int) -> Int {
   if @planned.is_empty() { 0 } else { @planned[judge].count(is_planned => is_planned) }
 }

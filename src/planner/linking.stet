@@ -48,7 +48,7 @@ type Cost { lost_visits: Int, lost_matches: Int, unevenness: Int }
 Cost is Ordered
 
 // Makes trades until there's one group, or no trade is left that would join two.
-pub fn Linker.link(self, edit draft: Draft) -> Groups {
+pub fn Linker.link(self, edit draft: Draft, may_drop: Bool = true) -> Groups {
   claim result.describes(draft)
 
   // No trade breaks a rule that the draft kept, and a draft that ends as one group is a plan.
@@ -68,6 +68,7 @@ pub fn Linker.link(self, edit draft: Draft) -> Groups {
       has_grown = groups.all[current].booths.size > group.booths.size
       if has_grown { continue }
       trade = @cheapest_trade(draft, groups, current) else continue
+      if trade.cost.lost_visits > 0 and not may_drop { continue }
       @make_trade(edit draft, trade)
       groups = Groups.of(draft)
     }
@@ -78,7 +79,7 @@ pub fn Linker.link(self, edit draft: Draft) -> Groups {
 }
 
 // Puts idle judges to work, where that joins groups that `link` left apart.
-pub fn Linker.recruit(self, edit draft: Draft) -> Groups {
+pub fn Linker.recruit(self, edit draft: Draft, may_drop: Bool = true) -> Groups {
   claim result.describes(draft)
   claim if (old draft).staffs(@roster) { draft.staffs(@roster) }
   claim if (old draft).staffs(@roster) and result.all.size <= 1 {
@@ -96,7 +97,7 @@ pub fn Linker.recruit(self, edit draft: Draft) -> Groups {
   for judge in idle {
     if groups.all.size <= 1 { break }
     var trial = copy draft
-    joined = @send_around(edit trial, judge)
+    joined = @send_around(edit trial, judge, may_drop)
     if joined.all.size < groups.all.size {
       draft = trial
       groups = joined
@@ -107,8 +108,27 @@ pub fn Linker.recruit(self, edit draft: Draft) -> Groups {
   groups
 }
 
+// Links a draft that comes from an earlier plan. An idle judge can often stand in for one who left,
+// so recruits are tried before any trade that drops a visit, and before branching moves many.
+pub fn Linker.mend(self, edit draft: Draft) -> Groups {
+  claim result.describes(draft)
+  claim if (old draft).staffs(@roster) { draft.staffs(@roster) }
+  claim if (old draft).staffs(@roster) and result.all.size <= 1 {
+    every visits: List<List<Bool>> {
+      if draft.is_shown_by(visits) { is_valid(@roster, visits) }
+    }
+  }
+
+  for may_drop in [false, true] {
+    _ = @link(edit draft, may_drop)
+    _ = @recruit(edit draft, may_drop)
+  }
+
+  @link(edit draft)
+}
+
 // Has an idle judge take a booth from each group that they can. Each after the first joins two.
-fn Linker.send_around(self, edit draft: Draft, judge: Int) -> Groups {
+fn Linker.send_around(self, edit draft: Draft, judge: Int, may_drop: Bool) -> Groups {
   claim result.describes(draft)
   claim if (old draft).staffs(@roster) { draft.staffs(@roster) }
 
@@ -123,6 +143,7 @@ fn Linker.send_around(self, edit draft: Draft, judge: Int) -> Groups {
     }
 
     trade = best else return groups
+    if trade.cost.lost_visits > 0 and not may_drop { return groups }
     @make_trade(edit draft, trade)
   }
 }

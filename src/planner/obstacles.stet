@@ -193,7 +193,7 @@ internal fn thin_overlap(
   for judge, capacity in room {
     invariant available
       == linkable * least
-        + range_list(0, judge).sum(j => excess(roster, choices, everywhere, least, j))
+        + range_list(0, judge).sum(j => excess(roster, choices, everywhere, [], least, j))
 
     if capacity > least { available += capacity - least }
   }
@@ -201,7 +201,7 @@ internal fn thin_overlap(
   needed = linkable - 1 + roster.booths.size
   if needed <= available { return none }
   prove every visits: List<List<Bool>> { not solves(roster, choices, visits) } by {
-    linked_team_meets_demand(roster, choices, everywhere, visits, least)
+    linked_team_meets_demand(roster, choices, everywhere, [], visits, least)
   }
 
   prove if is_as_requested(roster, done, choices) {
@@ -219,4 +219,38 @@ internal fn thin_overlap(
   }
 
   :too_little_overlap(Overlap { linkable, needed, available })
+}
+
+// Whether a team that can be linked has too little room, once the judges with required visits have
+// their places in it. Those who left early take up a place each, however little they did.
+internal fn is_team_overfull(roster: Roster, choices: [List<Choice>]) -> Bool {
+  proved require covers(roster, choices)
+  claim if result { is_hopeless(roster, choices) }
+
+  linkable = linkable_judges(roster)
+  if roster.judges.size <= linkable { return false }
+  must_work = choices.map(row => row.has(:required))
+  everywhere = List.filled(roster.booths.size, true)
+  room = capacities(roster, choices, everywhere)
+
+  // As in `thin_overlap`, any `least` gives an upper bound. With no place left for the others, all
+  // the room there is serves to leave them out, and to rule out a team that's too large.
+  others =
+    List.filled_by(room.size, j => j).filter(j => not must_work[j]).map(j => room[j]).sorted()
+  least = max(others.get(room.size - linkable) else room.sum(), 0)
+  var available = linkable * least
+  for judge, capacity in room {
+    invariant available
+      == linkable * least
+        + range_list(0, judge).sum(j => excess(roster, choices, everywhere, must_work, least, j))
+
+    if capacity > least or must_work[judge] { available += capacity - least }
+  }
+
+  if linkable - 1 + roster.booths.size <= available { return false }
+  prove every visits: List<List<Bool>> { not solves(roster, choices, visits) } by {
+    linked_team_meets_demand(roster, choices, everywhere, must_work, visits, least)
+  }
+
+  true
 }

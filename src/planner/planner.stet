@@ -15,8 +15,8 @@ import ./groups { Groups }
 import ./history { EarlierPlanError, History }
 import ./linking { Linker }
 import ./obstacles {
-  Obstacle, Panel, division, is_hopeless, is_true_given, is_true_of, linkable_judges, shortage,
-  thin_overlap,
+  Obstacle, Panel, division, is_hopeless, is_team_overfull, is_true_given, is_true_of,
+  linkable_judges, shortage, thin_overlap,
 }
 import ./roster { Roster }
 import ./rounds { Round }
@@ -128,8 +128,14 @@ fn search(roster: Roster, history: History, allowed: DraftCount) -> Outcome {
       // An obstacle to the first draft is in the request itself. A later one only ends a branch.
       :blocked(obstacle) => if closest is none { return :impossible(obstacle) }
       :split(traded, groups, crossing) => {
-        if first_draft is none { first_draft = traded }
         keep_closer(edit closest, groups)
+        if first_draft is none {
+          first_draft = traded
+
+          // Branching would take too long to show this of a large fair.
+          if is_team_overfull(roster, choices) { continue }
+        }
+
         untried.push(with_banned(roster, choices, crossing))
         untried.push(with_required(roster, choices, crossing))
       }
@@ -183,7 +189,7 @@ fn attempt(roster: Roster, linker: Linker, choices: [List<Choice>]) -> Attempt {
   drafted_groups = Groups.of(draft)
   linkable = linkable_judges(roster)
   is_crowded = draft.rounds.count(round => not round.is_empty()) > linkable
-  var groups = linker.link(edit draft)
+  var groups = if history.is_blank() { linker.link(edit draft) } else { linker.mend(edit draft) }
   traded = copy draft
 
   // With too many judges at work, trades either fail or stand down whoever happens to have one

@@ -7,7 +7,7 @@ import ./rounds { Round, rounds_of }
 import ./rules { Plan }
 import ./samples {
   model_has_done, model_is_connected, model_is_valid, model_keeps_done, model_staffings,
-  random_roster, random_rounds, subsets_of, tangled_roster, varied_roster,
+  random_roster, random_rounds, roster_of, subsets_of, tangled_roster, varied_roster,
 }
 
 // The most visits that a judge can have at these booths, with the done visits kept.
@@ -136,4 +136,24 @@ test "an earlier plan with no visits gives the same answer as none" (seed: u64) 
   var rng = random.new(seed)
   roster = varied_roster(edit rng, rng.between(0, 10))
   expect replan(roster, [], max_drafts: 20) == plan(roster, max_drafts: 20)
+}
+
+// At two judges to a booth and two booths to a judge, a plan is one chain, which has only two ends.
+test "three judges who left after one booth can't all be in a chain, however many could stand in" {
+  leavers = each(2, 3)
+  roster = roster_of([2; 30], List.filled_by(60, j => if j < leavers { 1 } else { 2 }))
+  earlier = List.filled_by(leavers, j => Round { judge: "j{j}", done: ["b{j}"] })
+  outcome = replan(roster, earlier, max_drafts: 1)
+  expect if leavers == 2 {
+    outcome is :planned(_)
+  } else {
+    outcome is :impossible(:always_split(_))
+  }
+}
+
+test "thirty booths of two can't link more than 31 judges who have begun" {
+  begun = each(31, 32)
+  earlier = List.filled_by(begun, j => Round { judge: "j{j}", done: ["b{j % 30}"] })
+  outcome = replan(roster_of([2; 30], [9; 60]), earlier, max_drafts: 1)
+  expect if begun == 31 { outcome is :planned(_) } else { outcome is :impossible(:always_split(_)) }
 }

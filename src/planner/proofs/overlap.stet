@@ -190,10 +190,12 @@ spec fn excess(
   roster: Roster,
   choices: [List<Choice>],
   everywhere: [Bool],
+  must_work: [Bool],
   least: Int,
   judge: Int,
 ) -> Int {
-  max(supply(roster, choices, everywhere, judge) - least, 0)
+  over = supply(roster, choices, everywhere, judge) - least
+  if is_set(must_work, judge) { over } else { max(over, 0) }
 }
 
 // Each working judge makes at most `least` visits plus their excess, and few of them can work.
@@ -201,14 +203,21 @@ proof fn linked_team_meets_demand(
   roster: Roster,
   choices: [List<Choice>],
   everywhere: [Bool],
+  must_work: [Bool],
   visits: [List<Bool>],
   least: Int,
 ) {
   require least >= 0, every b in 0..roster.booths.size { is_set(everywhere, b) }
+  require every j in 0..roster.judges.size {
+    if is_set(must_work, j) {
+      any b in 0..roster.booths.size { is_marked(choices, j, b, :required) }
+    }
+  }
+
   claim if solves(roster, choices, visits) {
     most_linkable(roster) - 1 + roster.booths.size
-      <= most_linkable(roster) * least
-        + range_list(0, roster.judges.size).sum(j => excess(roster, choices, everywhere, least, j))
+      <= most_linkable(roster) * least + range_list(0, roster.judges.size)
+        .sum(j => excess(roster, choices, everywhere, must_work, least, j))
   }
 
   if solves(roster, choices, visits) {
@@ -220,7 +229,7 @@ proof fn linked_team_meets_demand(
     prove every j in 0..roster.judges.size {
       load_among(roster, visits, everywhere, j)
         <= (if is_working(visits, j) { least } else { 0 })
-          + excess(roster, choices, everywhere, least, j)
+          + excess(roster, choices, everywhere, must_work, least, j)
     } by {
       load_is_within_supply(roster, choices, everywhere, visits, j)
     }
@@ -229,7 +238,7 @@ proof fn linked_team_meets_demand(
       judges,
       j => load_among(roster, visits, everywhere, j),
       j => (if is_working(visits, j) { least } else { 0 })
-        + excess(roster, choices, everywhere, least, j),
+        + excess(roster, choices, everywhere, must_work, least, j),
     )
   }
 }
