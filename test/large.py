@@ -5,6 +5,7 @@ import math
 import os
 import random
 import re
+import resource
 import subprocess
 
 
@@ -116,11 +117,7 @@ def count_misses(fair, rounds, output):
     return len(misses)
 
 
-# The two bounds are what the planner reaches today. Lower them when it improves.
-def expect_plan(fair, most_misses, most_squared_load=math.inf):
-    result = run(fair)
-    assert result.returncode == 0, result.stdout[:500] + result.stderr
-    rounds = read_rounds(result.stdout)
+def expect_valid(fair, rounds):
     panels = {booth["name"]: set() for booth in fair["booths"]}
     for judge in fair["judges"]:
         booths = rounds[judge["name"]]
@@ -139,9 +136,67 @@ def expect_plan(fair, most_misses, most_squared_load=math.inf):
             unreached -= panels[booth]
     assert not unreached, unreached
 
+
+# The two bounds are what the planner reaches today. Lower them when it improves.
+def expect_plan(fair, most_misses, most_squared_load=math.inf):
+    result = run(fair)
+    assert result.returncode == 0, result.stdout[:500] + result.stderr
+    rounds = read_rounds(result.stdout)
+    expect_valid(fair, rounds)
     misses = count_misses(fair, rounds, result.stdout)
     squared_load = sum(len(booths) ** 2 for booths in rounds.values())
     assert misses <= most_misses and squared_load <= most_squared_load, (misses, squared_load)
+
+
+def draw_school_fair(rng):
+    names = [f"Booth {n}" for n in range(120)]
+    subjects = [f"s{n}" for n in range(8)]
+    return {
+        "judges_per_booth": 3,
+        "booths": [{"name": name, "subjects": [rng.choice(subjects)]} for name in names],
+        "judges": [
+            {
+                "name": f"Judge {n}",
+                "expertise": rng.sample(subjects, rng.randint(1, 2)),
+                "limit": rng.randint(6, 12),
+                "conflicts": rng.sample(names, rng.randint(1, 4)),
+            }
+            for n in range(45)
+        ],
+    }
+
+
+# Also returns the processor time that the run took, which other work on the machine hardly changes.
+def timed_run(fair, *options):
+    before = resource.getrusage(resource.RUSAGE_CHILDREN)
+    result = run(fair, *options)
+    after = resource.getrusage(resource.RUSAGE_CHILDREN)
+    return result, after.ru_utime + after.ru_stime - before.ru_utime - before.ru_stime
+
+
+# Plans a fair, and repairs the plan after a no-show. Returns how many visits the other judges had, how
+# many of those were dropped, and the two runs' times, or None if either request is impossible.
+def repair_no_show(rng, fair, may_leave=lambda judge: True):
+    first, first_time = timed_run(fair, "--json")
+    if first.returncode == 1:
+        return None
+    with open("plan.json", "w") as file:
+        file.write(first.stdout)
+    before = {judge["name"]: judge["to_do"] for judge in json.loads(first.stdout)["judges"]}
+    absent = rng.choice([judge for judge in fair["judges"] if before[judge["name"]] and may_leave(judge)])
+    absent["limit"] = 0
+    del before[absent["name"]]
+
+    second, second_time = timed_run(fair, "--json", "--from", "plan.json")
+    if second.returncode == 1:
+        assert second.stdout == run(fair).stdout, second.stdout[:500]
+        return None
+    assert second.returncode == 0, second.stdout[:500] + second.stderr
+    after = {judge["name"]: judge["to_do"] for judge in json.loads(second.stdout)["judges"]}
+    expect_valid(fair, after)
+    assert read_rounds(run(fair, "--from", "plan.json").stdout) == after, "--json changed the plan"
+    dropped = sum(len(set(booths) - set(after[judge])) for judge, booths in before.items())
+    return sum(map(len, before.values())), dropped, first_time, second_time
 
 
 # As large as the biggest international fairs.
@@ -183,3 +238,17 @@ assert len(judges) == len(set(judges)) and "had 2 panels" in endless.stdout, end
 # Here the floaters are recruited before the 18th draft, and come closer than any branch by then.
 near = run(make_large_wings(20, wing_judges=30, limit=8, floaters=[2] * 18), "--max-drafts", "18")
 assert near.returncode == 3 and "after 18 drafts." in near.stdout and "had 2 panels" in near.stdout, near.stdout[:500]
+
+# After a no-show, under 1% of the other judges' visits are dropped.
+rng = random.Random(3)
+repairs = [repair for _ in range(50) if (repair := repair_no_show(rng, draw_school_fair(rng)))]
+visits, dropped, _, _ = map(sum, zip(*repairs))
+assert len(repairs) >= 45 and 100 * dropped < visits, (len(repairs), dropped, visits)
+
+# A large repair takes at most twice as long as the first plan, even if it's a floater who's missing.
+for fair, may_leave in [
+    (make_fair(2000, 1000, judges_per_booth=3, limit=9), lambda judge: True),
+    (make_large_wings(40, wing_judges=25, limit=6, floaters=[2] * 40), lambda judge: not judge["expertise"]),
+]:
+    _, dropped, first_time, second_time = repair_no_show(rng, fair, may_leave)
+    assert dropped == 0 and second_time <= 2 * first_time, (dropped, first_time, second_time)
