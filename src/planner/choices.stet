@@ -5,7 +5,7 @@ part proofs/choices
 import ./draft { Visit }
 import ./history { History }
 import ./roster { Roster }
-import ./rules { completes, goes, is_possible, is_valid, is_valid_start }
+import ./rules { completes, goes, is_possible, is_valid, is_valid_start, panel_size, workload }
 
 pub type Choice = open | required | banned
 
@@ -93,19 +93,32 @@ pub fn first_choices(roster: Roster, history: History = History.blank()) -> List
     if completes(roster, history.done, visits) { solves(roster, result, visits) }
   }
 
-  judges = List.filled_by(roster.judges.size, j => j)
-  booths = List.filled_by(roster.booths.size, b => b)
   is_vacant = List.filled_by(
-    booths.size,
-    b => judges.count(j => history.is_done(j, b)) < roster.booths[b].judges_needed,
+    roster.booths.size,
+    b => history.done_panel(roster, b) < roster.booths[b].judges_needed,
   )
-  List.filled_by(judges.size, j => {
-    has_room = booths.count(b => history.is_done(j, b)) < roster.judges[j].limit
-    is_conflict = roster.conflicts_of(roster.judges[j])
-    List.filled_by(booths.size, b => {
-      if history.is_done(j, b) { return Choice.required }
-      if has_room and is_vacant[b] and not is_conflict[b] { Choice.open } else { Choice.banned }
-    })
+  choices =
+    List.filled_by(roster.judges.size, judge => first_row(roster, history, is_vacant, judge))
+  proof request_is_safe(roster, history.done, choices)
+  proof request_is_solved(roster, history.done, choices)
+  choices
+}
+
+fn first_row(roster: Roster, history: History, is_vacant: [Bool], judge: Int) -> List<Choice> {
+  proved require is_vacant.size == roster.booths.size and every b, booth in roster.booths {
+    is_vacant[b] == (panel_size(roster, history.done, b) < booth.judges_needed)
+  }
+
+  claim result.size == roster.booths.size and every b, choice in result {
+    (choice == :required) == goes(history.done, judge, b)
+      and (choice == :banned) == not is_possible(roster, history.done, judge, b)
+  }
+
+  has_room = history.done_load(roster, judge) < roster.judges[judge].limit
+  is_conflict = roster.conflicts_of(roster.judges[judge])
+  List.filled_by(roster.booths.size, b => {
+    if history.is_done(judge, b) { return Choice.required }
+    if has_room and is_vacant[b] and not is_conflict[b] { Choice.open } else { Choice.banned }
   })
 }
 

@@ -1,5 +1,6 @@
 // A draft gives each booth its judges within the conflicts and limits, but may not link them all.
 import ./roster { Roster }
+import ./rules { goes }
 
 pub data Visit { judge: Int, booth: Int }
 
@@ -26,6 +27,14 @@ pub spec fn Draft.staffs(self, roster: Roster) -> Bool {
       }
     })
     and every b, booth in roster.booths { @judges_at(b) == booth.judges_needed }
+}
+
+pub spec fn Draft.keeps(self, done: [List<Bool>]) -> Bool {
+  every judge in 0..@rounds.size {
+    every booth in 0..@panels.size {
+      if goes(done, judge, booth) { @sends(judge, booth) }
+    }
+  }
 }
 
 pub spec fn Draft.judges_at(self, booth: Int) -> Int {

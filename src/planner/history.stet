@@ -1,9 +1,9 @@
 // Checks an earlier plan against today's roster, and finds its visits there.
 pub module
 
-import ./roster { Roster, without_marks }
+import ./roster { Roster, are_distinct, without_marks }
 import ./rounds { Round }
-import ./rules { goes }
+import ./rules { fits, goes, is_valid_start, keeps_done, panel_size, workload }
 
 pub type EarlierPlanError =
   | repeated_judge(Text)
@@ -30,6 +30,37 @@ pub EarlierPlanError is Shown {
   }
 }
 
+// Whether the earlier plan has this visit as done, or with `with_to_do`, in either list.
+pub spec fn lists(earlier: [Round], judge: Text, booth: Text, with_to_do: Bool) -> Bool {
+  any round in earlier {
+    round.judge == judge and (round.done.has(booth) or (with_to_do and round.to_do.has(booth)))
+  }
+}
+
+pub spec fn listed_visits(roster: Roster, earlier: [Round], with_to_do: Bool) -> [List<Bool>] {
+  roster.judges.map(
+    judge => roster.booths.map(booth => lists(earlier, judge.name, booth.name, with_to_do))
+  )
+}
+
+pub spec fn done_visits(roster: Roster, earlier: [Round]) -> [List<Bool>] {
+  listed_visits(roster, earlier, false)
+}
+
+pub spec fn all_visits(roster: Roster, earlier: [Round]) -> [List<Bool>] {
+  listed_visits(roster, earlier, true)
+}
+
+// Whether every done visit's judge and booth are in the roster, so that `done_visits` misses none.
+pub spec fn knows_done(roster: Roster, earlier: [Round]) -> Bool {
+  every round in earlier {
+    every name in round.done {
+      (any judge in roster.judges { judge.name == round.judge })
+        and any booth in roster.booths { booth.name == name }
+    }
+  }
+}
+
 // Both tables have a row for each judge, with a flag for each booth, or no rows if there was no
 // earlier plan.
 internal type History {
@@ -40,6 +71,19 @@ internal type History {
 internal fn History.blank() -> History { History { done: [], planned: [] } }
 
 internal fn History.new(roster: Roster, earlier: [Round]) -> History fails EarlierPlanError {
+  claim if succeeds {
+    result.done == done_visits(roster, earlier)
+      and result.planned == all_visits(roster, earlier)
+      and knows_done(roster, earlier)
+      and is_valid_start(roster, result.done)
+      and keeps_done(roster, result.done, result.planned)
+  }
+
+  // Only a repeat can get an earlier plan refused whose done visits are in order.
+  claim if knows_done(roster, earlier) and is_valid_start(roster, done_visits(roster, earlier)) {
+    succeeds or fails :repeated_judge(_) or fails :repeated_booth(_, _)
+  }
+
   refuse_repeats(earlier)
   refuse_unknown_names(roster, earlier)
   done = table_of(roster, earlier, with_to_do: false)
@@ -65,11 +109,24 @@ internal fn History.planned_load(self, judge: Int) -> Int {
   if @planned.is_empty() { 0 } else { @planned[judge].count(is_planned => is_planned) }
 }
 
-internal fn History.has_worked(self, judge: Int) -> Bool {
-  not @done.is_empty() and @done[judge].has(true)
+internal fn History.done_load(self, roster: Roster, judge: Int) -> Int {
+  claim result == workload(roster, @done, judge)
+
+  if @done.is_empty() { return 0 }
+  @done[judge][..roster.booths.size].count(is_done => is_done)
+}
+
+internal fn History.done_panel(self, roster: Roster, booth: Int) -> Int {
+  claim result == panel_size(roster, @done, booth)
+
+  if @done.is_empty() { return 0 }
+  @done[..roster.judges.size].count(row => row[booth])
 }
 
 fn refuse_repeats(earlier: [Round]) fails EarlierPlanError {
+  claim if succeeds { are_distinct(earlier.map(round => round.judge)) }
+  claim succeeds or fails :repeated_judge(_) or fails :repeated_booth(_, _)
+
   if first_repeat(earlier.map(round => round.judge)) is some(name) { fail :repeated_judge(name) }
   for round in earlier {
     if first_repeat(round.done + round.to_do) is some(name) {
@@ -80,6 +137,8 @@ fn refuse_repeats(earlier: [Round]) fails EarlierPlanError {
 
 // Names here are exact, except that an invisible mark never makes a repeat acceptable.
 fn first_repeat(names: [Text]) -> Text? {
+  claim if result is none { are_distinct(names) }
+
   var seen = Set<Text>()
   for name in names {
     if not seen.add(without_marks(name)) { return name }
@@ -89,6 +148,8 @@ fn first_repeat(names: [Text]) -> Text? {
 }
 
 fn refuse_unknown_names(roster: Roster, earlier: [Round]) fails EarlierPlanError {
+  claim succeeds == knows_done(roster, earlier)
+
   judges = Set.of(roster.judges.map(judge => judge.name))
   booths = Set.of(roster.booths.map(booth => booth.name))
   for round in earlier {
@@ -103,6 +164,9 @@ fn refuse_unknown_names(roster: Roster, earlier: [Round]) fails EarlierPlanError
 }
 
 fn refuse_broken_rules(roster: Roster, done: [List<Bool>]) fails EarlierPlanError {
+  proved require fits(roster, done)
+  claim succeeds == is_valid_start(roster, done)
+
   for j, judge in roster.judges {
     for b, booth in roster.booths {
       if done[j][b] and judge.conflicts.has(booth.name) { fail :conflict(judge.name, booth.name) }
@@ -118,13 +182,34 @@ fn refuse_broken_rules(roster: Roster, done: [List<Bool>]) fails EarlierPlanErro
 
 // Leaves out any visit whose judge or booth isn't in the roster.
 fn table_of(roster: Roster, earlier: [Round], with_to_do: Bool) -> List<List<Bool>> {
-  var positions = Map<Text, Int>()
-  for at, round in earlier { positions[round.judge] = at }
+  proved require are_distinct(earlier.map(round => round.judge))
+  claim result == listed_visits(roster, earlier, with_to_do)
 
-  roster.judges.map(judge => {
-    at = positions.get(judge.name) else return List.filled(roster.booths.size, false)
-    round = earlier[at]
+  var positions = Map<Text, Int>()
+  for at, round in earlier {
+    invariant every n in 0..at { positions.get(earlier[n].judge) == n }
+    invariant every name, n in positions { 0 <= n < at and earlier[n].judge == name }
+
+    positions[round.judge] = at
+  }
+
+  var table = List<List<Bool>>()
+  for j, judge in roster.judges {
+    invariant table == listed_visits(roster, earlier, with_to_do)[..j]
+
+    round = if positions.get(judge.name) is some(at) {
+      earlier[at]
+    } else {
+      Round { judge: judge.name }
+    }
+
     names = Set.of(if with_to_do { round.done + round.to_do } else { round.done })
-    roster.booths.map(booth => names.has(booth.name))
-  })
+    prove every booth in roster.booths {
+      names.has(booth.name) == lists(earlier, judge.name, booth.name, with_to_do)
+    }
+
+    table.push(roster.booths.map(booth => names.has(booth.name)))
+  }
+
+  table
 }

@@ -7,7 +7,7 @@ import ./draft { Draft, Visit }
 import ./groups { Groups, one_group_is_connected }
 import ./history { History }
 import ./roster { Roster }
-import ./rules { is_valid, workload }
+import ./rules { goes, is_valid, workload }
 
 // Both tables have a row for each judge, with a flag for each booth.
 pub type Linker {
@@ -53,6 +53,7 @@ pub fn Linker.link(self, edit draft: Draft, may_drop: Bool = true) -> Groups {
 
   // No trade breaks a rule that the draft kept, and a draft that ends as one group is a plan.
   claim if (old draft).staffs(@roster) { draft.staffs(@roster) }
+  claim if (old draft).keeps(@history.done) { draft.keeps(@history.done) }
   claim if (old draft).staffs(@roster) and result.all.size <= 1 {
     every visits: List<List<Bool>> {
       if draft.is_shown_by(visits) { is_valid(@roster, visits) }
@@ -82,6 +83,7 @@ pub fn Linker.link(self, edit draft: Draft, may_drop: Bool = true) -> Groups {
 pub fn Linker.recruit(self, edit draft: Draft, may_drop: Bool = true) -> Groups {
   claim result.describes(draft)
   claim if (old draft).staffs(@roster) { draft.staffs(@roster) }
+  claim if (old draft).keeps(@history.done) { draft.keeps(@history.done) }
   claim if (old draft).staffs(@roster) and result.all.size <= 1 {
     every visits: List<List<Bool>> {
       if draft.is_shown_by(visits) { is_valid(@roster, visits) }
@@ -113,6 +115,7 @@ pub fn Linker.recruit(self, edit draft: Draft, may_drop: Bool = true) -> Groups 
 pub fn Linker.mend(self, edit draft: Draft) -> Groups {
   claim result.describes(draft)
   claim if (old draft).staffs(@roster) { draft.staffs(@roster) }
+  claim if (old draft).keeps(@history.done) { draft.keeps(@history.done) }
   claim if (old draft).staffs(@roster) and result.all.size <= 1 {
     every visits: List<List<Bool>> {
       if draft.is_shown_by(visits) { is_valid(@roster, visits) }
@@ -131,12 +134,13 @@ pub fn Linker.mend(self, edit draft: Draft) -> Groups {
 fn Linker.send_around(self, edit draft: Draft, judge: Int, may_drop: Bool) -> Groups {
   claim result.describes(draft)
   claim if (old draft).staffs(@roster) { draft.staffs(@roster) }
+  claim if (old draft).keeps(@history.done) { draft.keeps(@history.done) }
 
   loop {
     groups = Groups.of(draft)
     var best: Trade? = none
     for giver in 0..draft.rounds.size {
-      invariant if best is some(trade) { is_allowed(@roster, draft, trade) }
+      invariant if best is some(trade) { is_allowed(@roster, @history.done, draft, trade) }
 
       if groups.of_judge(giver) == groups.of_judge(judge) { continue }
       @consider_trades(draft, groups, giver, judge, edit best)
@@ -149,8 +153,9 @@ fn Linker.send_around(self, edit draft: Draft, judge: Int, may_drop: Bool) -> Gr
 }
 
 fn Linker.make_trade(self, edit draft: Draft, trade: Trade) {
-  proved require is_allowed(@roster, draft, trade)
+  proved require is_allowed(@roster, @history.done, draft, trade)
   claim if (old draft).staffs(@roster) { draft.staffs(@roster) }
+  claim if (old draft).keeps(@history.done) { draft.keeps(@history.done) }
 
   draft.hand_over(Visit { judge: trade.giver, booth: trade.given }, trade.taker)
   if trade.returned is some(booth) {
@@ -160,11 +165,11 @@ fn Linker.make_trade(self, edit draft: Draft, trade: Trade) {
 
 fn Linker.cheapest_trade(self, draft: Draft, groups: Groups, group: Int) -> Trade? {
   proved require groups.describes(draft)
-  claim if result is some(trade) { is_allowed(@roster, draft, trade) }
+  claim if result is some(trade) { is_allowed(@roster, @history.done, draft, trade) }
 
   var best: Trade? = none
   for outsider in 0..draft.rounds.size {
-    invariant if best is some(trade) { is_allowed(@roster, draft, trade) }
+    invariant if best is some(trade) { is_allowed(@roster, @history.done, draft, trade) }
 
     other_group = groups.of_judge(outsider) else continue
     if other_group == group { continue }
@@ -191,7 +196,8 @@ fn Linker.consider_trades(
     not (draft.sends(giver, booth) and draft.sends(taker, booth))
   }
 
-  claim best == old best or (best is some(trade) and is_allowed(@roster, draft, trade))
+  claim best == old best
+    or (best is some(trade) and is_allowed(@roster, @history.done, draft, trade))
 
   is_leaving = draft.rounds[giver].size == 1
   given =
@@ -238,7 +244,9 @@ fn Linker.best_offer(
   can_spare: fn(Visit) -> Bool,
 ) -> Offer? {
   claim if result is some(offer) {
-    draft.sends(giver, offer.booth) and may_visit(@roster, taker, offer.booth)
+    draft.sends(giver, offer.booth)
+      and may_visit(@roster, taker, offer.booth)
+      and not goes(@history.done, giver, offer.booth)
   }
 
   var best: Offer? = none

@@ -12,7 +12,7 @@ import ./choices {
 }
 import ./draft { Draft, Visit }
 import ./groups { Groups }
-import ./history { EarlierPlanError, History }
+import ./history { EarlierPlanError, History, all_visits, done_visits, knows_done }
 import ./linking { Linker }
 import ./obstacles {
   Obstacle, Panel, division, is_hopeless, is_team_overfull, is_true_given, is_true_of,
@@ -20,7 +20,7 @@ import ./obstacles {
 }
 import ./roster { Roster }
 import ./rounds { Round }
-import ./rules { Plan, completes, fits, is_valid, is_valid_start, keeps_done }
+import ./rules { Plan, completes, fits, goes, is_valid, is_valid_start, keeps_done }
 import ./staffing { staff }
 import ./team { expert_team, roomy_team }
 
@@ -70,6 +70,32 @@ pub fn plan(roster: Roster, max_drafts: DraftCount? = none) -> Outcome uses noth
 // find a way to.
 pub fn replan(roster: Roster, earlier: [Round], max_drafts: DraftCount? = none) -> Outcome
     fails EarlierPlanError uses nothing {
+  // Every done visit is in the new plan.
+  claim if succeeds and result is :planned(found) {
+    found.roster == roster
+      and knows_done(roster, earlier)
+      and keeps_done(roster, done_visits(roster, earlier), found.visits)
+  }
+
+  // An earlier plan that's still valid comes back unchanged.
+  claim if succeeds and is_valid(roster, all_visits(roster, earlier)) {
+    result is :planned(found) and found.visits == all_visits(roster, earlier)
+  }
+
+  // A request is only called impossible if no plan keeps the rules and the done visits, whatever is
+  // still to do. The explanation is true with those visits kept.
+  claim if succeeds and result is :impossible(obstacle) {
+    is_true_given(roster, obstacle, done_visits(roster, earlier))
+      and every visits: List<List<Bool>> {
+        not completes(roster, done_visits(roster, earlier), visits)
+      }
+  }
+
+  claim attempt.calls.size <= (max_drafts else default_max_drafts(roster))
+  claim if succeeds and result is :gave_up(_, drafts) {
+    drafts == attempt.calls.size and drafts == (max_drafts else default_max_drafts(roster))
+  }
+
   history = History.new(roster, earlier)
   unchanged = Plan.new(roster, history.planned) catch _ {
     return search(roster, history, max_drafts else default_max_drafts(roster))
@@ -275,10 +301,22 @@ fn checked(roster: Roster, history: History, draft: Draft) -> Plan {
   claim result.roster == roster and keeps_done(roster, history.done, result.visits)
 
   visits = draft.visits()
-  if any j, row in history.done {
-    any b, is_done in row { is_done and not visits[j][b] }
-  } {
-    panic("a linked draft lost a done visit")
+  for judge in 0..roster.judges.size {
+    invariant every j in 0..judge {
+      every b in 0..roster.booths.size {
+        if goes(history.done, j, b) { goes(visits, j, b) }
+      }
+    }
+
+    for booth in 0..roster.booths.size {
+      invariant every b in 0..booth {
+        if goes(history.done, judge, b) { goes(visits, judge, b) }
+      }
+
+      if history.is_done(judge, booth) and not visits[judge][booth] {
+        panic("a linked draft lost a done visit")
+      }
+    }
   }
 
   Plan.new(roster, visits) catch rule { panic("a linked draft broke a rule: {rule}") }

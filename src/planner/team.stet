@@ -19,7 +19,7 @@ pub fn expert_team(
   claim only_bans(choices, result)
 
   allowed = allowed_visits(choices)
-  has_worked = List.filled_by(allowed.size, judge => history.has_worked(judge))
+  has_worked = List.filled_by(allowed.size, judge => history.done_load(roster, judge) > 0)
   planned = List.filled_by(allowed.size, judge => history.planned_load(judge))
   suited = List.filled_by(
     allowed.size,
@@ -71,7 +71,7 @@ pub fn roomy_team(
   claim only_bans(choices, result)
 
   allowed = allowed_visits(choices)
-  has_worked = List.filled_by(allowed.size, judge => history.has_worked(judge))
+  has_worked = List.filled_by(allowed.size, judge => history.done_load(roster, judge) > 0)
   planned = List.filled_by(allowed.size, judge => history.planned_load(judge))
   room = rooms(roster, allowed)
   var vacancies = Vacancies.new(roster.booths.map(booth => booth.judges_needed), allowed)

@@ -7,14 +7,24 @@ spec fn may_visit(roster: Roster, judge: Int, booth: Int) -> Bool {
     and not roster.judges[judge].conflicts.has(roster.booths[booth].name)
 }
 
-spec fn can_pass(roster: Roster, draft: Draft, booth: Int, giver: Int, taker: Int) -> Bool {
-  draft.sends(giver, booth) and not draft.sends(taker, booth) and may_visit(roster, taker, booth)
+spec fn can_pass(
+  roster: Roster,
+  done: [List<Bool>],
+  draft: Draft,
+  booth: Int,
+  giver: Int,
+  taker: Int,
+) -> Bool {
+  draft.sends(giver, booth)
+    and not draft.sends(taker, booth)
+    and may_visit(roster, taker, booth)
+    and not goes(done, giver, booth)
 }
 
-spec fn is_allowed(roster: Roster, draft: Draft, trade: Trade) -> Bool {
-  can_pass(roster, draft, trade.given, trade.giver, trade.taker)
+spec fn is_allowed(roster: Roster, done: [List<Bool>], draft: Draft, trade: Trade) -> Bool {
+  can_pass(roster, done, draft, trade.given, trade.giver, trade.taker)
     and if trade.returned is some(booth) {
-      can_pass(roster, draft, booth, trade.taker, trade.giver)
+      can_pass(roster, done, draft, booth, trade.taker, trade.giver)
     } else {
       trade.taker < draft.rounds.size
         and draft.rounds[trade.taker].size < roster.judges[trade.taker].limit
