@@ -45,6 +45,7 @@
 - A shortage names the smallest set of booths that lacks the most visits.
 - An explanation's numbers include the done visits, both in what's needed and in what's allowed. The
   team in `too_little_overlap` is the judges with the most room, whether or not they have done a visit.
+  If it's only too small once those who have are in it, the reason is `always_split`.
 - The closest attempt is the one with the fewest panels of those that the search made. A way to staff
   the booths that it never tried may have fewer. Its panels are printed with one name to a line.
 - A judge's name heads their booths without any spaces or invisible marks that it begins with. Any

@@ -44,13 +44,86 @@ both ways is two judges, and a conflict of one doesn't cover the other.
 |-|-|
 | 0 | A plan was printed. |
 | 1 | The request is proven impossible. The output says what can't be met. |
-| 2 | The roster or the command line has a mistake. |
+| 2 | The roster, the earlier plan or the command line has a mistake. |
 | 3 | The search gave up, and a plan may still exist. It says after how many drafts, and `--max-drafts N` sets that. |
 | 4 | The output couldn't be written. |
 
 A fair of 2,000 booths and 1,000 judges takes about 2 seconds and 200 MB. Both grow with the number
 of booths times the number of judges: 5,000 and 2,500 take about 15 seconds and 1.2 GB. A fair
 with more judges than can be linked takes two or three times as long.
+
+## Planning again on the day
+
+`--json` prints a plan as JSON in place of the text, and `--from PLAN` repairs such a plan. They
+combine with each other and with `--max-drafts`. With no plan, the answer is always text.
+
+Save the plan that you hand out:
+
+    tmp/main examples/fair.json --json > tmp/plan.json
+
+Say that Cy leaves after Kite Lift, and by then Ada has seen Bean Sprouts. Move those visits to `done`,
+as in examples/plan-so-far.json. Either list, or a whole judge, may be left out.
+
+```json
+{"judges": [
+  {"name":"Ada","done":["Bean Sprouts"],"to_do":["Pond Life"]},
+  {"name":"Bo","done":[],"to_do":["Bread Mold","Bean Sprouts","Pond Life"]},
+  {"name":"Cy","done":["Kite Lift"],"to_do":["Bread Mold","Solar Oven"]},
+  {"name":"Dee","done":[],"to_do":["Kite Lift","Pendulums","Solar Oven"]},
+  {"name":"Eli","done":[],"to_do":["Pendulums","Solar Oven"]}
+]}
+```
+
+In the roster, give Cy a limit of 1, which is as many booths as they did. A no-show gets 0, and a booth
+that withdraws is taken out, along with any conflicts that name it. Then plan again:
+
+    tmp/main examples/fair-after-dropout.json --from examples/plan-so-far.json
+
+```text
+Ada: 4 booths (limit 4)
+  Bread Mold
+  Bean Sprouts (done)
+  Pond Life
+  Solar Oven (outside their expertise)
+Bo: 3 booths (limit 3)
+  Bread Mold
+  Bean Sprouts
+  Pond Life
+Cy: 1 booth (limit 1)
+  Kite Lift (done)
+Dee: 3 booths (limit 3)
+  Kite Lift
+  Pendulums
+  Solar Oven
+Eli: 2 booths (limit 2)
+  Pendulums
+  Solar Oven
+
+Working judges, all linked through shared booths: 5 of 5
+Visits outside a judge's expertise: 1 of 13
+
+Changes from the earlier plan: 2 dropped, 2 added
+Ada:
+  + Bread Mold
+  + Solar Oven
+Cy:
+  - Bread Mold
+  - Solar Oven
+```
+
+Only Ada and Cy have to be told. Add `--json` to save this plan for the next dropout, but send it to a
+new file: the planner never writes PLAN, but the shell's `>` would empty it.
+
+- A done visit always stays, and counts toward the limits, the booths' numbers and the links. That can
+  make a request impossible, and then the answer says "given the visits already done".
+- Dropping few of the visits to do comes before expertise and an even load, so a plan that's still
+  valid comes back unchanged. A visit to do that no longer fits the roster, or whose judge or booth
+  isn't there under that exact name, is dropped.
+- It refuses a file of another form, an unknown field, a judge who's listed twice, and a booth that's
+  twice under one judge, even if an invisible mark tells them apart. It also refuses done visits that
+  lack the roster's exact names, or break a conflict, a limit or a booth's number.
+
+After a no-show, a fair of 2,000 booths and 1,000 judges is repaired about as fast as it was planned.
 
 ## The library
 
@@ -89,10 +162,28 @@ fn main() {
 
 | Obstacle | Meaning |
 |-|-|
-| `too_few_judges` | Some booths together need more visits than the limits and conflicts allow. |
+| `too_few_judges` | Some booths together need more visits than the limits, conflicts and any done visits allow. |
 | `cut_off` | No judge can visit both one of these booths and any other. |
 | `too_little_overlap` | The booths can link only so many judges, and so few can't make all the visits. |
-| `always_split` | A complete search showed that every way to staff the booths leaves separate panels. |
+| `always_split` | Every way to staff the booths leaves separate panels. That's shown by a complete search, or by counting the judges who have done a visit. |
+
+To plan again, give `replan` the earlier plan as a `Round` for each judge. `rounds_of(plan)` makes them
+from a first plan, and `rounds_of(plan, earlier)` from a repaired one. With `fair` as above and
+`import fair/planner/rounds { Round, changes }`:
+
+```stet
+earlier: List<Round> = [Round { judge: "Ada", done: ["Bread Mold"] }, Round { judge: "Dee", to_do: ["Kite Lift"] }]
+repair = planner.replan(fair, earlier)
+if repair is :planned(plan) {
+  for change in changes(plan, earlier) {
+    Console.print("{change.judge} loses {change.dropped} and gains {change.added}")
+  }
+} else {
+  Console.print(report.describe_repair(repair, earlier))
+}
+```
+
+`replan` fails with a `history.EarlierPlanError` for the mistakes in visits that the command refuses.
 
 ## How it searches
 
@@ -104,10 +195,13 @@ the planner branches on a visit between two groups, and drafts again (planner.st
 to find a plan, it goes back once to the first draft, and recruits idle judges to take a booth from
 each group that they can. Failing that, it goes on branching.
 
+A repair is the same search, with the done visits fixed and a cost for each visit that's dropped. Each
+of its drafts recruits idle judges, before it makes any trade that drops a visit.
+
 The problem is NP-hard, so it can give up, even where there's a plan. In trials, that mostly took
 dense conflicts. But where nearly every booth needs just one judge, it happened on fairs of 20
 booths with two conflicts to a judge. Trades and teams are picked greedily, so a plan may lose more
-subject matches than it has to.
+subject matches than it has to, and a repair may drop more visits.
 
 With no option, it plans a fair of up to 40 wings and 2,000 booths, where each wing's judges have a
 conflict with all the other wings, whenever floating judges with no conflicts can chain the wings.
@@ -117,7 +211,7 @@ The default for `--max-drafts` is a count, and never a clock:
     101 + 10,000,000 / (booths × judges + 100), rounded down
 
 That's 117 for 1,000 booths and 600 judges. Idle judges are recruited just before the last 100 of
-those drafts, whatever `--max-drafts` is, so a search that stops sooner does without them.
+those drafts, whatever `--max-drafts` is, so a first plan's search that stops sooner does without them.
 
 The search stops at its first plan, so only a fair that it gives up on has to pay for every draft:
 
@@ -138,14 +232,18 @@ planner always answers.
 **Checked on every call**
 - A plan keeps the three rules at the top of this page. The check is the only way to make a `Plan`,
   and it's proved to accept exactly the plans that keep them.
+- A repaired plan has every done visit.
 
 **Proved**
 - `assignments()` lists exactly the plan's booths for each judge. So no judge's list has one of their
   conflicts, or is longer than their limit.
 - If the answer is "impossible", for any of the four reasons, then no plan for that roster keeps the
-  rules.
+  rules and any done visits. Visits to do play no part in that.
+- An earlier plan that's still valid comes back with the same visits, unless it's refused for a repeat.
+- An earlier plan is refused if a done visit isn't in the roster, or the done visits break a conflict, a
+  limit or a booth's number. The only other refusal is for a repeat, and finding those is tested.
 - The booths and numbers in `too_few_judges`, `cut_off` and `too_little_overlap` are true of the
-  roster. The panels of a closest attempt are only tested.
+  roster, with any done visits kept. The panels of a closest attempt are only tested.
 - The same roster and options give the same outcome.
 - The search never makes more drafts than it's allowed. If it gives up, it has made them all, and the
   answer holds that number. A draft counts as one with its trades, smaller teams and recruits.
@@ -153,7 +251,7 @@ planner always answers.
   booth. Refusing names that differ only in case, spaces or invisible marks is tested.
 - If a draft keeps the conflicts, the limits and each booth's number of judges, it still does after
   any trades and recruits, and if they leave one group, it's a valid plan. That the flow's draft keeps
-  them to begin with is only tested.
+  them to begin with is only tested. No trade or recruit moves a done visit.
 - The search only branches on a visit that's still open, and never insists on visits that would
   break a conflict, a limit or a booth's number.
 
@@ -163,9 +261,13 @@ planner always answers.
 - That it finds a plan where there is one, and reports the first obstacle in the table's order. Both
   are compared with trying every plan on small rosters. It also has to link drawn fairs of up to
   40 separate wings, by as few floating judges as can do it.
-- That the closest attempt's panels are separate, are each linked, and staff every booth.
+- That the closest attempt's panels are separate, are each linked, and staff every booth, and that
+  each done visit is inside one.
+- How few visits a repair drops. On small rosters that's compared with trying every plan, and held to
+  today's figures. After a no-show at drawn fairs of 120 booths, it's under 1% of the other judges'.
 - The preferences. On small rosters the flow's draft is compared with the best staffing, each trade
   with the best trade, and the final plan with the best plan. The final plan isn't always the best,
   so there and on large fairs the tests hold its misses and load to today's figures. On drawn fairs
   with no conflicts and experts to spare, each further subject may cost at most one swap.
-- Reading the roster's file, matching subjects, printing and the exit codes.
+- Reading the files, matching subjects, listing the changes, marking visits as done, printing and the
+  exit codes.

@@ -2,6 +2,9 @@
 import server/scenarios { CommandResult, read_file, run_command, write_file }
 
 const example: [u8] = embed "../examples/fair.json"
+const after_dropout: [u8] = embed "../examples/fair-after-dropout.json"
+const plan_so_far: [u8] = embed "../examples/plan-so-far.json"
+const readme: [u8] = embed "../README.md"
 
 fn expect_run(roster: [u8], expected: CommandResult, options: Str = "") {
   scenarios.run(main, autostart: false, files: [], () => {
@@ -536,4 +539,13 @@ test "a booth that too many judges have done is refused" with scenarios {
   earlier = ["Ada", "Bo", "Dee"].map(name => "\{'name': '{name}', 'done': ['Mold']}")
   expect Day { earlier }.run()
     == refusal(`the earlier plan: "Mold" has been done by more judges than it needs`)
+}
+
+test "README.md's dropout runs as shown" with scenarios {
+  scenarios.run(main, autostart: false, files: [], () => {
+    write_file("fair.json", after_dropout)
+    write_file("plan.json", plan_so_far)
+    ran = run_command("fair.json --from plan.json")
+    expect readme.contains(plan_so_far) and readme.contains("```text\n{ran.stdout}```")
+  })
 }

@@ -17,8 +17,8 @@ pub type Obstacle =
   | too_few_judges(Shortage)
   | cut_off(List<Text>)  // No judge can visit both one of these booths and any other.
   | too_little_overlap(Overlap)
-  // A complete search showed that every way to staff the booths leaves separate panels. These are
-  // the panels of the closest attempt.
+  // Every way to staff the booths leaves separate panels, as a complete search or
+  // `is_team_overfull` showed. These are the panels of the closest attempt.
   | always_split(List<Panel>)
 
 // Together these booths need more visits than the limits, conflicts and done visits allow them.

@@ -12,7 +12,9 @@ import ./choices {
 }
 import ./draft { Draft, Visit }
 import ./groups { Groups }
-import ./history { EarlierPlanError, History, all_visits, done_visits, knows_done }
+import ./history {
+  EarlierPlanError, History, all_visits, done_visits, knows_done, valid_plan_has_valid_start,
+}
 import ./linking { Linker }
 import ./obstacles {
   Obstacle, Panel, division, is_hopeless, is_team_overfull, is_true_given, is_true_of,
@@ -77,7 +79,11 @@ pub fn replan(roster: Roster, earlier: [Round], max_drafts: DraftCount? = none) 
       and keeps_done(roster, done_visits(roster, earlier), found.visits)
   }
 
-  // An earlier plan that's still valid comes back unchanged.
+  // An earlier plan that's still valid comes back unchanged, unless it has a repeat.
+  claim if knows_done(roster, earlier) and is_valid(roster, all_visits(roster, earlier)) {
+    succeeds or fails :repeated_judge(_) or fails :repeated_booth(_, _)
+  }
+
   claim if succeeds and is_valid(roster, all_visits(roster, earlier)) {
     result is :planned(found) and found.visits == all_visits(roster, earlier)
   }
@@ -96,6 +102,7 @@ pub fn replan(roster: Roster, earlier: [Round], max_drafts: DraftCount? = none) 
     drafts == attempt.calls.size and drafts == (max_drafts else default_max_drafts(roster))
   }
 
+  proof valid_plan_has_valid_start(roster, earlier)
   history = History.new(roster, earlier)
   unchanged = Plan.new(roster, history.planned) catch _ {
     return search(roster, history, max_drafts else default_max_drafts(roster))
