@@ -199,7 +199,15 @@ fn Linker.consider_trades(
   claim best == old best
     or (best is some(trade) and is_allowed(@roster, @history.done, draft, trade))
 
-  is_leaving = draft.rounds[giver].size == 1
+  // Where conflicts are dense or cycles are few, most pairs end here, before any offer is weighed.
+  round = draft.rounds[giver]
+  conflicts = @conflicts[taker]
+  is_leaving = round.size == 1
+  if round.all(booth => conflicts[booth]) { return }
+  if not is_leaving and not round.any(booth => groups.is_on_cycle(Visit { judge: giver, booth })) {
+    return
+  }
+
   given =
     @best_offer(draft, giver, taker, visit => is_leaving or groups.is_on_cycle(visit)) else return
 
@@ -252,10 +260,7 @@ fn Linker.best_offer(
   var best: Offer? = none
   for booth in draft.rounds[giver] {
     visit = Visit { judge: giver, booth }
-    if @conflicts[taker][booth] or not can_spare(visit) or @history.is_done(giver, booth) {
-      continue
-    }
-
+    if @conflicts[taker][booth] { continue }
     lost_matches = @lost_matches(draft, visit, taker)
     lost_visits = Int(@history.is_added(taker, booth)) - Int(@history.is_added(giver, booth))
     if best is some(earlier)
@@ -263,6 +268,7 @@ fn Linker.best_offer(
       continue
     }
 
+    if not can_spare(visit) or @history.is_done(giver, booth) { continue }
     best = Offer { booth, lost_visits, lost_matches }
   }
 
@@ -272,6 +278,7 @@ fn Linker.best_offer(
 // This is negative for a gain. As in staffing, a booth's only expert counts double.
 fn Linker.lost_matches(self, draft: Draft, visit: Visit, taker: Int) -> Int {
   lost = Int(@matches[visit.judge][visit.booth]) - Int(@matches[taker][visit.booth])
+  if lost == 0 { return 0 }
   has_other_expert =
     draft.panels[visit.booth].any(judge => judge != visit.judge and @matches[judge][visit.booth])
   if has_other_expert { lost } else { 2 * lost }
