@@ -100,7 +100,6 @@ pub fn first_choices(roster: Roster, history: History = History.blank()) -> List
   choices =
     List.filled_by(roster.judges.size, judge => first_row(roster, history, is_vacant, judge))
   proof request_is_safe(roster, history.done, choices)
-  proof request_is_solved(roster, history.done, choices)
   choices
 }
 

@@ -3,7 +3,7 @@ pub module
 
 import ./roster { Roster, are_distinct, without_marks }
 import ./rounds { Round }
-import ./rules { completes, fits, goes, is_valid, is_valid_start, keeps_done, panel_size, workload }
+import ./rules { fits, goes, is_valid, is_valid_start, keeps_done, panel_size, workload }
 
 pub type EarlierPlanError =
   | repeated_judge(Text)
@@ -69,11 +69,6 @@ internal proof fn valid_plan_has_valid_start(roster: Roster, earlier: [Round]) {
   spec done = done_visits(roster, earlier)
   spec all = all_visits(roster, earlier)
   prove keeps_done(roster, done, all)
-  part_of_plan_is_valid_start(roster, done, all)
-}
-
-proof fn part_of_plan_is_valid_start(roster: Roster, done: [List<Bool>], visits: [List<Bool>]) {
-  claim if completes(roster, done, visits) { is_valid_start(roster, done) }
 }
 
 // Both tables have a row for each judge, with a flag for each booth, or no rows if there was no

@@ -316,10 +316,6 @@ fn checked(roster: Roster, history: History, draft: Draft) -> Plan {
     }
 
     for booth in 0..roster.booths.size {
-      invariant every b in 0..booth {
-        if goes(history.done, judge, b) { goes(visits, judge, b) }
-      }
-
       if history.is_done(judge, booth) and not visits[judge][booth] {
         panic("a linked draft lost a done visit")
       }

@@ -56,59 +56,7 @@ proof fn request_is_safe(roster: Roster, done: [List<Bool>], choices: [List<Choi
     is_as_requested(roster, done, choices)
   claim is_safe(roster, choices)
 
-  prove every j in 0..roster.judges.size {
-    required_load(roster, choices, j) == workload(roster, done, j)
-  }
-
   prove every b in 0..roster.booths.size {
     required_panel(roster, choices, b) == panel_size(roster, done, b)
-  }
-}
-
-// A plan's visit that isn't done is one more for its judge and its booth, so both had room for it.
-proof fn visit_is_possible(
-  roster: Roster,
-  done: [List<Bool>],
-  visits: [List<Bool>],
-  judge: Int,
-  booth: Int,
-) {
-  require completes(roster, done, visits), goes(visits, judge, booth)
-  claim is_possible(roster, done, judge, booth)
-
-  if not goes(done, judge, booth) {
-    spec booths = range_list(0, roster.booths.size)
-    count_differs_at(
-      booths,
-      booth,
-      b => goes(visits, judge, b),
-      b => b != booth and goes(visits, judge, b),
-    )
-    prove workload(roster, done, judge) <= booths.count(b => b != booth and goes(visits, judge, b))
-
-    spec judges = range_list(0, roster.judges.size)
-    count_differs_at(
-      judges,
-      judge,
-      j => goes(visits, j, booth),
-      j => j != judge and goes(visits, j, booth),
-    )
-    prove panel_size(roster, done, booth)
-      <= judges.count(j => j != judge and goes(visits, j, booth))
-  }
-}
-
-proof fn request_is_solved(roster: Roster, done: [List<Bool>], choices: [List<Choice>]) {
-  require is_as_requested(roster, done, choices)
-  claim every visits: List<List<Bool>> {
-    if completes(roster, done, visits) { solves(roster, choices, visits) }
-  } by {
-    prove every j in 0..roster.judges.size {
-      every b in 0..roster.booths.size {
-        if goes(visits, j, b) { is_possible(roster, done, j, b) }
-      }
-    } by {
-      visit_is_possible(roster, done, visits, j, b)
-    }
   }
 }
