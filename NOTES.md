@@ -1,15 +1,15 @@
 # Notes
 
 ## Open questions about the spec
-- Is a judge or booth "listed twice" in an earlier plan if the two names aren't exactly the same? The
-  ticket drops a visit to do under an inexact name, but rule 7 says that an invisible mark never makes
-  a repeat acceptable. So names that differ only in invisible marks are refused as a repeat. "ada"
-  beside "Ada" is another judge, whose visits to do are dropped, though a roster would refuse the pair.
+- What should happen to a visit that's already done at a withdrawn booth? The ticket has its judges
+  lose the booth, but rule 9 keeps every done visit, and a plan that kept this one would break rules 3
+  and 11. So that earlier plan is refused with exit 2, as it is when the booth is deleted. The other
+  choice is to relax those rules, and either drop the visit or let it count toward limits and links.
 
 ## Rules that must always hold
 1. No judge is sent to a booth that they have a conflict with.
 2. No judge gets more booths than their limit.
-3. Every booth gets exactly as many different judges as it needs.
+3. Every booth gets exactly as many different judges as it needs. A withdrawn booth needs none.
 4. Every working judge can be reached from every other through shared booths, even if that costs a
    better subject match.
 5. A request is only called impossible if no plan could keep rules 1 to 4 and the visits already
@@ -22,6 +22,9 @@
    it was allowed.
 9. Every done visit of an earlier plan is in the new plan, which keeps rules 1 to 4.
 10. An earlier plan that is still a valid plan for the roster comes back unchanged.
+11. No judge is sent to a withdrawn booth.
+12. In a first plan, marking a booth as withdrawn gives the same answer as deleting it and its
+    conflicts.
 
 ## Other rules
 - A booth's number of judges is exact. No visit is added to link judges, and "impossible" means
@@ -56,4 +59,6 @@
   judge who has done a visit is working, and has to be linked even if they have left.
 - In the changes, a judge's dropped booths that are no longer in the roster are in the order of that
   judge's own list. A renamed judge or booth counts as one that left and one that's new.
+- In an earlier plan, names that differ only in invisible marks are a repeat. Names that differ in any
+  other way, such as "ada" and "Ada", are not, though a roster would refuse the pair.
 - If an earlier plan has several mistakes, only one is reported, and a mistake in the roster comes first.
