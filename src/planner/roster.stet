@@ -6,7 +6,12 @@ import unicode
 pub type JudgeCount = Int where it >= 1, "must be at least 1"
 pub type Limit = Int where it >= 0, "can't be negative"
 
-pub data Booth { name: Text, subjects: List<Text> = [], judges_needed: JudgeCount }
+pub data Booth {
+  name: Text,
+  subjects: List<Text> = [],
+  judges_needed: JudgeCount,
+  withdrawn: Bool = false,  // It's left out of every plan, but conflicts may still name it.
+}
 
 pub data Judge {
   name: Text,
@@ -33,14 +38,20 @@ pub RosterError is Shown {
   }
 }
 
-pub type Roster { pub readonly booths: List<Booth>, pub readonly judges: List<Judge> }
+pub type Roster {
+  pub readonly booths: List<Booth>,      // The booths to be judged.
+  pub readonly all_booths: List<Booth>,  // The booths as they were given, withdrawn or not.
+  pub readonly judges: List<Judge>,
+}
+  claim @booths == @all_booths.filter(booth => not booth.withdrawn)
   // A name in a plan or an explanation can only mean one booth, or one judge.
   claim are_distinct(@booths.map(booth => booth.name))
+  claim are_distinct(@all_booths.map(booth => booth.name))
   claim are_distinct(@judges.map(judge => judge.name))
   // No conflict protects nothing.
   claim every judge in @judges {
     every name in judge.conflicts {
-      any booth in @booths { booth.name == name }
+      any booth in @all_booths { booth.name == name }
     }
   }
 
@@ -51,7 +62,9 @@ pub spec fn are_distinct(names: [Text]) -> Bool {
 }
 
 pub fn Roster.new(take booths: List<Booth>, take judges: List<Judge>) -> Roster fails RosterError {
-  claim if succeeds { result.booths == old booths and result.judges == old judges }
+  claim if succeeds {
+    result.all_booths == old booths and result.judges == old judges
+  }
 
   booth_names = booths.map(booth => booth.name)
   judge_names = judges.map(judge => judge.name)
@@ -67,7 +80,7 @@ pub fn Roster.new(take booths: List<Booth>, take judges: List<Judge>) -> Roster 
     }
   }
 
-  Roster { booths, judges }
+  Roster { booths: booths.filter(booth => not booth.withdrawn), all_booths: booths, judges }
 }
 
 // Names and subjects are compared by this key, which is empty for a blank. It ignores invisible
