@@ -549,3 +549,87 @@ test "README.md's dropout runs as shown" with scenarios {
     expect readme.contains(plan_so_far) and readme.contains("```text\n{ran.stdout}```")
   })
 }
+
+fn Day.first_run(self, options: Str = "") -> CommandResult {
+  var ran = CommandResult {}
+  scenarios.run(main, autostart: false, files: [], () => {
+    write_file("fair.json", fair_json(2, items(@booths), items(@judges)))
+    ran = run_command("fair.json {options}")
+  })
+
+  ran
+}
+
+fn withdrawn(name: Str, fields: Str = "") -> Text {
+  "\{'name': '{name}', 'withdrawn': true{fields}}"
+}
+
+fn ada_avoids_oven() -> Day {
+  var day = Day {}
+  day.judges[0] = judge("Ada", 2, ", 'conflicts': ['Oven']")
+  day
+}
+
+test "a withdrawn booth prints the same as deleting it and its conflict" with scenarios {
+  var marked = ada_avoids_oven(), deleted = Day {}
+  marked.booths[2] = withdrawn("Oven")
+  _ = deleted.booths.remove(2)
+  options = each("", "--json")
+  ran = marked.first_run(options)
+  expect ran.exit_code == 0 and ran == deleted.first_run(options)
+}
+
+test "a mark that's false is the same as none" with scenarios {
+  var day = ada_avoids_oven()
+  day.booths[2] = `{'name': 'Oven', 'withdrawn': false}`
+  options = each("", "--json")
+  ran = day.first_run(options)
+  expect ran.stdout.contains("Oven") and ran == ada_avoids_oven().first_run(options)
+}
+
+test "a withdrawn booth needs no judges" with scenarios {
+  var day = Day {}
+  day.booths[2] = `{'name': 'Oven', 'judges_needed': 5}`
+  expect day.first_run().exit_code == 1
+  day.booths[2] = withdrawn("Oven", ", 'judges_needed': 5")
+  expect day.first_run().exit_code == 0
+}
+
+test "every booth may be withdrawn" with scenarios {
+  day = Day { booths: ["Mold", "Kite", "Oven"].map(name => withdrawn(name)) }
+  expect day.first_run() == CommandResult {
+    stdout: """
+      Ada: 0 booths (limit 2)
+      Bo: 0 booths (limit 2)
+      Cy: 0 booths (limit 2)
+      Dee: 0 booths (limit 2)
+
+      Working judges, all linked through shared booths: 0 of 4
+      Visits outside a judge's expertise: 0 of 0
+
+      """,
+  }
+}
+
+test "a withdrawn booth is checked like any other" with scenarios {
+  (booths, message) = each(
+    (withdrawn("Oven") + `, {'name': 'oven'}`, `two booths are named "oven"`),
+    (withdrawn("Oven") + ", " + withdrawn("Oven\u{200B}"), "two booths are named \"Oven\u{200B}\""),
+    (withdrawn(" "), "every booth and judge needs a name"),
+    (withdrawn("Oven", ", 'judges_needed': 0"), `"booths[0].judges_needed": must be at least 1`),
+    (withdrawn("oven"), `Ada has a conflict with "Oven", but no booth has exactly that name`),
+  )
+  expect Day { ..ada_avoids_oven(), booths: [booths] }.first_run() == refusal(message)
+}
+
+test "a mark has to be true or false" with scenarios {
+  var day = Day {}
+  day.booths[2] = withdrawn("Oven").replace("true", each("'yes'", "'true'", "1", "0", "null", "[]"))
+  ran = day.first_run()
+  expect ran.exit_code == 2 and ran.stderr.contains("booths[2].withdrawn")
+}
+
+test "a judge can't be marked as withdrawn" with scenarios {
+  ran = Day { judges: [judge("Ada", 2, ", 'withdrawn': true")] }.first_run()
+  expect ran == refusal(`"judges[0]": line 1: the name at column 130 isn't allowed here`)
+}

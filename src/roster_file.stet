@@ -8,7 +8,13 @@ data RosterFile is Json {
   judges: List<JudgeEntry>,
 }
 
-data BoothEntry { name: Text, subjects: List<Text> = [], judges_needed: JudgeCount? }
+data BoothEntry {
+  name: Text,
+  subjects: List<Text> = [],
+  judges_needed: JudgeCount?,
+  withdrawn: Bool = false,
+}
+
 data JudgeEntry { name: Text, expertise: List<Text> = [], limit: Limit, conflicts: List<Text> = [] }
 
 pub fn parse(contents: [u8]) -> Roster {
@@ -19,6 +25,7 @@ pub fn parse(contents: [u8]) -> Roster {
       name: entry.name,
       subjects: entry.subjects,
       judges_needed: entry.judges_needed else file.judges_per_booth,
+      withdrawn: entry.withdrawn,
     }),
     file.judges.map(entry => Judge {
       name: entry.name,
