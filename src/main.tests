@@ -493,7 +493,7 @@ test "with no visit done, an impossible request reads as it does without --from"
   ]
 }
 
-test "a withdrawn booth's visits are dropped, unless one is done" with scenarios {
+test "a deleted booth's visits are dropped, unless one is done" with scenarios {
   var day = Day {}
   day.booths[2] = `{'name': 'Volcano'}`
   day.judges[0] = judge("Ada", 2, ", 'conflicts': ['Volcano']")
@@ -632,4 +632,76 @@ test "a mark has to be true or false" with scenarios {
 test "a judge can't be marked as withdrawn" with scenarios {
   ran = Day { judges: [judge("Ada", 2, ", 'withdrawn': true")] }.first_run()
   expect ran == refusal(`"judges[0]": line 1: the name at column 130 isn't allowed here`)
+}
+
+fn oven_withdrawn() -> Day {
+  var day = Day {}
+  day.booths[2] = withdrawn("Oven")
+  day
+}
+
+test "a withdrawn booth's judges lose it, and it leaves the totals" with scenarios {
+  expect oven_withdrawn().run() == CommandResult {
+    stdout: """
+      Ada: 1 booth (limit 2)
+        Mold
+      Bo: 2 booths (limit 2)
+        Mold
+        Kite
+      Cy: 1 booth (limit 2)
+        Kite
+      Dee: 0 booths (limit 2)
+
+      Working judges, all linked through shared booths: 3 of 4
+      Visits outside a judge's expertise: 0 of 4
+
+      Changes from the earlier plan: 2 dropped, 0 added
+      Cy:
+        - Oven
+      Dee:
+        - Oven
+
+      """,
+  }
+}
+
+test "a booth that comes back is staffed again, around its conflicts" with scenarios {
+  (gone, back) = (oven_withdrawn(), ada_avoids_oven())
+  scenarios.run(main, autostart: false, files: [], () => {
+    write_file("fair.json", fair_json(2, items(gone.booths), items(gone.judges)))
+    write_file("plan.json", "\{\"judges\": [{items(gone.earlier)}]}")
+    write_file("next.json", run_command("fair.json --from plan.json --json").stdout)
+    write_file("fair.json", fair_json(2, items(back.booths), items(back.judges)))
+    expect run_command("fair.json --from next.json").stdout
+      .ends_with("plan: 0 dropped, 2 added\nCy:\n  + Oven\nDee:\n  + Oven\n")
+  })
+}
+
+test "a withdrawn booth is dropped at its place in the roster's order" with scenarios {
+  var day = Day {}
+  day.booths[0] = withdrawn("Mold")
+  day.judges[0] = judge("Ada", 2, ", 'conflicts': ['Kite']")
+  day.judges[1] = judge("Bo", 0)
+  expect day.changes()
+    == "3 dropped, 1 added\nAda:\n  - Mold\nBo:\n  - Mold\n  - Kite\nDee:\n  + Kite\n"
+}
+
+test "a withdrawal frees a judge who was at their limit" with scenarios {
+  var day = oven_withdrawn()
+  day.judges[0] = judge("Ada", 0)
+  day.judges[3] = judge("Dee", 0)
+  expect day.changes()
+    == "3 dropped, 1 added\nAda:\n  - Mold\nCy:\n  - Oven\n  + Mold\nDee:\n  - Oven\n"
+}
+
+test "in an earlier plan, an invisible mark makes a repeat, but another case doesn't"
+    with scenarios {
+  var day = Day {}
+  if each(true, false) {
+    day.earlier.push(`{'name': 'ada', 'to_do': ['Oven']}`)
+    expect day.changes() == "1 dropped, 0 added\nada:\n  - Oven\n"
+  } else {
+    day.earlier.push(`{'name': 'Ada\u200B', 'to_do': ['Oven']}`)
+    expect day.run() == refusal("the earlier plan: \"Ada\u{200B}\" is listed twice")
+  }
 }

@@ -25,7 +25,7 @@ pub data Change { judge: Text, dropped: List<Text> = [], added: List<Text> = [] 
 // Lists the judges whose booths differ from the earlier plan's. Judges and booths are in the
 // roster's order, followed by those no longer in it, in the earlier plan's.
 pub fn changes(plan: Plan, earlier: [Round]) -> List<Change> {
-  booths = plan.roster.booths
+  booths = plan.roster.all_booths
   positions = Map.of_pairs(List.filled_by(booths.size, b => (booths[b].name, b)))
   had = Map.of(earlier, round => (round.judge, round.done + round.to_do))
   staying = Set.of(plan.roster.judges.map(judge => judge.name))
