@@ -665,6 +665,13 @@ test "a withdrawn booth's judges lose it, and it leaves the totals" with scenari
   }
 }
 
+test "a done visit to a withdrawn booth is refused, and never dropped" with scenarios {
+  var day = oven_withdrawn()
+  day.earlier[2] = `{'name': 'Cy', 'done': ['Oven'], 'to_do': ['Kite']}`
+  expect day.run(each("", "--json"))
+    == refusal(`the earlier plan: "Oven" is withdrawn, but a visit to it is already done`)
+}
+
 test "a booth that comes back is staffed again, around its conflicts" with scenarios {
   (gone, back) = (oven_withdrawn(), ada_avoids_oven())
   scenarios.run(main, autostart: false, files: [], () => {

@@ -13,7 +13,7 @@ pub type EarlierPlanError =
   | unknown_booth(judge: Text, booth: Text)
   | conflict(judge: Text, booth: Text)
   | over_limit(judge: Text)
-  | too_many_judges(booth: Text)
+  | too_many_judges(booth: Text)  // At a withdrawn booth, even one is too many.
 
 pub EarlierPlanError is Shown {
   fn text(self) -> Text {
@@ -51,7 +51,8 @@ pub spec fn all_visits(roster: Roster, earlier: [Round]) -> [List<Bool>] {
   listed_visits(roster, earlier, true)
 }
 
-// Whether every done visit's judge and booth are in the roster, so that `done_visits` misses none.
+// Whether every done visit's judge and booth are in the roster, and the booth isn't withdrawn, so
+// that `done_visits` misses none.
 pub spec fn knows_done(roster: Roster, earlier: [Round]) -> Bool {
   every round in earlier {
     every name in round.done {
@@ -168,6 +169,7 @@ fn refuse_unknown_names(roster: Roster, earlier: [Round]) fails EarlierPlanError
     }
 
     if round.done.first_where(name => not booths.has(name)) is some(unknown) {
+      if roster.is_withdrawn(unknown) { fail :too_many_judges(unknown) }
       fail :unknown_booth(round.judge, unknown)
     }
   }
@@ -190,7 +192,7 @@ fn refuse_broken_rules(roster: Roster, done: [List<Bool>]) fails EarlierPlanErro
   }
 }
 
-// Leaves out any visit whose judge or booth isn't in the roster.
+// Leaves out any visit whose judge or booth isn't in the roster, or whose booth is withdrawn.
 fn table_of(roster: Roster, earlier: [Round], with_to_do: Bool) -> List<List<Bool>> {
   proved require are_distinct(earlier.map(round => round.judge))
   claim result == listed_visits(roster, earlier, with_to_do)

@@ -103,6 +103,10 @@ fn first_repeated(names: [Text]) -> Text? {
   none
 }
 
+pub fn Roster.is_withdrawn(self, name: Str) -> Bool {
+  @all_booths.any(booth => booth.withdrawn and booth.name == name)
+}
+
 // Returns a flag for each booth, which is set if the judge has a conflict with it.
 pub fn Roster.conflicts_of(self, judge: Judge) -> List<Bool> {
   claim result.size == @booths.size

@@ -1,10 +1,10 @@
 // A roster with withdrawn booths is compared with one from which they were deleted by hand.
 import random
-import ./planner { default_max_drafts, plan }
+import ./planner { default_max_drafts, plan, replan }
 import ./report
 import ./roster { Booth, Judge, Roster }
 import ./rules { Plan }
-import ./samples { roster_of, varied_roster, visits_of }
+import ./samples { random_rounds, roster_of, varied_roster, visits_of }
 
 fn marking(roster: Roster, names: [Text]) -> Roster {
   Roster.new(
@@ -50,6 +50,27 @@ test "marking booths gives the same first answer as deleting them and their conf
   }
 
   expect answers.all(count => count >= 10)
+}
+
+test "a repair gives out the same visits as after deleting, unless a withdrawn booth has one done" {
+  var rng = random.new(2), repairs = 0, refusals = 0
+  for _ in 0..1000 {
+    whole = varied_roster(edit rng, rng.between(1, 8))
+    earlier = random_rounds(edit rng, whole)
+    names = some_booths(edit rng, whole)
+    (marked, deleted) = (marking(whole, names), deleting(whole, names))
+    if earlier.any(round => round.done.any(name => names.has(name))) {
+      expect replan(marked, earlier) fails :too_many_judges(_)
+      refusals += 1
+      continue
+    }
+
+    outcome = replan(marked, earlier, max_drafts: 20)
+    expect report.describe(outcome) == report.describe(replan(deleted, earlier, max_drafts: 20))
+    repairs += Int(outcome is :planned(_) and not names.is_empty())
+  }
+
+  expect repairs >= 50 and refusals >= 50
 }
 
 test "taking a mark off gives back the booth and its conflicts" (seed: u64) {
