@@ -246,6 +246,13 @@ pub fn Plan.assignments(self) -> List<Assignment> {
       and every name in result[j].booths { not judge.conflicts.has(name) }
   }
 
+  // Nobody is sent to a withdrawn booth.
+  claim every assignment in result {
+    every booth in @roster.all_booths {
+      if booth.withdrawn { not assignment.booths.has(booth.name) }
+    }
+  }
+
   List.filled_by(@roster.judges.size, j => Assignment {
     judge: @roster.judges[j].name,
     booths: @roster.booth_names(@visits[j]),
