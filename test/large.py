@@ -252,3 +252,21 @@ for fair, may_leave in [
 ]:
     _, dropped, first_time, second_time = repair_no_show(rng, fair, may_leave)
     assert dropped == 0 and second_time <= 2 * first_time, (dropped, first_time, second_time)
+
+# Marking a tenth of a large fair's booths is the same as deleting them, in a first plan and a repair.
+marked = make_fair(2000, 1000, judges_per_booth=3, limit=9)
+with open("plan.json", "w") as file:
+    file.write(run(marked, "--json").stdout)
+for booth in marked["booths"][::10]:
+    booth["withdrawn"] = True
+gone = {booth["name"] for booth in marked["booths"][::10]}
+deleted = {
+    **marked,
+    "booths": [booth for booth in marked["booths"] if booth["name"] not in gone],
+    "judges": [
+        {**judge, "conflicts": [name for name in judge["conflicts"] if name not in gone]} for judge in marked["judges"]
+    ],
+}
+for options in [[], ["--from", "plan.json", "--json"]]:
+    result = run(marked, *options)
+    assert result.returncode == 0 and result.stdout == run(deleted, *options).stdout, options
