@@ -4,7 +4,7 @@ A library and a small command that assign a science fair's judges to booths, wit
 compare everyone's scores. Two judges are *linked* when they share a booth. In every plan:
 
 - no judge has a booth that they have a conflict with, or more booths than their limit
-- each booth has exactly the number of judges that it needs
+- each booth has exactly the number of judges that it needs, which is none if it's withdrawn
 - every working judge can be reached from every other through links
 
 Within those rules it prefers judges who know a booth's subject, and after that an even load.
@@ -31,7 +31,8 @@ It prints each judge's booths, and marks any that are outside their expertise. T
 ```
 
 `subjects`, `judges_needed`, `expertise` and `conflicts` may be left out. A conflict has to be a
-booth's exact name, and an unknown field is refused, so a typo can't silently drop a conflict.
+booth's exact name, and an unknown field is refused, so a typo can't silently drop a conflict. A booth
+may also be [marked as withdrawn](#withdrawing-a-booth).
 
 Every booth and judge needs a name, and no two booths or two judges may have the same one. Case,
 surrounding spaces and whether an accent was typed as a character of its own don't count in that, or
@@ -74,8 +75,8 @@ as in examples/plan-so-far.json. Either list, or a whole judge, may be left out.
 ]}
 ```
 
-In the roster, give Cy a limit of 1, which is as many booths as they did. A no-show gets 0, and a booth
-that withdraws is taken out, along with any conflicts that name it. Then plan again:
+In the roster, give Cy a limit of 1, which is as many booths as they did. A no-show gets 0. Then plan
+again:
 
     tmp/main examples/fair-after-dropout.json --from examples/plan-so-far.json
 
@@ -124,6 +125,23 @@ new file: the planner never writes PLAN, but the shell's `>` would empty it.
   lack the roster's exact names, or break a conflict, a limit or a booth's number.
 
 After a no-show, a fair of 2,000 booths and 1,000 judges is repaired about as fast as it was planned.
+
+## Withdrawing a booth
+
+When a student goes home, mark their booth in the roster, and leave the conflicts that name it:
+
+    {"name": "Solar Oven", "withdrawn": true}
+
+`withdrawn` is `true` or `false`, and `false` if it's left out. If the student comes back, take the mark
+off. The booth's name and other fields are checked either way.
+
+- A withdrawn booth gets no judges, and isn't in the totals. Without `--from`, the answer is the same as
+  if the booth and its conflicts were deleted.
+- With `--from`, its judges are freed for other booths, and the changes list it as dropped, at its place
+  in the roster's order.
+- A done visit is never dropped, so an earlier plan that has one at a withdrawn booth is refused. If all
+  of the booth's visits are done, leave it unmarked. Otherwise take it out of each `done` list. Those
+  visits then stop counting toward links and limits, so you may want to lower those judges' limits.
 
 ## The library
 
@@ -185,6 +203,11 @@ if repair is :planned(plan) {
 
 `replan` fails with a `history.EarlierPlanError` for the mistakes in visits that the command refuses.
 
+To withdraw a booth, give its `Booth` the field `withdrawn: true`. A roster's `booths`, which are the
+columns of a plan's `visits`, leave it out. Its `all_booths` has every booth as it was given, so use
+those to make one roster from another. `replan` refuses a done visit to a withdrawn booth with
+`:too_many_judges`.
+
 ## How it searches
 
 A minimum-cost flow drafts the booths' judges (staffing.stet). If the draft falls into separate
@@ -227,7 +250,7 @@ A larger one takes longer still, up to some 100 times as long as it does with `-
 
 The rules are defined in src/planner/rules.stet, and what makes an explanation true is in
 src/planner/explanations.stet. The proofs are about calls that return, so none shows that the
-planner always answers.
+planner always answers. In them, a plan's booths are the ones that aren't withdrawn.
 
 **Checked on every call**
 - A plan keeps the three rules at the top of this page. The check is the only way to make a `Plan`,
@@ -237,18 +260,22 @@ planner always answers.
 **Proved**
 - `assignments()` lists exactly the plan's booths for each judge. So no judge's list has one of their
   conflicts, or is longer than their limit.
+- No judge's list has a withdrawn booth. The booths that are planned are exactly the unmarked ones, in
+  the order given.
 - If the answer is "impossible", for any of the four reasons, then no plan for that roster keeps the
   rules and any done visits. Visits to do play no part in that.
 - An earlier plan that's still valid comes back with the same visits, unless it's refused for a repeat.
-- An earlier plan is refused if a done visit isn't in the roster, or the done visits break a conflict, a
-  limit or a booth's number. The only other refusal is for a repeat, and finding those is tested.
+- An earlier plan is refused if a done visit isn't in the roster or is to a withdrawn booth, or the
+  done visits break a conflict, a limit or a booth's number. The only other refusal is for a repeat, and
+  finding those is tested.
 - The booths and numbers in `too_few_judges`, `cut_off` and `too_little_overlap` are true of the
   roster, with any done visits kept. The panels of a closest attempt are only tested.
 - The same roster and options give the same outcome.
 - The search never makes more drafts than it's allowed. If it gives up, it has made them all, and the
   answer holds that number. A draft counts as one with its trades, smaller teams and recruits.
 - In a `Roster`, no two booths or two judges have exactly the same name, and each conflict names a
-  booth. Refusing names that differ only in case, spaces or invisible marks is tested.
+  booth. Withdrawn booths count in both. Refusing names that differ only in case, spaces or invisible
+  marks is tested.
 - If a draft keeps the conflicts, the limits and each booth's number of judges, it still does after
   any trades and recruits, and if they leave one group, it's a valid plan. That the flow's draft keeps
   them to begin with is only tested. No trade or recruit moves a done visit.
@@ -263,6 +290,8 @@ planner always answers.
   40 separate wings, by as few floating judges as can do it.
 - That the closest attempt's panels are separate, are each linked, and staff every booth, and that
   each done visit is inside one.
+- That marking a booth gives the same answer as deleting it and its conflicts. That's compared on
+  thousands of drawn rosters, with every kind of answer, and on one large fair.
 - How few visits a repair drops. On small rosters that's compared with trying every plan, and held to
   today's figures. After a no-show at drawn fairs of 120 booths, it's under 1% of the other judges'.
 - The preferences. On small rosters the flow's draft is compared with the best staffing, each trade
