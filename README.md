@@ -249,8 +249,11 @@ A larger one takes longer still, up to some 100 times as long as it does with `-
 ## What's proved, and what isn't
 
 The rules are defined in src/planner/rules.stet, and what makes an explanation true is in
-src/planner/explanations.stet. The proofs are about calls that return, so none shows that the
-planner always answers. In them, a plan's booths are the ones that aren't withdrawn.
+src/planner/explanations.stet. In them, a plan's booths are the ones that aren't withdrawn.
+
+The proofs are about the library's answers, and not about what the command reads or prints. They show
+that an answer is right, but not that you'll get one: none rules out a panic, giving up where there's a
+plan, or refusing good input as a repeat.
 
 **Checked on every call**
 - A plan keeps the three rules at the top of this page. The check is the only way to make a `Plan`,
@@ -266,28 +269,33 @@ planner always answers. In them, a plan's booths are the ones that aren't withdr
   rules and any done visits. Visits to do play no part in that.
 - An earlier plan that's still valid comes back with the same visits, unless it's refused for a repeat.
 - An earlier plan is refused if a done visit isn't in the roster or is to a withdrawn booth, or the
-  done visits break a conflict, a limit or a booth's number. The only other refusal is for a repeat, and
-  finding those is tested.
+  done visits break a conflict, a limit or a booth's number. The library's only other refusal is for a
+  repeat.
 - The booths and numbers in `too_few_judges`, `cut_off` and `too_little_overlap` are true of the
   roster, with any done visits kept. The panels of a closest attempt are only tested.
-- The same roster and options give the same outcome.
+- The same roster and options give the same outcome. That's proved of a first plan. For a repair, the
+  compiler checks that it uses no clock, no fresh random numbers and nothing else from outside.
 - The search never makes more drafts than it's allowed. If it gives up, it has made them all, and the
   answer holds that number. A draft counts as one with its trades, smaller teams and recruits.
 - In a `Roster`, no two booths or two judges have exactly the same name, and each conflict names a
-  booth. Withdrawn booths count in both. Refusing names that differ only in case, spaces or invisible
-  marks is tested.
-- If a draft keeps the conflicts, the limits and each booth's number of judges, it still does after
-  any trades and recruits, and if they leave one group, it's a valid plan. That the flow's draft keeps
-  them to begin with is only tested. No trade or recruit moves a done visit.
-- The search only branches on a visit that's still open, and never insists on visits that would
-  break a conflict, a limit or a booth's number.
+  booth. Withdrawn booths count in both.
+- Trading booths and recruiting idle judges never break a conflict, a limit or a booth's number, and
+  never move a done visit. If they link all the working judges, the draft is a valid plan. Both assume
+  that the flow's draft kept those rules to begin with, which is only tested.
+- When the search tries a visit both ways, with it and without it, that visit is one it hadn't yet
+  decided. It never insists on visits that would break a conflict, a limit or a booth's number.
 
 **Only tested**
 - That the search doesn't panic. It would if the flow gave a wrong draft or a wrong shortage, or if a
   group had no way out but wasn't found to be cut off. The tests check thousands of its branches.
 - That it finds a plan where there is one, and reports the first obstacle in the table's order. Both
-  are compared with trying every plan on small rosters. It also has to link drawn fairs of up to
-  40 separate wings, by as few floating judges as can do it.
+  are compared with trying every plan on small rosters.
+- That it plans fairs of up to 40 wings, with as few floating judges as can chain them. The drawn fairs
+  give each wing its own subject, and the floaters no expertise. On other fairs in wings it sometimes
+  gives up, even with only 15 booths, as REVIEWS.md shows.
+- That a roster's names are refused when they differ only in case, surrounding spaces or invisible
+  marks. That an earlier plan's repeats are found: a judge who's listed twice, or a booth that's twice
+  under one judge.
 - That the closest attempt's panels are separate, are each linked, and staff every booth, and that
   each done visit is inside one.
 - That marking a booth gives the same answer as deleting it and its conflicts. That's compared on
