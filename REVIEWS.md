@@ -65,3 +65,57 @@ README.md or NOTES.md names each of these, so none is counted as a bug. Each cou
 - Odd files and text: nulls, wrong types, repeated fields, a byte order mark, empty files and fairs, the largest
   numbers, line breaks and direction marks in names, the roster given as the plan, and a plan piped back in.
 - README.md's library examples from another project, and withdrawing and restoring a booth through the library.
+
+## 2027-01-07, second review, at 258a53b
+
+One new bug: case counts in Turkish names and subjects. The code hasn't changed since the review above, so its
+bug still stands.
+
+### Bug: a judge who's listed again in capitals is sent to her conflict, if her name is Turkish
+
+**Input.** This roster, with no option:
+
+```json
+{"judges_per_booth": 2, "booths": [{"name": "Mold"}], "judges": [
+  {"name": "Ayşe Yılmaz", "limit": 1, "conflicts": ["Mold"]},
+  {"name": "AYŞE YILMAZ", "limit": 1},
+  {"name": "Bo", "limit": 1}]}
+```
+
+**The right answer** is exit 2 and "two judges are named", as it is for "Ayşe Kaya" and "AYŞE KAYA". The second
+name is just the first in capitals, and README.md says that case doesn't count in deciding whether two names
+are the same. It names no exception.
+
+**What it did.** It exited with 0 and no warning, and gave Mold to "AYŞE YILMAZ" and Bo.
+
+- It did the same with "Ali Demir" and "ALİ DEMİR".
+- Subjects go wrong in the same way. Prism needs one judge, and has the subject "Işık". Bo has no expertise, Ada
+  knows "ışık", and each has limit 1. Ada should get it, but Bo did, marked "(outside their expertise)".
+
+### For the owner to decide
+
+README.md names both of these, so neither is counted as a bug.
+
+- **Saving a repair over its own plan loses every done visit.** `--from plan.json --json > plan.json` exits with 2,
+  and the shell has already emptied the file. Should the command be able to save a plan itself?
+- **It gives up late in the day where no plan exists, even with no conflicts.** That happened on 26 of 3,000 repairs
+  of hand-made plans in separate panels, each with about 80% or more of its visits done. One had 16 booths in 8
+  panels and only 6 visits left, where joining them takes 7. In all 26 too few visits were left, but the organizer
+  is told that a plan may exist, and to search longer. Should this be reported as impossible?
+
+### What was tried
+
+- Every letter of Unicode 14 against its capital, small and decomposed forms, as a subject. Only the Turkish
+  "ı" and "İ" failed. Every control and format character was also printed in a name.
+- 20,000 small repairs, with each shortage's booths and numbers compared with trying every set of booths, and each
+  text plan with its JSON. Closest attempts were checked for separate panels that hold the done visits. All were right.
+- 8,000 rosters of 8 to 120 booths built around a known plan with no misses, each also with a known repair. All were
+  planned and repaired, and no repair dropped more than two visits over the known one.
+- 5,000 whole days of up to six repairs in a row, with dropouts, withdrawals, returns, new booths and larger panels.
+  None gave up or panicked.
+- 1,367 fairs in wings built around a known plan, with a subject for each wing, tight limits and uneven wings. All
+  were planned. After no-shows at 12 fairs in wings of up to 2,000 booths, giving up took no longer than README.md says.
+- 1,200 drawn fairs of up to 800 booths, with a repair of each that had a plan, and 24 extreme shapes, such as 5 judges for
+  2,000 booths or every judge at every booth. The slowest took 9 seconds. Memory stayed flat from 105 to 1,000 drafts.
+- The example files cut short at every byte, a doubled file, UTF-16, deep nesting, a link, a pipe, a full disk and odd
+  options. Through the library, a hand-made `Plan` and a repair, both with a withdrawn booth.
