@@ -205,6 +205,53 @@ test "a judge who's pasted in again with an invisible mark is refused" with scen
   expect_run(fair_json(2, `{"name": "Mold"}`, judges), refusal("two judges are named \"{again}\""))
 }
 
+// The first judge has a conflict with the only booth.
+fn listed_again(name: Str, again: Str) -> Day {
+  Day {
+    booths: [`{'name': 'Mold'}`],
+    judges: [judge(name, 1, ", 'conflicts': ['Mold']"), judge(again, 1), judge("Bo", 1)],
+  }
+}
+
+test "a judge who's listed again in Turkish capitals is refused" with scenarios {
+  (name, again) = each(
+    ("Ayşe Yılmaz", "AYŞE YILMAZ"),
+    ("Ali Demir", "ALİ DEMİR"),
+    ("Sıla", "Sila"),
+    ("Ali", "ALI\u{307}"),
+  )
+  expect listed_again(name, again).first_run() == refusal("two judges are named \"{again}\"")
+}
+
+test "an accent on an i still makes another name" with scenarios {
+  expect listed_again("Ines", "Ínes").first_run().exit_code == 0
+}
+
+test "a Turkish subject matches in small letters" with scenarios {
+  day = Day {
+    booths: [`{'name': 'Prism', 'subjects': ['Işık'], 'judges_needed': 1}`],
+    judges: [judge("Bo", 1), judge("Ada", 1, ", 'expertise': ['ışık']")],
+  }
+
+  expect day.first_run() == CommandResult {
+    stdout: """
+      Bo: 0 booths (limit 1)
+      Ada: 1 booth (limit 1)
+        Prism
+
+      Working judges, all linked through shared booths: 1 of 2
+      Visits outside a judge's expertise: 0 of 1
+
+      """,
+  }
+}
+
+test "a conflict needs a Turkish name exactly too" with scenarios {
+  day = Day { booths: [`{'name': 'Işık'}`], judges: [judge("Ada", 1, ", 'conflicts': ['ışık']")] }
+  expect day.first_run()
+    == refusal(`Ada has a conflict with "ışık", but no booth has exactly that name`)
+}
+
 test "an invisible mark doesn't make a second booth, or a name" with scenarios {
   (booths, judges, message) = each(
     (`{"name": "Mold"}, {"name": "Mold\u200B"}`, "", "two booths are named \"Mold\u{200B}\""),
