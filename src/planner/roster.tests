@@ -1,4 +1,5 @@
 import random
+import unicode
 
 fn booth(name: Str, subjects: List<Text> = []) -> Booth {
   Booth { name, subjects, judges_needed: 2 }
@@ -141,5 +142,61 @@ test "invisible marks never change whether a subject is blank or matches" (seed:
       is_known = wanted_means != "" and wanted_means == known_means
       expect roster.subject_matches() == [[is_known or wanted_means == "", is_known]]
     }
+  }
+}
+
+// Whether the two are one name and one subject. Judges, booths and subjects all have to agree.
+fn are_same(one: Str, other: Str) -> Bool {
+  roster = Roster.new([booth("Mold", [one])], [Judge { name: "Ada", expertise: [other], limit: 1 }])
+  is_match = roster.subject_matches()[0][0]
+  if is_match {
+    expect Roster.new([], [judge(one), judge(other)]) fails :repeated_judge(_)
+    expect Roster.new([booth(one), booth(other)], []) fails :repeated_booth(_)
+  } else {
+    _ = Roster.new([booth(one), booth(other)], [judge(one), judge(other)])
+  }
+
+  is_match
+}
+
+// The text in capitals and in small letters, by English rules and by Turkish ones.
+fn recased(text: Str) -> List<Text> {
+  [
+    unicode.upper(text),
+    unicode.lower(text),
+    unicode.upper(text.replace("i", "İ")),
+    unicode.lower(text.replace("I\u{307}", "i").replace("İ", "i").replace("I", "ı")),
+  ]
+}
+
+test "every letter is the same in either case, in English and in Turkish" {
+  for code in 0..0x20000 {
+    letter = Char.of(u32(code)) else continue
+    if unicode.lower_char(letter) == unicode.upper_char(letter) and not unicode.is_lower(letter) {
+      continue
+    }
+
+    for typed in ["{letter}", unicode.nfd("{letter}")] {
+      for other in recased(typed) { expect are_same(typed, other) }
+    }
+  }
+}
+
+test "a name is the same however often its case is changed, whatever accents it has" (seed: u64) {
+  var rng = random.new(seed)
+  pieces = "iIıİíįịﬁzŻ \u{301}\u{307}\u{323}\u{328}".char_list()
+  name = "A" + List.filled_by(rng.between(1, 6), _ => "{pieces[rng.below(pieces.size)]}").join("")
+  var typed = copy name
+  for _ in 0..4 {
+    typed = [unicode.nfc(typed), unicode.nfd(typed), typed][rng.below(3)]
+    typed = recased(typed)[rng.below(4)]
+    expect are_same(name, marked(edit rng, typed))
+  }
+}
+
+test "only the dot of an i is ignored" {
+  names = ["i", "í", "ï", "į", "ị", "í\u{307}", "ii", "iz", "iż", "j", "j\u{307}", "l"]
+  for one in names {
+    for other in names { expect are_same(one, other) == (one == other) }
   }
 }
