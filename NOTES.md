@@ -25,6 +25,8 @@
 11. No judge is sent to a withdrawn booth.
 12. In a first plan, marking a booth as withdrawn gives the same answer as deleting it and its
     conflicts.
+13. Putting a name or a subject in capitals or small letters, in English or Turkish, never makes a
+    repeat acceptable or changes a match.
 
 ## Other rules
 - A booth's number of judges is exact. No visit is added to link judges, and "impossible" means

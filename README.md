@@ -37,9 +37,12 @@ may also be [marked as withdrawn](#withdrawing-a-booth).
 Every booth and judge needs a name, and no two booths or two judges may have the same one. Case,
 surrounding spaces and whether an accent was typed as a character of its own don't count in that, or
 in matching subjects. Nor do invisible marks, which are Unicode's default-ignorable characters,
-wherever they stand. Names that look alike in other ways stay different, such as "Ada" with a Latin
-A and with a Cyrillic one, or "Ann Lee" with another kind of space inside. So a judge who's listed
-both ways is two judges, and a conflict of one doesn't cover the other.
+wherever they stand. English and Turkish give i different capitals, so in every language i, I, ı and İ
+count as one letter. "Sıla" and "Sila" are therefore a repeat.
+
+Names that look alike in other ways stay different, such as "Ada" with a Latin A and with a Cyrillic
+one, or "Ann Lee" with another kind of space inside. So a judge who's listed both ways is two judges,
+and a conflict of one doesn't cover the other.
 
 | Exit code | Meaning |
 |-|-|
@@ -294,8 +297,9 @@ plan, or refusing good input as a repeat.
   give each wing its own subject, and the floaters no expertise. On other fairs in wings it sometimes
   gives up, even with only 15 booths, as REVIEWS.md shows.
 - That a roster's names are refused when they differ only in case, surrounding spaces or invisible
-  marks. That an earlier plan's repeats are found: a judge who's listed twice, or a booth that's twice
-  under one judge.
+  marks. Every letter is tried in both cases, by English and by Turkish rules.
+- That an earlier plan's repeats are found: a judge who's listed twice, or a booth that's twice under
+  one judge.
 - That the closest attempt's panels are separate, are each linked, and staff every booth, and that
   each done visit is inside one.
 - That marking a booth gives the same answer as deleting it and its conflicts. That's compared on

@@ -86,7 +86,25 @@ pub fn Roster.new(take booths: List<Booth>, take judges: List<Judge>) -> Roster 
 // Names and subjects are compared by this key, which is empty for a blank. It ignores invisible
 // marks, case, surrounding spaces and how an accent was typed. The marks are dropped first, since
 // one may stand outside the spaces, or between a letter and its accent.
-fn key_of(typed: Str) -> Text { unicode.name_key(without_marks(typed)) }
+fn key_of(typed: Str) -> Text { with_one_i(unicode.name_key(without_marks(typed))) }
+
+const dot_above = '\u{307}'
+
+// English pairs i with I, but Turkish pairs i with İ and ı with I, so all four have to be one
+// letter. Folding case has left i, ı, and an i that's followed by a dot.
+fn with_one_i(folded: Str) -> Text {
+  var key = "", is_on_i = false
+  for c in unicode.nfd(folded.replace("ı", "i")).chars {
+    if is_on_i and c == dot_above { continue }
+    is_on_i = c == 'i' or (is_on_i and goes_before_dot(c))
+    key.push_char(c)
+  }
+
+  key
+}
+
+// An accent that's below a letter is put between that letter and its dot.
+fn goes_before_dot(c: Char) -> Bool { unicode.nfd("{dot_above}{c}") == "{c}{dot_above}" }
 
 internal fn without_marks(typed: Str) -> Text {
   unicode.split_where(typed, c => unicode.is_default_ignorable(c)).join("")
