@@ -759,3 +759,34 @@ test "in an earlier plan, an invisible mark makes a repeat, but another case doe
     expect day.run() == refusal("the earlier plan: \"Ada\u{200B}\" is listed twice")
   }
 }
+
+// Each of eight pairs of judges has two booths to itself. The first `left` pairs have a visit to
+// do.
+fn eight_panels(left: Int) -> Day {
+  Day {
+    booths: List.filled_by(16, b => "\{'name': 'B{b}'}"),
+    judges: List.filled_by(16, j => judge("J{j}", 4)),
+    earlier: List.filled_by(16, j => {
+      (first, second) = ("'B{j / 2 * 2}'", "'B{j / 2 * 2 + 1}'")
+      if j % 2 == 1 and j / 2 < left {
+        "\{'name': 'J{j}', 'done': [{first}], 'to_do': [{second}]}"
+      } else {
+        "\{'name': 'J{j}', 'done': [{first}, {second}]}"
+      }
+    }),
+  }
+}
+
+test "six visits can't join eight panels, however long the search is" with scenarios {
+  ran = eight_panels(left: 6).run(each("--max-drafts 1", ""))
+  expect ran.exit_code == 1
+  expect ran.stdout.lines().first_items(3) == [
+    "No plan: the request is proven impossible, given the visits already done.",
+    "Unmet: linking all the judges.",
+    "Every way to staff the booths leaves the judges in separate panels, given the visits already done.",
+  ]
+}
+
+test "seven visits can join eight panels" with scenarios {
+  expect eight_panels(left: 7).changes().starts_with("7 dropped, 7 added\n")
+}
