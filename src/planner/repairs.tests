@@ -157,3 +157,53 @@ test "thirty booths of two can't link more than 31 judges who have begun" {
   outcome = replan(roster_of([2; 30], [9; 60]), earlier, max_drafts: 1)
   expect if begun == 31 { outcome is :planned(_) } else { outcome is :impossible(:always_split(_)) }
 }
+
+// The panels that the done visits form. A booth with no done visit is one by itself.
+fn model_panel_count(roster: Roster, earlier: [Round]) -> Int {
+  var panels = roster.booths.map(booth => Set.of([booth.name]))
+  for round in earlier {
+    visited = panels.filter(panel => round.done.any(name => panel.has(name)))
+    panels.retain(panel => not visited.has(panel))
+    if not visited.is_empty() { panels.push(Set.of(visited.flat_map(panel => panel.keys()))) }
+  }
+
+  panels.size
+}
+
+// Draws a plan that was made by hand in separate panels, and is mostly done. Every judge has room
+// for every booth, and one who has done nothing could stay idle.
+fn late_in_the_day(edit rng: random.Rng) -> (Roster, List<Round>) {
+  progress = [0.7, 0.85, 0.95][rng.below(3)]
+  var needs = List<Int>(), earlier = List<Round>()
+  for _ in 0..rng.between(2, 10) {
+    need = rng.between(1, 3)
+    booths = List.filled_by(rng.between(1, 3), b => "b{needs.size + b}")
+    needs.grow_by(booths.size, need)
+    for _ in 0..need {
+      done = booths.filter(_ => rng.chance(progress))
+      to_do = booths.filter(booth => not done.has(booth))
+      earlier.push(Round { judge: "j{earlier.size}", done, to_do })
+    }
+  }
+
+  rng.shuffle(edit earlier)
+  (roster_of(needs, List.filled(earlier.size, needs.size)), earlier)
+}
+
+test "a day is called impossible at once if too few visits are left to join its panels" {
+  var rng = random.new(3), one_too_few = 0, just_enough = 0
+  for _ in 0..2000 {
+    (roster, earlier) = late_in_the_day(edit rng)
+    spare = earlier.sum(round => round.to_do.size) - (model_panel_count(roster, earlier) - 1)
+    outcome = replan(roster, earlier, max_drafts: 1)
+    if spare < 0 {
+      expect outcome is :impossible(_)
+      one_too_few += Int(spare == -1 and outcome is :impossible(:always_split(_)))
+    }
+
+    just_enough += Int(spare == 0 and outcome is :planned(_))
+    if outcome is :impossible(:always_split(panels)) { expect_done_kept(earlier, panels) }
+  }
+
+  expect one_too_few >= 20 and just_enough >= 20
+}
