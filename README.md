@@ -120,6 +120,9 @@ new file: the planner never writes PLAN, but the shell's `>` would empty it.
 
 - A done visit always stays, and counts toward the limits, the booths' numbers and the links. That can
   make a request impossible, and then the answer says "given the visits already done".
+- Each visit that's left can join two of the done visits' panels at most, and a booth that needs judges
+  and has no done visit is a panel of its own. If fewer visits are left than the panels less one, the
+  request is called impossible, whatever `--max-drafts` is.
 - Dropping few of the visits to do comes before expertise and an even load, so a plan that's still
   valid comes back unchanged. A visit to do that no longer fits the roster, or whose judge or booth
   isn't there under that exact name, is dropped.
@@ -186,7 +189,7 @@ fn main() {
 | `too_few_judges` | Some booths together need more visits than the limits, conflicts and any done visits allow. |
 | `cut_off` | No judge can visit both one of these booths and any other. |
 | `too_little_overlap` | The booths can link only so many judges, and so few can't make all the visits. |
-| `always_split` | Every way to staff the booths leaves separate panels. That's shown by a complete search, or by counting the judges who have done a visit. |
+| `always_split` | Every way to staff the booths leaves separate panels. That's shown by a complete search, by counting the judges who have done a visit, or by counting the visits that are left. |
 
 To plan again, give `replan` the earlier plan as a `Round` for each judge. `rounds_of(plan)` makes them
 from a first plan, and `rounds_of(plan, earlier)` from a repaired one. With `fair` as above and
@@ -293,6 +296,8 @@ plan, or refusing good input as a repeat.
   group had no way out but wasn't found to be cut off. The tests check thousands of its branches.
 - That it finds a plan where there is one, and reports the first obstacle in the table's order. Both
   are compared with trying every plan on small rosters.
+- That it never gives up where too few visits are left to join the panels. That's tried on thousands of
+  drawn days. When it does call such a day impossible, that's proved true, as above.
 - That it plans fairs of up to 40 wings, with as few floating judges as can chain them. The drawn fairs
   give each wing its own subject, and the floaters no expertise. On other fairs in wings it sometimes
   gives up, even with only 15 booths, as REVIEWS.md shows.

@@ -2,7 +2,7 @@
 // judge, with a Choice for each booth.
 part proofs/choices
 
-import ./draft { Visit }
+import ./draft { Draft, Visit }
 import ./history { History }
 import ./roster { Roster }
 import ./rules { completes, goes, is_possible, is_valid, is_valid_start, panel_size, workload }
@@ -119,6 +119,26 @@ fn first_row(roster: Roster, history: History, is_vacant: [Bool], judge: Int) ->
     if history.is_done(judge, b) { return Choice.required }
     if has_room and is_vacant[b] and not is_conflict[b] { Choice.open } else { Choice.banned }
   })
+}
+
+// The required visits by themselves, which may leave booths short of judges.
+pub fn required_draft(roster: Roster, choices: [List<Choice>]) -> Draft {
+  proved require covers(roster, choices)
+  claim result.panels.size == roster.booths.size and result.rounds.size == roster.judges.size
+  claim every j in 0..roster.judges.size {
+    every b in 0..roster.booths.size {
+      if is_marked(choices, j, b, :required) { result.sends(j, b) }
+    }
+  }
+
+  var draft = Draft.new(roster.booths.size, roster.judges.size)
+  for judge, row in choices {
+    for booth, choice in row {
+      if choice == :required { draft.add(Visit { judge, booth }) }
+    }
+  }
+
+  draft
 }
 
 pub fn with_banned(roster: Roster, choices: [List<Choice>], visit: Visit) -> List<List<Choice>> {

@@ -19,7 +19,7 @@ pub data Group { booths: List<Int> = [], judges: List<Int> = [] }
 pub type Groups { pub readonly all: List<Group>, booth_count: Size, places: List<Place?> }
 
 pub fn Groups.of(draft: Draft) -> Groups {
-  claim result.describes(draft)
+  claim result.describes(draft) and result.each_has_a_booth()
 
   booth_count = draft.panels.size
   var groups = Groups {
@@ -32,6 +32,7 @@ pub fn Groups.of(draft: Draft) -> Groups {
     invariant groups.is_forest_in(draft)
       and groups.is_closed_in(draft, [])
       and groups.lists_judges()
+      and groups.each_has_a_booth()
     invariant every earlier in 0..booth { groups.group_at(earlier) >= 0 }
 
     if groups.places[booth] is none { groups.grow_from(draft, booth) }
@@ -74,8 +75,9 @@ fn Groups.grow_from(edit self, draft: Draft, root: Int) {
   proved require 0 <= root < @booth_count and @group_at(root) < 0 and (root == 0 or @all.size > 0)
   claim @is_forest_in(draft) and @is_closed_in(draft, []) and @lists_judges()
   claim every node in 0..@places.size { @group_at(node) < @all.size }
-  claim @group_at(root) >= 0 and every node in 0..@places.size {
-    if (old self).group_at(node) >= 0 { @group_at(node) >= 0 }
+  claim @all.size == old @all.size + 1 and @group_at(root) == old @all.size
+  claim every node in 0..@places.size {
+    if (old self).group_at(node) >= 0 { @group_at(node) == (old self).group_at(node) }
   }
 
   var group = Group {}, waiting = Deque<Int>()

@@ -3,10 +3,13 @@
 // hold the done visits, so only the claims read `done`.
 pub module
 
-part explanations, proofs/obstacles, proofs/overlap
+part explanations, proofs/obstacles, proofs/overlap, proofs/panels
 
 import graph
-import ./choices { Choice, covers, is_as_requested, is_marked, solves }
+import ./choices {
+  Choice, covers, is_as_requested, is_marked, required_draft, required_panel, solves,
+}
+import ./groups { Groups }
 import ./roster { Roster }
 import ./rules {
   all_reach, are_linked, goes, is_possible, is_working, panel_size, reaches, workload, Chain,
@@ -17,8 +20,8 @@ pub type Obstacle =
   | too_few_judges(Shortage)
   | cut_off(List<Text>)  // No judge can visit both one of these booths and any other.
   | too_little_overlap(Overlap)
-  // Every way to staff the booths leaves separate panels, as a complete search or
-  // `is_team_overfull` showed. These are the panels of the closest attempt.
+  // Every way to staff the booths leaves separate panels, as a complete search, `is_team_overfull`
+  // or `has_too_few_visits_left` showed. These are the panels of the closest attempt.
   | always_split(List<Panel>)
 
 // Together these booths need more visits than the limits, conflicts and done visits allow them.
@@ -250,6 +253,28 @@ internal fn is_team_overfull(roster: Roster, choices: [List<Choice>]) -> Bool {
   if linkable - 1 + roster.booths.size <= available { return false }
   prove every visits: List<List<Bool>> { not solves(roster, choices, visits) } by {
     linked_team_meets_demand(roster, choices, everywhere, must_work, visits, least)
+  }
+
+  true
+}
+
+// Whether the required visits form more panels than the other visits can join, at two to a visit. A
+// booth with no required visit is a panel by itself.
+internal fn has_too_few_visits_left(roster: Roster, choices: [List<Choice>]) -> Bool {
+  proved require covers(roster, choices)
+  claim if result { is_hopeless(roster, choices) }
+
+  var left = 0
+  for b, booth in roster.booths {
+    invariant left == range_list(0, b).sum(n => vacancies_at(roster, choices, n))
+
+    left += booth.judges_needed - choices.count(row => row[b] == :required)
+  }
+
+  panels = Groups.of(required_draft(roster, choices))
+  if left >= panels.all.size - 1 { return false }
+  prove every visits: List<List<Bool>> { not solves(roster, choices, visits) } by {
+    panels_are_few(roster, choices, panels, visits)
   }
 
   true

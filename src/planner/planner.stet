@@ -17,8 +17,8 @@ import ./history {
 }
 import ./linking { Linker }
 import ./obstacles {
-  Obstacle, Panel, division, is_hopeless, is_team_overfull, is_true_given, is_true_of,
-  linkable_judges, shortage, thin_overlap,
+  Obstacle, Panel, division, has_too_few_visits_left, is_hopeless, is_team_overfull, is_true_given,
+  is_true_of, linkable_judges, shortage, thin_overlap,
 }
 import ./roster { Roster }
 import ./rounds { Round }
@@ -165,8 +165,10 @@ fn search(roster: Roster, history: History, allowed: DraftCount) -> Outcome {
         if first_draft is none {
           first_draft = traded
 
-          // Branching would take too long to show this of a large fair.
-          if is_team_overfull(roster, choices) { continue }
+          // Branching would take too long to show either of these of a large fair.
+          if is_team_overfull(roster, choices) or has_too_few_visits_left(roster, choices) {
+            continue
+          }
         }
 
         untried.push(with_banned(roster, choices, crossing))

@@ -2,7 +2,7 @@
 part of groups
 
 // This is -1 for a node that has no place.
-spec fn Groups.group_at(self, node: Int) -> Int {
+pub spec fn Groups.group_at(self, node: Int) -> Int {
   if 0 <= node < @places.size and @places[node] is some(place) { place.group } else { -1 }
 }
 
@@ -52,6 +52,12 @@ spec fn Groups.is_closed_in(self, draft: Draft, waiting: [Int]) -> Bool {
 spec fn Groups.lists_judges(self) -> Bool {
   every g, group in @all {
     every judge in group.judges { judge >= 0 and @group_at(@booth_count + judge) == g }
+  }
+}
+
+pub spec fn Groups.each_has_a_booth(self) -> Bool {
+  every g in 0..@all.size {
+    any booth in 0..@booth_count { @group_at(booth) == g }
   }
 }
 
