@@ -58,6 +58,21 @@ def make_subject_wings(wings, floaters):
     }
 
 
+# Each wing has as many judges as booths, and each booth and judge has two visits. So with a floater
+# between each wing and the next, the only plans are one long chain.
+def make_chain_wings(wing_count, wing_size, has_subjects):
+    fair = make_subject_wings([(wing_size, 2, wing_size, 2)] * wing_count, [2] * (wing_count - 1))
+    if has_subjects:
+        for judge in fair["judges"]:
+            judge["expertise"] = judge["expertise"] or ["s0"]
+    else:
+        for booth in fair["booths"]:
+            booth["subjects"] = []
+        for judge in fair["judges"]:
+            judge["expertise"] = []
+    return fair
+
+
 def make_large_wings(wing_count, wing_judges, limit, floaters):
     return make_subject_wings([(50, 3, wing_judges, limit)] * wing_count, floaters)
 
@@ -106,7 +121,7 @@ def count_misses(fair, rounds, output):
         booth
         for judge in fair["judges"]
         for booth in rounds[judge["name"]]
-        if subjects[booth] != judge["expertise"]
+        if subjects[booth] and not set(subjects[booth]) & set(judge["expertise"])
     ]
     assert re.findall(r"  (Booth \d+) \(outside their expertise\)", output) == misses
     loads = [len(booths) for booths in rounds.values() if booths]
@@ -218,6 +233,12 @@ for most_booths in [2, 10, 50]:
     for most_spare in [0, 3, 25]:
         drawn = draw_wings(rng, most_booths, most_spare)
         expect_plan(drawn, most_misses=sum(judge["limit"] for judge in drawn["judges"] if not judge["expertise"]))
+
+# Here no subject keeps the floaters from being used up inside a wing.
+expect_plan(make_chain_wings(5, 3, has_subjects=False), most_misses=0)
+expect_plan(make_chain_wings(40, 3, has_subjects=False), most_misses=0)
+expect_plan(make_chain_wings(40, 3, has_subjects=True), most_misses=77)
+expect_plan(make_chain_wings(40, 50, has_subjects=False), most_misses=0)
 
 # Each run is a new process, with its own addresses and clock, and many of these plans would tie.
 repeated = make_fair(200, 300, judges_per_booth=2, limit=3)
