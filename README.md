@@ -222,10 +222,13 @@ the booths can link, the planner does the same with two smaller teams, one picke
 one for room (team.stet), and keeps the best of the three. That's nearly always enough. If it isn't,
 the planner branches on a visit between two groups, and drafts again (planner.stet). If that's slow
 to find a plan, it goes back once to the first draft, and recruits idle judges to take a booth from
-each group that they can. Failing that, it goes on branching.
+each group that they can. Failing that, if the fair is in wings, it counts how many visits the floating
+judges owe each wing, staffs the booths afresh to match, and links them (wings.stet). Failing that too,
+it goes on branching.
 
 A repair is the same search, with the done visits fixed and a cost for each visit that's dropped. Each
-of its drafts recruits idle judges, before it makes any trade that drops a visit.
+of its drafts recruits idle judges, before it makes any trade that drops a visit. Staffing wings afresh
+may drop many, so a repair leaves that until the rest has failed.
 
 The problem is NP-hard, so it can give up, even where there's a plan. In trials, that mostly took
 dense conflicts. But where nearly every booth needs just one judge, it happened on fairs of 20
@@ -239,8 +242,9 @@ The default for `--max-drafts` is a count, and never a clock:
 
     101 + 10,000,000 / (booths × judges + 100), rounded down
 
-That's 117 for 1,000 booths and 600 judges. Idle judges are recruited just before the last 100 of
-those drafts, whatever `--max-drafts` is, so a first plan's search that stops sooner does without them.
+That's 117 for 1,000 booths and 600 judges. A first plan recruits idle judges and staffs wings afresh
+just before the last 100 of those drafts, and a repair staffs wings afresh just before the last one.
+That's so whatever `--max-drafts` is, so a search that stops sooner does without them.
 
 The search stops at its first plan, so only a fair that it gives up on has to pay for every draft:
 
@@ -282,7 +286,8 @@ plan, or refusing good input as a repeat.
 - The same roster and options give the same outcome. That's proved of a first plan. For a repair, the
   compiler checks that it uses no clock, no fresh random numbers and nothing else from outside.
 - The search never makes more drafts than it's allowed. If it gives up, it has made them all, and the
-  answer holds that number. A draft counts as one with its trades, smaller teams and recruits.
+  answer holds that number. A draft counts as one with its trades, smaller teams and recruits, and
+  staffing wings afresh counts with the draft that follows it.
 - In a `Roster`, no two booths or two judges have exactly the same name, and each conflict names a
   booth. Withdrawn booths count in both.
 - Trading booths and recruiting idle judges never break a conflict, a limit or a booth's number, and
@@ -298,9 +303,9 @@ plan, or refusing good input as a repeat.
   are compared with trying every plan on small rosters.
 - That it never gives up where too few visits are left to join the panels. That's tried on thousands of
   drawn days. When it does call such a day impossible, that's proved true, as above.
-- That it plans fairs of up to 40 wings, with as few floating judges as can chain them. The drawn fairs
-  give each wing its own subject, and the floaters no expertise. On other fairs in wings it sometimes
-  gives up, even with only 15 booths, as REVIEWS.md shows.
+- That it plans fairs of up to 40 wings, with as few floating judges as can chain them. Thousands are
+  drawn around a known plan, with any subjects, expertise, needs and limits. It may still give up on a
+  tight fair whose judges also have conflicts inside their own wing, or on a repair with done visits.
 - That a roster's names are refused when they differ only in case, surrounding spaces or invisible
   marks. Every letter is tried in both cases, by English and by Turkish rules.
 - That an earlier plan's repeats are found: a judge who's listed twice, or a booth that's twice under

@@ -240,6 +240,14 @@ expect_plan(make_chain_wings(40, 3, has_subjects=False), most_misses=0)
 expect_plan(make_chain_wings(40, 3, has_subjects=True), most_misses=77)
 expect_plan(make_chain_wings(40, 50, has_subjects=False), most_misses=0)
 
+# A repair has the same way out, once its other drafts have failed.
+chain = make_chain_wings(40, 3, has_subjects=True)
+with open("plan.json", "w") as file:
+    json.dump({"judges": [{"name": "Judge 0", "done": ["Booth 0"], "to_do": ["Booth 1"]}]}, file)
+repaired = run(chain, "--from", "plan.json")
+assert repaired.returncode == 0 and "  Booth 0 (done)" in repaired.stdout, repaired.stdout[:500]
+expect_valid(chain, read_rounds(repaired.stdout))
+
 # Each run is a new process, with its own addresses and clock, and many of these plans would tie.
 repeated = make_fair(200, 300, judges_per_booth=2, limit=3)
 outputs = {run(repeated).stdout for _ in range(5)}

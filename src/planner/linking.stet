@@ -130,6 +130,108 @@ pub fn Linker.mend(self, edit draft: Draft) -> Groups {
   @link(edit draft)
 }
 
+// Flags the judges who have no conflicts.
+pub fn Linker.floaters(self) -> List<Bool> { @conflicts.map(row => not row.has(true)) }
+
+// Links a draft of a fair in wings. A cycle inside a wing is of no use outside it, so each wing's
+// own judges are linked first. Then the groups that they form are each given a floater, and last
+// the floaters are linked. Swaps do all that, since they keep the floaters' visits to each wing.
+pub fn Linker.link_wings(self, edit draft: Draft) -> Groups {
+  claim result.describes(draft)
+  claim if (old draft).staffs(@roster) { draft.staffs(@roster) }
+  claim if (old draft).keeps(@history.done) { draft.keeps(@history.done) }
+  claim if (old draft).staffs(@roster) and result.all.size <= 1 {
+    every visits: List<List<Bool>> {
+      if draft.is_shown_by(visits) { is_valid(@roster, visits) }
+    }
+  }
+
+  is_floater = @floaters()
+  var has_swapped = true
+  while has_swapped and Groups.of(draft).all.size > 1 {
+    has_swapped = false
+    for floaters in Floaters.all {
+      var seen = as_seen(draft, is_floater, floaters), groups = Groups.of(seen)
+      for booth in 0..draft.panels.size {
+        while @cheapest_swap(draft, groups, booth, seen.panels[booth]) is some(swap) {
+          @make_trade(edit draft, swap)
+          seen = as_seen(draft, is_floater, floaters)
+          groups = Groups.of(seen)
+          has_swapped = true
+        }
+      }
+    }
+  }
+
+  @link(edit draft)
+}
+
+// How each step of `link_wings` sees the floaters.
+type Floaters = left_out | all_linked | as_they_are
+
+fn as_seen(draft: Draft, is_floater: [Bool], floaters: Floaters) -> Draft {
+  // The floaters are all linked by a booth that isn't in the fair.
+  hub = draft.panels.size
+  var seen = Draft.new(hub + Int(floaters == :all_linked), draft.rounds.size)
+  for judge, round in draft.rounds {
+    if is_floater[judge] and floaters == :left_out { continue }
+    if is_floater[judge] and floaters == :all_linked { seen.add(Visit { judge, booth: hub }) }
+    for booth in round { seen.add(Visit { judge, booth }) }
+  }
+
+  seen
+}
+
+// Finds the best swap of this booth for one in another group, by a giver whose visit is on a cycle.
+fn Linker.cheapest_swap(self, draft: Draft, groups: Groups, given: Int, givers: [Int]) -> Trade? {
+  claim if result is some(trade) { is_allowed(@roster, @history.done, draft, trade) }
+
+  var best: Trade? = none
+  for giver in givers {
+    invariant if best is some(trade) { is_allowed(@roster, @history.done, draft, trade) }
+
+    if not groups.is_on_cycle(Visit { judge: giver, booth: given }) { continue }
+    for returned, takers in draft.panels {
+      invariant if best is some(trade) { is_allowed(@roster, @history.done, draft, trade) }
+
+      if groups.of_booth(returned) == groups.of_booth(given) { continue }
+      for taker in takers {
+        invariant if best is some(trade) { is_allowed(@roster, @history.done, draft, trade) }
+
+        out = @offer(draft, Visit { judge: giver, booth: given }, taker) else continue
+        back = @offer(draft, Visit { judge: taker, booth: returned }, giver) else continue
+        keep_cheaper(edit best, Trade { giver, taker, given, returned, cost: swap_cost(out, back) })
+      }
+    }
+  }
+
+  best
+}
+
+// Returns none if the visit can't be passed to the taker.
+fn Linker.offer(self, draft: Draft, visit: Visit, taker: Int) -> Offer? {
+  claim if result is not none {
+    can_pass(@roster, @history.done, draft, visit.booth, visit.judge, taker)
+  }
+
+  Visit { judge: giver, booth } = visit
+  if @conflicts[taker][booth] or @history.is_done(giver, booth) { return none }
+  if draft.panels[booth].has(taker) or not draft.panels[booth].has(giver) { return none }
+  Offer {
+    booth,
+    lost_visits: @lost_visits(visit, taker),
+    lost_matches: @lost_matches(draft, visit, taker),
+  }
+}
+
+fn swap_cost(given: Offer, returned: Offer) -> Cost {
+  Cost {
+    lost_visits: given.lost_visits + returned.lost_visits,
+    lost_matches: given.lost_matches + returned.lost_matches,
+    unevenness: 0,
+  }
+}
+
 // Has an idle judge take a booth from each group that they can. Each after the first joins two.
 fn Linker.send_around(self, edit draft: Draft, judge: Int, may_drop: Bool) -> Groups {
   claim result.describes(draft)
@@ -223,12 +325,7 @@ fn Linker.consider_trades(
   }
 
   if not is_leaving and @best_offer(draft, taker, giver, _ => true) is some(returned) {
-    cost = Cost {
-      lost_visits: given.lost_visits + returned.lost_visits,
-      lost_matches: given.lost_matches + returned.lost_matches,
-      unevenness: 0,
-    }
-
+    cost = swap_cost(given, returned)
     keep_cheaper(edit best, Trade {
       giver,
       taker,
@@ -262,7 +359,7 @@ fn Linker.best_offer(
     visit = Visit { judge: giver, booth }
     if @conflicts[taker][booth] { continue }
     lost_matches = @lost_matches(draft, visit, taker)
-    lost_visits = Int(@history.is_added(taker, booth)) - Int(@history.is_added(giver, booth))
+    lost_visits = @lost_visits(visit, taker)
     if best is some(earlier)
         and (earlier.lost_visits, earlier.lost_matches) <= (lost_visits, lost_matches) {
       continue
@@ -273,6 +370,11 @@ fn Linker.best_offer(
   }
 
   best
+}
+
+// This is negative for a gain.
+fn Linker.lost_visits(self, visit: Visit, taker: Int) -> Int {
+  Int(@history.is_added(taker, visit.booth)) - Int(@history.is_added(visit.judge, visit.booth))
 }
 
 // This is negative for a gain. As in staffing, a booth's only expert counts double.

@@ -25,6 +25,7 @@ import ./rounds { Round }
 import ./rules { Plan, completes, fits, goes, is_valid, is_valid_start, keeps_done }
 import ./staffing { staff }
 import ./team { expert_team, roomy_team }
+import ./wings { draft_in_wings }
 
 pub type Outcome =
   | planned(Plan)
@@ -42,6 +43,11 @@ pub fn default_max_drafts(roster: Roster) -> DraftCount { quick_drafts(roster) +
 // booth, and a little more to set up.
 fn quick_drafts(roster: Roster) -> DraftCount {
   1 + 10_000_000 / (roster.judges.size * roster.booths.size + 100)
+}
+
+// A draft that's made for wings may move many visits, so a repair leaves it until its last draft.
+fn drafts_before_wings(roster: Roster, history: History) -> Int {
+  if history.is_blank() { quick_drafts(roster) } else { default_max_drafts(roster) - 1 }
 }
 
 // Gives up after `max_drafts` drafts, or `default_max_drafts` if that's left out. It uses no clock
@@ -128,6 +134,7 @@ fn search(roster: Roster, history: History, allowed: DraftCount) -> Outcome {
   matches = roster.subject_matches()
   linker = Linker.new(roster, matches, history)
   var untried: List<List<List<Choice>>> = [first_choices(roster, history)]
+  wings_turn = drafts_before_wings(roster, history)
   var first_draft: Draft? = none, closest: Groups? = none, drafts_made = 0
   while untried.pop() is some(choices) {
     invariant every branch in untried { covers(roster, branch) and is_safe(roster, branch) }
@@ -151,6 +158,13 @@ fn search(roster: Roster, history: History, allowed: DraftCount) -> Outcome {
     if drafts_made == quick_drafts(roster) and first_draft is some(first) {
       var draft = copy first
       groups = linker.recruit(edit draft)
+      if groups.all.size <= 1 { return :planned(checked(roster, history, draft)) }
+      keep_closer(edit closest, groups)
+    }
+
+    // Neither trades nor recruits can win back a floater who's been used up inside a wing.
+    if drafts_made == wings_turn and draft_in_wings(linker) is some(draft) {
+      groups = Groups.of(draft)
       if groups.all.size <= 1 { return :planned(checked(roster, history, draft)) }
       keep_closer(edit closest, groups)
     }

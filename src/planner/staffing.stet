@@ -1,7 +1,8 @@
 // Gives every booth its judges by a minimum-cost flow, with no thought for links.
 //
 // Each unit of flow is one visit. It goes from the source to a booth, on to a judge, and so to the
-// sink. To reach a judge who doesn't know the subject, it has to pass the booth's toll.
+// sink. To reach a judge who doesn't know the subject, it has to pass the booth's toll. Judges who
+// share a quota share a way to the sink.
 import graph
 import random
 import ./choices { Choice, covers, is_within_rules }
@@ -13,6 +14,9 @@ import ./rules { fits }
 pub type Staffing =
   | staffed(Draft)
   | short(List<Bool>)  // Flags some booths that together need more visits than they can get.
+
+// The most visits that these judges may make between them.
+pub data Quota { judges: List<Int>, visits: Int }
 
 const source = 0
 const sink = 1
@@ -31,6 +35,7 @@ type FlowProblem {
 
 fn FlowProblem.booth_node(self, booth: Int) -> Int { 2 + @judge_count + booth }
 fn FlowProblem.toll_node(self, booth: Int) -> Int { @booth_node(booth) + @booth_count }
+fn FlowProblem.quota_node(self, quota: Int) -> Int { @toll_node(@booth_count) + quota }
 fn judge_node(judge: Int) -> Int { 2 + judge }
 
 // Returns the visit that flow along this edge stands for, if it stands for one.
@@ -66,8 +71,8 @@ fn FlowProblem.add_booth(edit self, booth: Int, vacancies: Int, has_had_expert: 
 }
 
 // Each visit costs a judge more than the one before it, which spreads the load.
-fn FlowProblem.add_judge(edit self, judge: Int, load: Int, most: Int) {
-  for before in load..most { @connect(judge_node(judge), sink, 1, before) }
+fn FlowProblem.add_judge(edit self, judge: Int, load: Int, most: Int, outlet: Int) {
+  for before in load..most { @connect(judge_node(judge), outlet, 1, before) }
 }
 
 // Adds to the required visits until every booth has its judges. Of the ways to do that, it picks
@@ -79,10 +84,12 @@ pub fn staff(
   matches: [List<Bool>],
   choices: [List<Choice>],
   history: History = History.blank(),
+  quotas: [Quota] = [],
 ) -> Staffing {
   proved require fits(roster, matches)
     and covers(roster, choices)
     and is_within_rules(roster, choices)
+  require quotas.all(quota => quota.judges.all(judge => 0 <= judge < roster.judges.size))
   claim if result is :short(booths) { booths.size == roster.booths.size }
 
   // Linking's proof starts from this. It can't be proved, since `graph` claims nothing of a flow's
@@ -123,11 +130,23 @@ pub fn staff(
     problem.add_booth(booth, vacancies, has_had_expert)
   }
 
-  for judge, details in roster.judges {
-    problem.add_judge(judge, draft.rounds[judge].size, min(details.limit, booth_count))
+  var outlets = List.filled(judge_count, sink)
+  for at, quota in quotas {
+    for judge in quota.judges { outlets[judge] = problem.quota_node(at) }
+    required = quota.judges.sum(judge => draft.rounds[judge].size)
+    problem.connect(problem.quota_node(at), sink, max(quota.visits - required, 0))
   }
 
-  network = graph.Network.from_edges(problem.toll_node(booth_count), problem.edges)
+  for judge, details in roster.judges {
+    problem.add_judge(
+      judge,
+      draft.rounds[judge].size,
+      min(details.limit, booth_count),
+      outlets[judge],
+    )
+  }
+
+  network = graph.Network.from_edges(problem.quota_node(quotas.size), problem.edges)
     else panic("the roster has more pairs of a judge and a booth than a network can hold")
   flow = network.min_cost_flow(source, sink, problem.capacities, problem.costs, problem.demand)
   if flow.total < problem.demand {

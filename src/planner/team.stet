@@ -51,9 +51,9 @@ pub fn expert_team(
     ) else panic("there are judges left to pick")
     pick = others.remove(at)
     spare_room -= max(displaced_room - room[pick], 0)
-    for_experts.fill(pick, room[pick])
-    for_anyone.fill(pick, room[pick])
-    links.fill(pick, 1)
+    _ = for_experts.fill(pick, room[pick])
+    _ = for_anyone.fill(pick, room[pick])
+    _ = links.fill(pick, 1)
   }
 
   without(choices, others.filter(judge => not has_worked[judge]))
@@ -87,22 +87,22 @@ pub fn roomy_team(
       )
     ) else break
     pick = others.remove(at)
-    vacancies.fill(pick, room[pick])
+    _ = vacancies.fill(pick, room[pick])
   }
 
   without(choices, others.filter(judge => not has_worked[judge]))
 }
 
-fn allowed_visits(choices: [List<Choice>]) -> List<List<Bool>> {
+pub fn allowed_visits(choices: [List<Choice>]) -> List<List<Bool>> {
   choices.map(row => row.map(choice => choice != :banned))
 }
 
 // The most booths that each judge could visit.
-fn rooms(roster: Roster, allowed: [List<Bool>]) -> List<Int> {
+pub fn rooms(roster: Roster, allowed: [List<Bool>]) -> List<Int> {
   List.filled_by(allowed.size, j => min(roster.judges[j].limit, allowed[j].count(flag => flag)))
 }
 
-fn without(choices: [List<Choice>], judges: [Int]) -> List<List<Choice>> {
+pub fn without(choices: [List<Choice>], judges: [Int]) -> List<List<Choice>> {
   claim only_bans(choices, result)
 
   var fewer = copy choices
@@ -111,19 +111,20 @@ fn without(choices: [List<Choice>], judges: [Int]) -> List<List<Choice>> {
 }
 
 // The places that the picks so far would leave empty at each booth.
-type Vacancies {
+pub type Vacancies {
   at_booth: List<Int>,
   can_fill: [List<Bool>],  // A row for each judge, with a flag for each booth.
   reach: List<Int>,        // The number of booths where each judge could still fill one.
 }
 
-fn Vacancies.new(take at_booth: List<Int>, can_fill: [List<Bool>]) -> Vacancies {
+pub fn Vacancies.new(take at_booth: List<Int>, can_fill: [List<Bool>]) -> Vacancies {
   vacant = List.filled_by(at_booth.size, booth => booth).filter(booth => at_booth[booth] > 0)
   Vacancies { at_booth, can_fill, reach: can_fill.map(row => vacant.count(booth => row[booth])) }
 }
 
-// Gives a judge a place at up to `most` booths, those with the most vacancies first.
-fn Vacancies.fill(edit self, judge: Int, most: Size) {
+// Gives a judge a place at up to `most` booths, those with the most vacancies first, and returns
+// how many.
+pub fn Vacancies.fill(edit self, judge: Int, most: Size) -> Int {
   emptiest = List
     .filled_by(@at_booth.size, booth => booth)
     .filter(booth => @at_booth[booth] > 0 and @can_fill[judge][booth])
@@ -133,4 +134,6 @@ fn Vacancies.fill(edit self, judge: Int, most: Size) {
     if @at_booth[booth] > 0 { continue }
     for other, row in @can_fill { @reach[other] -= Int(row[booth]) }
   }
+
+  min(most, emptiest.size)
 }

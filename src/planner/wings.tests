@@ -1,8 +1,11 @@
 // Fairs in wings, each drawn around a plan, so that there's known to be one.
 import random
+import ./history { History }
 import ./planner { plan }
 import ./roster { Booth, Judge, Roster }
-import ./samples { model_is_valid }
+import ./samples {
+  model_is_valid, model_keeps_done, random_rounds, roster_of, varied_roster, model_is_staffed,
+}
 
 // A judge in the plan that a fair is drawn around. A floater has no wing.
 data Planted { wing: Int?, booths: List<Int> }
@@ -86,4 +89,70 @@ test "a fair in wings is planned with no option, whatever its subjects, needs an
     roster = planted_fair(edit rng, rng.between(5, 40), most_booths: 5)
     expect plan(roster) is :planned(found) and model_is_valid(roster, found.visits)
   }
+}
+
+// Leaves out the search that comes first, which would plan most of these fairs by itself.
+fn is_planned_as_wings(roster: Roster) -> Bool {
+  matches = roster.subject_matches()
+  draft_in_wings(Linker.new(roster, matches)) is some(draft)
+    and model_is_valid(roster, draft.visits())
+}
+
+test "a draft for wings is a plan, on thousands of fairs that have one" {
+  var rng = random.new(2)
+  for _ in 0..5000 {
+    expect is_planned_as_wings(planted_fair(edit rng, rng.between(2, 10), rng.between(1, 8)))
+  }
+}
+
+// Unlike a planted fair, this may have no plan, or wings with few judges of their own or none.
+fn random_wings(edit rng: random.Rng) -> Roster {
+  var wing_of = List<Int>(), limits = List<Int>(), conflicts = List<(Int, Int)>()
+  wing_count = rng.between(2, 4)
+  for wing in 0..wing_count { wing_of.grow_by(rng.between(1, 4), wing) }
+  for wing in 0..wing_count {
+    for _ in 0..rng.between(0, 6) {
+      for b, other in wing_of {
+        if other != wing { conflicts.push((limits.size, b)) }
+      }
+
+      limits.push(rng.between(0, 4))
+    }
+  }
+
+  for _ in 0..rng.between(1, 6) { limits.push([0, 1, 2, 2, 3, 4, 20][rng.below(7)]) }
+  most_needed = rng.between(1, 5)
+  roster_of(wing_of.map(_ => rng.between(1, most_needed)), limits, conflicts)
+}
+
+test "a draft for wings is a plan wherever the search finds one" {
+  var rng = random.new(3), plans = 0
+  for _ in 0..3000 {
+    roster = random_wings(edit rng)
+    if plan(roster, max_drafts: 30) is not :planned(_) { continue }
+    expect is_planned_as_wings(roster)
+    plans += 1
+  }
+
+  expect plans >= 1000
+}
+
+test "a draft for wings keeps the other rules and the done visits, whatever the fair" {
+  var rng = random.new(4), drafts = 0
+  for turn in 0..3000 {
+    roster = if turn % 2 == 0 {
+      random_wings(edit rng)
+    } else {
+      varied_roster(edit rng, rng.between(0, 8))
+    }
+
+    earlier = random_rounds(edit rng, roster)
+    matches = roster.subject_matches()
+    draft = draft_in_wings(Linker.new(roster, matches, History.new(roster, earlier))) else continue
+    expect model_is_staffed(roster, draft.visits())
+      and model_keeps_done(roster, earlier, draft.visits())
+    drafts += 1
+  }
+
+  expect drafts >= 300
 }
