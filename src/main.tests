@@ -712,11 +712,101 @@ test "a withdrawn booth's judges lose it, and it leaves the totals" with scenari
   }
 }
 
-test "a done visit to a withdrawn booth is refused, and never dropped" with scenarios {
+fn cy_has_done_oven() -> Day {
   var day = oven_withdrawn()
   day.earlier[2] = `{'name': 'Cy', 'done': ['Oven'], 'to_do': ['Kite']}`
-  expect day.run(each("", "--json"))
-    == refusal(`the earlier plan: "Oven" is withdrawn, but a visit to it is already done`)
+  day
+}
+
+test "a done visit to a withdrawn booth stays, and the one to do is dropped" with scenarios {
+  expect cy_has_done_oven().run() == CommandResult {
+    stdout: """
+      Ada: 1 booth (limit 2)
+        Mold
+      Bo: 2 booths (limit 2)
+        Mold
+        Kite
+      Cy: 2 booths (limit 2)
+        Kite
+        Oven (done)
+      Dee: 0 booths (limit 2)
+
+      Working judges, all linked through shared booths: 3 of 4
+      Visits outside a judge's expertise: 0 of 5
+
+      Changes from the earlier plan: 1 dropped, 0 added
+      Dee:
+        - Oven
+
+      """,
+  }
+}
+
+test "a done visit to a withdrawn booth is saved, and counts if the booth comes back"
+    with scenarios {
+  earlier: List<Text> = [
+    `{"name":"Ada","done":[],"to_do":["Mold"]}`,
+    `{"name":"Bo","done":[],"to_do":["Mold","Kite"]}`,
+    `{"name":"Cy","done":["Oven"],"to_do":["Kite"]}`,
+    `{"name":"Dee","done":[],"to_do":[]}`,
+  ]
+  saved = CommandResult { stdout: "\{\"judges\": [\n  {earlier.join(",\n  ")}\n]}\n" }
+  expect cy_has_done_oven().run("--json") == saved
+  expect Day { ..oven_withdrawn(), earlier }.run("--json") == saved
+
+  back = Day { ..ada_avoids_oven(), earlier }
+  expect back.run().stdout.contains("Cy: 2 booths (limit 2)\n  Kite\n  Oven (done)\n")
+  expect back.changes() == "0 dropped, 1 added\nDee:\n  + Oven\n"
+}
+
+test "a withdrawn booth links the judges who have done it, and nobody else" with scenarios {
+  var day = cy_has_done_oven()
+  day.judges[3] = judge("Dee", 1)
+  day.earlier[3] = `{'name': 'Dee', 'done': ['Oven']}`
+  expect day.run().stdout.ends_with("""
+    Working judges, all linked through shared booths: 4 of 4
+    Visits outside a judge's expertise: 0 of 6
+
+    Changes from the earlier plan: 0 dropped, 0 added
+
+    """)
+
+  day.earlier[2] = `{'name': 'Cy', 'to_do': ['Kite', 'Oven']}`
+  expect day.run() == CommandResult {
+    exit_code: 1,
+    stdout: """
+      No plan: the request is proven impossible, given the visits already done.
+      Unmet: linking all the judges.
+      Limits, conflicts and the visits already done let nobody visit both the rest of the fair and any of:
+        Oven
+
+      """,
+  }
+
+  day.judges[3] = judge("Dee", 2, ", 'conflicts': ['Kite']")
+  day.earlier[1] = `{'name': 'Bo', 'done': ['Mold'], 'to_do': ['Kite']}`
+  expect day.changes() == "2 dropped, 1 added\nAda:\n  - Mold\nCy:\n  - Oven\nDee:\n  + Mold\n"
+}
+
+test "done visits to a withdrawn booth that break a rule are refused for that" with scenarios {
+  var day = cy_has_done_oven()
+  message = match each(0..3) {
+    0 => {
+      day.earlier = ["Ada", "Cy", "Dee"].map(name => "\{'name': '{name}', 'done': ['Oven']}")
+      `"Oven" has been done by more judges than it needs`
+    }
+    1 => {
+      day.judges[2] = judge("Cy", 2, ", 'conflicts': ['Oven']")
+      `Cy has done "Oven", but has a conflict with it`
+    }
+    else => {
+      day.judges[2] = judge("Cy", 1)
+      day.earlier[2] = `{'name': 'Cy', 'done': ['Kite', 'Oven']}`
+      "Cy has done more booths than their limit"
+    }
+  }
+
+  expect day.run() == refusal("the earlier plan: {message}")
 }
 
 test "a booth that comes back is staffed again, around its conflicts" with scenarios {
