@@ -3,8 +3,12 @@ import random
 import ./planner { default_max_drafts, plan, replan }
 import ./report
 import ./roster { Booth, Judge, Roster }
+import ./rounds { Round, rounds_of }
 import ./rules { Plan }
-import ./samples { random_rounds, roster_of, varied_roster, visits_of }
+import ./samples {
+  model_is_connected, model_is_valid, model_keeps_done, model_staffings, random_roster,
+  random_rounds, roster_of, tangled_roster, varied_roster, visits_of,
+}
 
 fn marking(roster: Roster, names: [Text]) -> Roster {
   Roster.new(
@@ -52,25 +56,99 @@ test "marking booths gives the same first answer as deleting them and their conf
   expect answers.all(count => count >= 10)
 }
 
-test "a repair gives out the same visits as after deleting, unless a withdrawn booth has one done" {
-  var rng = random.new(2), repairs = 0, refusals = 0
+test "a repair gives out the same visits as after deleting the booths that nobody has done" {
+  var rng = random.new(2), repairs = 0
   for _ in 0..1000 {
     whole = varied_roster(edit rng, rng.between(1, 8))
     earlier = random_rounds(edit rng, whole)
-    names = some_booths(edit rng, whole)
+    names = some_booths(edit rng, whole).filter(name => done_count(earlier, name) == 0)
     (marked, deleted) = (marking(whole, names), deleting(whole, names))
-    if earlier.any(round => round.done.any(name => names.has(name))) {
-      expect replan(marked, earlier) fails :too_many_judges(_)
-      refusals += 1
-      continue
-    }
-
     outcome = replan(marked, earlier, max_drafts: 20)
     expect report.describe(outcome) == report.describe(replan(deleted, earlier, max_drafts: 20))
     repairs += Int(outcome is :planned(_) and not names.is_empty())
   }
 
-  expect repairs >= 50 and refusals >= 50
+  expect repairs >= 50
+}
+
+fn done_count(earlier: [Round], name: Text) -> Int { earlier.count(round => round.done.has(name)) }
+
+// Has each of these booths need just the judges who have done it, and marks none.
+fn closing(roster: Roster, names: [Text], earlier: [Round]) -> Roster {
+  rest = deleting(roster, names.filter(name => done_count(earlier, name) == 0))
+  Roster.new(
+    rest.booths.map(booth => if names.has(booth.name) {
+      Booth { ..booth, judges_needed: done_count(earlier, booth.name) }
+    } else {
+      booth
+    }),
+    rest.judges,
+  )
+}
+
+test "a withdrawal keeps every done visit, and has a plan whenever trying every plan finds one" {
+  var rng = random.new(3), plans = 0, refusals = 0
+  for turn in 0..3000 {
+    whole = if turn % 2 == 0 {
+      tangled_roster(edit rng, rng.between(2, 5))
+    } else {
+      random_roster(edit rng, rng.between(1, 4), rng.between(2, 5))
+    }
+
+    earlier = random_rounds(edit rng, whole)
+    names = some_booths(edit rng, whole)
+    if names.all(name => done_count(earlier, name) == 0) { continue }
+    (marked, closed) = (marking(whole, names), closing(whole, names, earlier))
+    outcome = replan(marked, earlier)
+    expect report.describe(outcome) == report.describe(replan(closed, earlier))
+    :planned(found) = outcome else {
+      expect not model_staffings(closed)
+        .any(visits => model_keeps_done(closed, earlier, visits) and model_is_connected(visits))
+      refusals += 1
+      continue
+    }
+
+    rounds = rounds_of(found, earlier)
+    for j, round in rounds {
+      expect round.done == earlier[j].done and not round.to_do.any(name => names.has(name))
+    }
+
+    expect model_is_valid(closed, table_of(closed, rounds))
+    expect replan(marked, rounds, max_drafts: 1) == outcome
+
+    // A caller still gets back their own roster, whose booths are the columns.
+    expect found.roster == marked and found.visits == table_of(marked, rounds)
+    plans += 1
+  }
+
+  expect plans >= 100 and refusals >= 100
+}
+
+fn table_of(roster: Roster, rounds: [Round]) -> List<List<Bool>> {
+  rounds.map(round => roster.booths.map(booth => (round.done + round.to_do).has(booth.name)))
+}
+
+fn refusal_of(roster: Roster, earlier: [Round]) -> Text? {
+  _ = replan(roster, earlier, max_drafts: 1) catch e { return "{e}" }
+  none
+}
+
+test "a mark never changes whether an earlier plan is refused, or why" {
+  var rng = random.new(4), refusals = 0
+  for _ in 0..2000 {
+    whole = varied_roster(edit rng, rng.between(1, 6))
+    var earlier = random_rounds(edit rng, whole) + [Round { judge: "stranger" }]
+    for _ in 0..rng.between(0, 2) {
+      edit round = earlier[rng.below(earlier.size)]
+      round.done.push("b{rng.between(0, whole.booths.size)}")
+    }
+
+    refusal = refusal_of(whole, earlier)
+    expect refusal_of(marking(whole, some_booths(edit rng, whole)), earlier) == refusal
+    refusals += Int(refusal is not none)
+  }
+
+  expect 500 <= refusals <= 1500
 }
 
 test "taking a mark off gives back the booth and its conflicts" (seed: u64) {
