@@ -1,15 +1,13 @@
 # Notes
 
 ## Open questions about the spec
-- What should happen to a visit that's already done at a withdrawn booth? The ticket has its judges
-  lose the booth, but rule 9 keeps every done visit, and a plan that kept this one would break rules 3
-  and 11. So that earlier plan is refused with exit 2, as it is when the booth is deleted. The other
-  choice is to relax those rules, and either drop the visit or let it count toward limits and links.
+None.
 
 ## Rules that must always hold
 1. No judge is sent to a booth that they have a conflict with.
 2. No judge gets more booths than their limit.
-3. Every booth gets exactly as many different judges as it needs. A withdrawn booth needs none.
+3. Every booth gets exactly as many different judges as it needs. A withdrawn booth needs just those
+   who have done it.
 4. Every working judge can be reached from every other through shared booths, even if that costs a
    better subject match.
 5. A request is only called impossible if no plan could keep rules 1 to 4 and the visits already
@@ -22,7 +20,7 @@
    it was allowed.
 9. Every done visit of an earlier plan is in the new plan, which keeps rules 1 to 4.
 10. An earlier plan that is still a valid plan for the roster comes back unchanged.
-11. No judge is sent to a withdrawn booth.
+11. No judge has a visit to do at a withdrawn booth.
 12. In a first plan, marking a booth as withdrawn gives the same answer as deleting it and its
     conflicts.
 13. Putting a name or a subject in capitals or small letters, in English or Turkish, never makes a
@@ -63,4 +61,6 @@
   judge's own list. A renamed judge or booth counts as one that left and one that's new.
 - In an earlier plan, names that differ only in invisible marks are a repeat. Names that differ in any
   other way, such as "ada" and "Ada", are not, though a roster would refuse the pair.
+- A withdrawn booth that has a done visit counts as a booth in the default for `--max-drafts`, and an
+  explanation may name it.
 - If an earlier plan has several mistakes, only one is reported, and a mistake in the roster comes first.

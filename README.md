@@ -4,7 +4,8 @@ A library and a small command that assign a science fair's judges to booths, wit
 compare everyone's scores. Two judges are *linked* when they share a booth. In every plan:
 
 - no judge has a booth that they have a conflict with, or more booths than their limit
-- each booth has exactly the number of judges that it needs, which is none if it's withdrawn
+- each booth has exactly the number of judges that it needs, which for a withdrawn booth is just those
+  who have done it
 - every working judge can be reached from every other through links
 
 Within those rules it prefers judges who know a booth's subject, and after that an even load.
@@ -129,6 +130,8 @@ new file: the planner never writes PLAN, but the shell's `>` would empty it.
 - It refuses a file of another form, an unknown field, a judge who's listed twice, and a booth that's
   twice under one judge, even if an invisible mark tells them apart. It also refuses done visits that
   lack the roster's exact names, or break a conflict, a limit or a booth's number.
+- That's so even if a conflict is only found after the visit. Discard that score, erase the visit from
+  `done`, and plan again.
 
 After a no-show, a fair of 2,000 booths and 1,000 judges is repaired about as fast as it was planned.
 
@@ -141,13 +144,14 @@ When a student goes home, mark their booth in the roster, and leave the conflict
 `withdrawn` is `true` or `false`, and `false` if it's left out. If the student comes back, take the mark
 off. The booth's name and other fields are checked either way.
 
-- A withdrawn booth gets no judges, and isn't in the totals. Without `--from`, the answer is the same as
-  if the booth and its conflicts were deleted.
-- With `--from`, its judges are freed for other booths, and the changes list it as dropped, at its place
-  in the roster's order.
-- A done visit is never dropped, so an earlier plan that has one at a withdrawn booth is refused. If all
-  of the booth's visits are done, leave it unmarked. Otherwise take it out of each `done` list. Those
-  visits then stop counting toward links and limits, so you may want to lower those judges' limits.
+- Nobody is sent to a withdrawn booth. Without `--from`, the answer is the same as if the booth and its
+  conflicts were deleted.
+- With `--from`, its visits to do are dropped, which frees those judges for other booths. The changes
+  list it at its place in the roster's order.
+- A done visit there stays, as done. Like any other, it counts toward the judge's limit, the links and the
+  totals, and makes the judge a working one. The booth needs just the judges who have done it, and
+  explanations count it that way.
+- Done visits there are still refused if they break a conflict, a limit or the booth's listed number.
 
 ## The library
 
@@ -211,8 +215,12 @@ if repair is :planned(plan) {
 
 To withdraw a booth, give its `Booth` the field `withdrawn: true`. A roster's `booths`, which are the
 columns of a plan's `visits`, leave it out. Its `all_booths` has every booth as it was given, so use
-those to make one roster from another. `replan` refuses a done visit to a withdrawn booth with
-`:too_many_judges`.
+those to make one roster from another.
+
+A done visit at a withdrawn booth is in a repaired plan's `assignments()`, rounds and report, but it has
+no column in `visits`. For a table that has it, use `judged_visits()`, whose columns are the `booths` of
+`judged()`. That's the roster with each such booth unmarked, and needing just the judges who have done it,
+so plan again from the plan's `roster`, and not from that one.
 
 ## How it searches
 
@@ -259,7 +267,8 @@ A larger one takes longer still, up to some 100 times as long as it does with `-
 ## What's proved, and what isn't
 
 The rules are defined in src/planner/rules.stet, and what makes an explanation true is in
-src/planner/explanations.stet. In them, a plan's booths are the ones that aren't withdrawn.
+src/planner/explanations.stet. In them, a plan's booths are the ones that aren't withdrawn, and any
+withdrawn one that has a done visit, which needs as many judges as have done it.
 
 The proofs are about the library's answers, and not about what the command reads or prints. They show
 that an answer is right, but not that you'll get one: none rules out a panic, giving up where there's a
@@ -273,14 +282,13 @@ plan, or refusing good input as a repeat.
 **Proved**
 - `assignments()` lists exactly the plan's booths for each judge. So no judge's list has one of their
   conflicts, or is longer than their limit.
-- No judge's list has a withdrawn booth. The booths that are planned are exactly the unmarked ones, in
-  the order given.
+- A judge's list has every booth that they've done, and no other withdrawn booth. The booths that are
+  planned are exactly the unmarked ones and those with a done visit, in the order given.
 - If the answer is "impossible", for any of the four reasons, then no plan for that roster keeps the
   rules and any done visits. Visits to do play no part in that.
 - An earlier plan that's still valid comes back with the same visits, unless it's refused for a repeat.
-- An earlier plan is refused if a done visit isn't in the roster or is to a withdrawn booth, or the
-  done visits break a conflict, a limit or a booth's number. The library's only other refusal is for a
-  repeat.
+- An earlier plan is refused if a done visit isn't in the roster, or the done visits break a conflict, a
+  limit or a booth's listed number. The library's only other refusal is for a repeat.
 - The booths and numbers in `too_few_judges`, `cut_off` and `too_little_overlap` are true of the
   roster, with any done visits kept. The panels of a closest attempt are only tested.
 - The same roster and options give the same outcome. That's proved of a first plan. For a repair, the
@@ -314,6 +322,8 @@ plan, or refusing good input as a repeat.
   each done visit is inside one.
 - That marking a booth gives the same answer as deleting it and its conflicts. That's compared on
   thousands of drawn rosters, with every kind of answer, and on one large fair.
+- That a mark never changes the reason for refusing an earlier plan. Where a withdrawn booth has a done
+  visit, that a plan's `visits` are its `judged_visits()` without that booth.
 - How few visits a repair drops. On small rosters that's compared with trying every plan, and held to
   today's figures. After a no-show at drawn fairs of 120 booths, it's under 1% of the other judges'.
 - The preferences. On small rosters the flow's draft is compared with the best staffing, each trade

@@ -42,10 +42,6 @@ fn main() -> u8 {
   saved = io.read(from.path()) catch e { return complain(exit_bad_input, "{e}") }
   earlier = plan_file.parse(saved) catch e { return refuse_earlier_plan("{e}") }
   outcome = replan(roster, earlier, options.max_drafts) catch e {
-    if e is :too_many_judges(booth) and roster.is_withdrawn(booth) {
-      return refuse_earlier_plan("\"{booth}\" is withdrawn, but a visit to it is already done")
-    }
-
     return refuse_earlier_plan("{e}")
   }
 

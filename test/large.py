@@ -299,3 +299,20 @@ deleted = {
 for options in [[], ["--from", "plan.json", "--json"]]:
     result = run(marked, *options)
     assert result.returncode == 0 and result.stdout == run(deleted, *options).stdout, options
+
+# With half of the day's visits done, those at the marked booths stay, and nothing is added there.
+with open("plan.json") as file:
+    day = json.load(file)
+for judge in day["judges"]:
+    judge["done"] = [booth for booth in judge["to_do"] if rng.random() < 0.5]
+    judge["to_do"] = [booth for booth in judge["to_do"] if booth not in judge["done"]]
+with open("plan.json", "w") as file:
+    json.dump(day, file)
+result = run(marked, "--from", "plan.json", "--json")
+assert result.returncode == 0, result.stdout[:500] + result.stderr
+after = json.loads(result.stdout)["judges"]
+assert [judge["done"] for judge in after] == [judge["done"] for judge in day["judges"]]
+assert not any(gone.intersection(judge["to_do"]) for judge in after)
+for booth in marked["booths"][::10]:
+    booth["judges_needed"] = sum(booth["name"] in judge["done"] for judge in after)
+expect_valid(marked, {judge["name"]: judge["done"] + judge["to_do"] for judge in after})

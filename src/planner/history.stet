@@ -1,9 +1,14 @@
 // Checks an earlier plan against today's roster, and finds its visits there.
 pub module
 
-import ./roster { Roster, are_distinct, without_marks }
+part proofs/withdrawals
+
+import ./roster { Booth, Roster, are_distinct, without_marks }
 import ./rounds { Round }
-import ./rules { fits, goes, is_valid, is_valid_start, keeps_done, panel_size, workload }
+import ./rules {
+  Assignment, completes, shows, fits, goes, is_valid, is_valid_start, keeps_done, panel_size,
+  workload,
+}
 
 pub type EarlierPlanError =
   | repeated_judge(Text)
@@ -13,7 +18,7 @@ pub type EarlierPlanError =
   | unknown_booth(judge: Text, booth: Text)
   | conflict(judge: Text, booth: Text)
   | over_limit(judge: Text)
-  | too_many_judges(booth: Text)  // At a withdrawn booth, even one is too many.
+  | too_many_judges(booth: Text)
 
 pub EarlierPlanError is Shown {
   fn text(self) -> Text {
@@ -51,8 +56,8 @@ pub spec fn all_visits(roster: Roster, earlier: [Round]) -> [List<Bool>] {
   listed_visits(roster, earlier, true)
 }
 
-// Whether every done visit's judge and booth are in the roster, and the booth isn't withdrawn, so
-// that `done_visits` misses none.
+// Whether every done visit's judge and booth are among those to be planned, so that `done_visits`
+// misses none.
 pub spec fn knows_done(roster: Roster, earlier: [Round]) -> Bool {
   every round in earlier {
     every name in round.done {
@@ -60,6 +65,82 @@ pub spec fn knows_done(roster: Roster, earlier: [Round]) -> Bool {
         and any booth in roster.booths { booth.name == name }
     }
   }
+}
+
+pub spec fn done_count(roster: Roster, earlier: [Round], booth: Text) -> Int {
+  roster.judges.count(judge => lists(earlier, judge.name, booth, false))
+}
+
+pub spec fn is_as_judged(roster: Roster, earlier: [Round], judged: Roster) -> Bool {
+  judged.judges == roster.judges
+    and judged.all_booths.size == roster.all_booths.size
+    and every b, booth in roster.all_booths {
+      if booth.withdrawn and done_count(roster, earlier, booth.name) > 0 {
+        judged.all_booths[b].name == booth.name
+          and judged.all_booths[b].subjects == booth.subjects
+          and not judged.all_booths[b].withdrawn
+          and judged.all_booths[b].judges_needed
+            == min(done_count(roster, earlier, booth.name), booth.judges_needed)
+      } else {
+        judged.all_booths[b] == booth
+      }
+    }
+}
+
+// Whether each judge has every booth that they've done, and no other that's withdrawn.
+pub spec fn keeps_just_done(roster: Roster, earlier: [Round], assignments: [Assignment]) -> Bool {
+  every assignment in assignments {
+    every booth in roster.all_booths {
+      if lists(earlier, assignment.judge, booth.name, false) {
+        assignment.booths.has(booth.name)
+      } else {
+        not (booth.withdrawn and assignment.booths.has(booth.name))
+      }
+    }
+  }
+}
+
+pub spec fn has_done_withdrawn(roster: Roster, earlier: [Round]) -> Bool {
+  any booth in roster.all_booths {
+    booth.withdrawn and done_count(roster, earlier, booth.name) > 0
+  }
+}
+
+// The roster that a repair plans.
+pub spec fn as_judged(roster: Roster, earlier: [Round]) -> Roster {
+  with_visited_booths(roster, earlier) else roster
+}
+
+// Puts back each withdrawn booth that has a done visit, or returns none if there isn't one. Such a
+// booth needs just the judges who have done it, so it's full. It never needs more than its listed
+// number, so that too many done visits are refused there as anywhere else.
+internal fn with_visited_booths(roster: Roster, earlier: [Round]) -> Roster? {
+  claim is_as_judged(roster, earlier, result else roster)
+  claim (result is not none) == has_done_withdrawn(roster, earlier)
+
+  done = roster.all_booths.map(booth => if booth.withdrawn {
+    count_done(roster, earlier, booth.name)
+  } else {
+    0
+  })
+
+  if not done.any(count => count > 0) { return none }
+  roster.with_booths(List.filled_by(done.size, b => {
+    booth = roster.all_booths[b]
+    if done[b] == 0 { return booth }
+    Booth { ..booth, judges_needed: min(done[b], booth.judges_needed), withdrawn: false }
+  }))
+}
+
+fn count_done(roster: Roster, earlier: [Round], booth: Text) -> Int {
+  claim result == done_count(roster, earlier, booth)
+
+  visitors = Set.of(earlier.filter(round => round.done.has(booth)).map(round => round.judge))
+  prove every judge in roster.judges {
+    visitors.has(judge.name) == lists(earlier, judge.name, booth, false)
+  }
+
+  roster.judges.count(judge => visitors.has(judge.name))
 }
 
 internal proof fn valid_plan_has_valid_start(roster: Roster, earlier: [Round]) {
@@ -169,7 +250,6 @@ fn refuse_unknown_names(roster: Roster, earlier: [Round]) fails EarlierPlanError
     }
 
     if round.done.first_where(name => not booths.has(name)) is some(unknown) {
-      if roster.is_withdrawn(unknown) { fail :too_many_judges(unknown) }
       fail :unknown_booth(round.judge, unknown)
     }
   }

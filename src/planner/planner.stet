@@ -13,7 +13,9 @@ import ./choices {
 import ./draft { Draft, Visit }
 import ./groups { Groups }
 import ./history {
-  EarlierPlanError, History, all_visits, done_visits, knows_done, valid_plan_has_valid_start,
+  EarlierPlanError, History, all_visits, as_judged, done_visits, has_done_withdrawn,
+  keeps_just_done, knows_done, valid_plan_has_valid_start, with_visited_booths,
+  withdrawn_booths_are_full,
 }
 import ./linking { Linker }
 import ./obstacles {
@@ -53,7 +55,7 @@ fn drafts_before_wings(roster: Roster, history: History) -> Int {
 // Gives up after `max_drafts` drafts, or `default_max_drafts` if that's left out. It uses no clock
 // and no fresh random numbers, so that the same arguments always give the same outcome.
 pub fn plan(roster: Roster, max_drafts: DraftCount? = none) -> Outcome uses nothing {
-  claim if result is :planned(found) { found.roster == roster }
+  claim if result is :planned(found) { found.roster == roster and found.is_plain() }
 
   // A request is only called impossible if no plan at all keeps the rules.
   claim if result is :impossible(_) {
@@ -75,52 +77,80 @@ pub fn plan(roster: Roster, max_drafts: DraftCount? = none) -> Outcome uses noth
 }
 
 // Plans again, keeping every done visit of the earlier plan, and as many of those to do as it can
-// find a way to.
+// find a way to. A withdrawn booth keeps the visits that are done, and gets no others.
 pub fn replan(roster: Roster, earlier: [Round], max_drafts: DraftCount? = none) -> Outcome
     fails EarlierPlanError uses nothing {
   // Every done visit is in the new plan.
   claim if succeeds and result is :planned(found) {
     found.roster == roster
-      and knows_done(roster, earlier)
-      and keeps_done(roster, done_visits(roster, earlier), found.visits)
+      and found.judged() == as_judged(roster, earlier)
+      and knows_done(found.judged(), earlier)
+      and keeps_done(found.judged(), done_visits(found.judged(), earlier), found.judged_visits())
+  }
+
+  // Unless a withdrawn booth has a done visit, that's the roster as it was given.
+  claim if succeeds and result is :planned(found) and not has_done_withdrawn(roster, earlier) {
+    found.is_plain()
+  }
+
+  // A judge's list has every booth that they've done, and no other that's withdrawn.
+  claim if succeeds and result is :planned(found) {
+    keeps_just_done(roster, earlier, found.assignments())
   }
 
   // An earlier plan that's still valid comes back unchanged, unless it has a repeat.
-  claim if knows_done(roster, earlier) and is_valid(roster, all_visits(roster, earlier)) {
+  claim if knows_done(as_judged(roster, earlier), earlier)
+      and is_still_valid(as_judged(roster, earlier), earlier) {
     succeeds or fails :repeated_judge(_) or fails :repeated_booth(_, _)
   }
 
-  claim if succeeds and is_valid(roster, all_visits(roster, earlier)) {
-    result is :planned(found) and found.visits == all_visits(roster, earlier)
+  claim if succeeds and is_still_valid(as_judged(roster, earlier), earlier) {
+    result is :planned(found) and found.judged_visits() == all_visits(found.judged(), earlier)
   }
 
   // A request is only called impossible if no plan keeps the rules and the done visits, whatever is
   // still to do. The explanation is true with those visits kept.
   claim if succeeds and result is :impossible(obstacle) {
-    is_true_given(roster, obstacle, done_visits(roster, earlier))
-      and every visits: List<List<Bool>> {
-        not completes(roster, done_visits(roster, earlier), visits)
-      }
+    rules_out(as_judged(roster, earlier), earlier, obstacle)
   }
 
-  claim attempt.calls.size <= (max_drafts else default_max_drafts(roster))
+  claim attempt.calls.size <= (max_drafts else default_max_drafts(as_judged(roster, earlier)))
   claim if succeeds and result is :gave_up(_, drafts) {
-    drafts == attempt.calls.size and drafts == (max_drafts else default_max_drafts(roster))
+    drafts == attempt.calls.size
+      and drafts == (max_drafts else default_max_drafts(as_judged(roster, earlier)))
   }
 
-  proof valid_plan_has_valid_start(roster, earlier)
-  history = History.new(roster, earlier)
-  unchanged = Plan.new(roster, history.planned) catch _ {
-    return search(roster, history, max_drafts else default_max_drafts(roster))
+  reopened = with_visited_booths(roster, earlier)
+  judged = reopened else roster
+  proof valid_plan_has_valid_start(judged, earlier)
+  history = History.new(judged, earlier)
+  outcome = Outcome.planned(Plan.new(judged, history.planned)) catch _ {
+    search(judged, history, max_drafts else default_max_drafts(judged))
   }
 
-  :planned(unchanged)
+  match take outcome {
+    :planned(found) => {
+      proof withdrawn_booths_are_full(roster, judged, earlier, found.visits)
+      :planned(if reopened is none { found } else { found.for_roster(roster) })
+    }
+    other => other
+  }
+}
+
+pub spec fn is_still_valid(judged: Roster, earlier: [Round]) -> Bool {
+  is_valid(judged, all_visits(judged, earlier))
+}
+
+pub spec fn rules_out(judged: Roster, earlier: [Round], obstacle: Obstacle) -> Bool {
+  is_true_given(judged, obstacle, done_visits(judged, earlier)) and every visits: List<List<Bool>> {
+    not completes(judged, done_visits(judged, earlier), visits)
+  }
 }
 
 fn search(roster: Roster, history: History, allowed: DraftCount) -> Outcome {
   proved require is_valid_start(roster, history.done)
   claim if result is :planned(found) {
-    found.roster == roster and keeps_done(roster, history.done, found.visits)
+    found.roster == roster and found.is_plain() and keeps_done(roster, history.done, found.visits)
   }
 
   claim if result is :impossible(_) {
@@ -321,7 +351,9 @@ fn crossing_visit(
 }
 
 fn checked(roster: Roster, history: History, draft: Draft) -> Plan {
-  claim result.roster == roster and keeps_done(roster, history.done, result.visits)
+  claim result.roster == roster
+    and result.is_plain()
+    and keeps_done(roster, history.done, result.visits)
 
   visits = draft.visits()
   for judge in 0..roster.judges.size {

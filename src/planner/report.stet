@@ -50,9 +50,9 @@ fn drafts_in_words(drafts: Int) -> Text {
 }
 
 fn plan_lines(plan: Plan, rounds: [Round]) -> List<Text> {
-  matches = plan.roster.subject_matches()
-  positions =
-    Map.of_pairs(List.filled_by(plan.roster.booths.size, b => (plan.roster.booths[b].name, b)))
+  judged = plan.judged()
+  matches = judged.subject_matches()
+  positions = Map.of_pairs(List.filled_by(judged.booths.size, b => (judged.booths[b].name, b)))
   var lines = List<Text>(), working = 0, visits = 0, misses = 0
   for judge, assignment in plan.assignments() {
     load = assignment.booths.size

@@ -10,7 +10,7 @@ pub data Booth {
   name: Text,
   subjects: List<Text> = [],
   judges_needed: JudgeCount,
-  withdrawn: Bool = false,  // It's left out of every plan, but conflicts may still name it.
+  withdrawn: Bool = false,  // Nobody is sent to it, but conflicts and done visits may name it.
 }
 
 pub data Judge {
@@ -119,6 +119,19 @@ fn first_repeated(names: [Text]) -> Text? {
   }
 
   none
+}
+
+// The same fair, with other marks and numbers of judges on its booths.
+internal fn Roster.with_booths(self, take booths: List<Booth>) -> Roster {
+  proved require booths.size == @all_booths.size
+    and every b, booth in booths { booth.name == @all_booths[b].name }
+  claim result.all_booths == old booths and result.judges == @judges
+
+  Roster {
+    booths: booths.filter(booth => not booth.withdrawn),
+    all_booths: booths,
+    judges: @judges,
+  }
 }
 
 pub fn Roster.is_withdrawn(self, name: Str) -> Bool {

@@ -111,10 +111,36 @@ pub spec fn is_possible(roster: Roster, done: [List<Bool>], judge: Int, booth: I
         and panel_size(roster, done, booth) < roster.booths[booth].judges_needed))
 }
 
-pub type Plan { pub readonly roster: Roster, pub readonly visits: List<List<Bool>> }
+pub type Plan {
+  pub readonly roster: Roster,
+  // The columns are the roster's `booths`, which leave out any that's withdrawn.
+  pub readonly visits: List<List<Bool>>,
+  whole: Whole? = none,  // This is there if a withdrawn booth has a done visit.
+}
   // No plan has a conflict, an overworked judge, a booth with the wrong number of judges, or two
   // working judges who can't be compared.
-  claim is_valid(@roster, @visits)
+  claim if @whole is some(whole) {
+    is_valid(whole.judged, whole.visits) and whole.judged.judges == @roster.judges
+  } else {
+    is_valid(@roster, @visits)
+  }
+
+pub Plan is Equal
+
+data Whole { judged: Roster, visits: List<List<Bool>> }
+
+// The roster as it's judged, where a withdrawn booth that has a done visit counts like any other.
+pub fn Plan.judged(self) -> read Roster {
+  if @whole is some(whole) { whole.judged } else { @roster }
+}
+
+// Every visit, with a column for each booth of `judged()`.
+pub fn Plan.judged_visits(self) -> [List<Bool>] {
+  if @whole is some(whole) { whole.visits } else { @visits }
+}
+
+// Whether `roster` and `visits` are all there is to the plan.
+pub spec fn Plan.is_plain(self) -> Bool { @whole is none }
 
 pub type BrokenRule = wrong_shape | conflict | over_limit | wrong_panel_size | not_connected
 
@@ -122,7 +148,9 @@ pub type BrokenRule = wrong_shape | conflict | over_limit | wrong_panel_size | n
 // refuses only those that break a rule.
 pub fn Plan.new(roster: Roster, visits: [List<Bool>]) -> Plan fails BrokenRule {
   claim succeeds == is_valid(roster, visits)
-  claim if succeeds { result.roster == roster and result.visits == visits }
+  claim if succeeds {
+    result.roster == roster and result.visits == visits and result.is_plain()
+  }
 
   if visits.size != roster.judges.size or visits.any(row => row.size != roster.booths.size) {
     fail :wrong_shape
@@ -133,6 +161,23 @@ pub fn Plan.new(roster: Roster, visits: [List<Bool>]) -> Plan fails BrokenRule {
   if has_wrong_panel(roster, visits) { fail :wrong_panel_size }
   if not links_everyone(roster, visits) { fail :not_connected }
   Plan { roster, visits }
+}
+
+// Turns a plan for the roster as it's judged into one for the roster as it was given.
+internal fn Plan.for_roster(take self, given: Roster) -> Plan {
+  proved require @is_plain() and given.judges == @roster.judges
+  claim result.roster == given
+  claim result.judged() == old @roster and result.judged_visits() == old @visits
+
+  Plan { roster: judged, visits, .. } = take self
+  columns = List
+    .filled_by(judged.booths.size, b => b)
+    .filter(b => not given.is_withdrawn(judged.booths[b].name))
+  Plan {
+    roster: given,
+    visits: visits.map(row => columns.map(b => row[b])),
+    whole: Whole { judged, visits },
+  }
 }
 
 fn has_conflict(roster: Roster, visits: [List<Bool>]) -> Bool {
@@ -231,14 +276,7 @@ pub data Assignment { judge: Text, booths: List<Text> }
 
 // Lists every judge, working or not, with their booths. Both are in the roster's order.
 pub fn Plan.assignments(self) -> List<Assignment> {
-  claim result.size == @roster.judges.size
-  claim every j, judge in @roster.judges {
-    result[j].judge == judge.name
-      and result[j].booths
-        == range_list(0, @roster.booths.size)
-          .filter(b => goes(@visits, j, b))
-          .map(b => @roster.booths[b].name)
-  }
+  claim shows(@judged(), @judged_visits(), result)
 
   // The list that a judge is handed never has a conflict's name on it, and is never too long.
   claim every j, judge in @roster.judges {
@@ -246,15 +284,44 @@ pub fn Plan.assignments(self) -> List<Assignment> {
       and every name in result[j].booths { not judge.conflicts.has(name) }
   }
 
-  // Nobody is sent to a withdrawn booth.
+  // Nobody is sent to a withdrawn booth. `replan` claims the same of one that has a done visit.
   claim every assignment in result {
-    every booth in @roster.all_booths {
+    every booth in @judged().all_booths {
       if booth.withdrawn { not assignment.booths.has(booth.name) }
     }
   }
 
-  List.filled_by(@roster.judges.size, j => Assignment {
-    judge: @roster.judges[j].name,
-    booths: @roster.booth_names(@visits[j]),
+  judged = @judged()
+  visits = @judged_visits()
+  listed = List.filled_by(judged.judges.size, j => Assignment {
+    judge: judged.judges[j].name,
+    booths: judged.booth_names(visits[j]),
   })
+
+  proof lists_are_of_visits(judged, visits, listed)
+  listed
+}
+
+// Whether these are exactly the visits, by name and in the roster's order.
+pub spec fn shows(roster: Roster, visits: [List<Bool>], assignments: [Assignment]) -> Bool {
+  assignments.size == roster.judges.size and every j, judge in roster.judges {
+    assignments[j].judge == judge.name
+      and assignments[j].booths
+        == range_list(0, roster.booths.size)
+          .filter(b => goes(visits, j, b))
+          .map(b => roster.booths[b].name)
+  }
+}
+
+proof fn lists_are_of_visits(roster: Roster, visits: [List<Bool>], assignments: [Assignment]) {
+  require shows(roster, visits, assignments)
+  claim every j, assignment in assignments { assignment.booths.size == workload(roster, visits, j) }
+  claim every assignment in assignments {
+    every booth in roster.all_booths {
+      if assignment.booths.has(booth.name) { not booth.withdrawn }
+    }
+  } by {
+    prove any other in roster.booths { other.name == booth.name }
+    prove any other in roster.all_booths { other.name == booth.name and not other.withdrawn }
+  }
 }
