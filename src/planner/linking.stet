@@ -192,12 +192,8 @@ fn Linker.cheapest_swap(self, draft: Draft, groups: Groups, given: Int, givers: 
 
     if not groups.is_on_cycle(Visit { judge: giver, booth: given }) { continue }
     for returned, takers in draft.panels {
-      invariant if best is some(trade) { is_allowed(@roster, @history.done, draft, trade) }
-
       if groups.of_booth(returned) == groups.of_booth(given) { continue }
       for taker in takers {
-        invariant if best is some(trade) { is_allowed(@roster, @history.done, draft, trade) }
-
         out = @offer(draft, Visit { judge: giver, booth: given }, taker) else continue
         back = @offer(draft, Visit { judge: taker, booth: returned }, giver) else continue
         keep_cheaper(edit best, Trade { giver, taker, given, returned, cost: swap_cost(out, back) })

@@ -98,19 +98,11 @@ proof fn panel_is_entered(
     panel_is_entered(roster, choices, panels, visits, root, links, other, b)
   }
 
-  if not is_late(visits, root, links, judge, booth) {
-    if is_marked(choices, judge, booth, :required) {
-      worker_has_a_late_visit(roster, choices, visits, root, links, judge)
-      prove any b in 0..roster.booths.size { is_late(visits, root, links, judge, b) }
-      prove every b in 0..roster.booths.size {
-        if is_late(visits, root, links, judge, b) {
-          panels.group_at(b) == panel
-            or entered_panel(roster, choices, panels, visits, root, links, judge, b) == panel
-        }
-      }
-    } else {
-      prove entered_panel(roster, choices, panels, visits, root, links, judge, booth) == panel
-    }
+  // If this judge is the booth's nearest and is in its panel, the walk goes on by their late visit.
+  if not is_late(visits, root, links, judge, booth)
+      and is_marked(choices, judge, booth, :required) {
+    worker_has_a_late_visit(roster, choices, visits, root, links, judge)
+    prove any b in 0..roster.booths.size { is_late(visits, root, links, judge, b) }
   }
 }
 

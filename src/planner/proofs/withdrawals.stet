@@ -21,10 +21,6 @@ proof fn full_booth_has_only_done(
     j => goes(visits, j, booth),
     j => j != judge and goes(visits, j, booth),
   )
-  if not goes(done, judge, booth) {
-    prove panel_size(judged, done, booth)
-      <= range_list(0, judged.judges.size).count(j => j != judge and goes(visits, j, booth))
-  }
 }
 
 internal proof fn withdrawn_booths_are_full(
@@ -47,7 +43,6 @@ internal proof fn withdrawn_booths_are_full(
         }
       }
     } by {
-      prove judged.all_booths.has(judged.booths[b]) and not judged.booths[b].withdrawn
       full_booth_has_only_done(judged, earlier, visits, j, b)
     }
   }
