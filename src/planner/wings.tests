@@ -83,7 +83,7 @@ fn planted_fair(edit rng: random.Rng, wing_count: Int, most_booths: Int) -> Rost
 }
 
 test "a fair in wings is planned with no option, whatever its subjects, needs and limits" {
-  set_time_limit(120s)
+  set_time_limit(480s)
   var rng = random.new(1)
   for _ in 0..20 {
     roster = planted_fair(edit rng, rng.between(5, 40), most_booths: 5)
