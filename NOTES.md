@@ -1,7 +1,8 @@
 # Notes
 
 ## Open questions about the spec
-None.
+- Does README.md's promise about wings cover judges who also have conflicts inside their own wing? It's
+  taken not to, since one such wing is as hard as any fair. Most of those fairs are planned all the same.
 
 ## Rules that must always hold
 1. No judge is sent to a booth that they have a conflict with.
