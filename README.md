@@ -186,7 +186,7 @@ fn main() {
 ```
 
 `:gave_up` holds the separate panels of the closest attempt and the number of drafts that were made.
-`:impossible` holds an obstacle:
+`:impossible` holds an obstacle, which is the first in this table that applies:
 
 | Obstacle | Meaning |
 |-|-|
@@ -245,6 +245,8 @@ subject matches than it has to, and a repair may drop more visits.
 
 With no option, it plans a fair of up to 40 wings and 2,000 booths, where each wing's judges have a
 conflict with all the other wings, whenever floating judges with no conflicts can chain the wings.
+That promise doesn't cover judges who also have conflicts inside their own wing, or a repair with done
+visits.
 
 The default for `--max-drafts` is a count, and never a clock:
 
@@ -254,7 +256,8 @@ That's 117 for 1,000 booths and 600 judges. A first plan recruits idle judges an
 just before the last 100 of those drafts, and a repair staffs wings afresh just before the last one.
 That's so whatever `--max-drafts` is, so a search that stops sooner does without them.
 
-The search stops at its first plan, so only a fair that it gives up on has to pay for every draft:
+The search stops at its first plan, whatever `--max-drafts` is, so only a fair that it gives up on has to
+pay for every draft:
 
 | A fair that it gives up on | Takes about |
 |-|-|
