@@ -1,0 +1,42 @@
+// The examples, and what README.md shows of them.
+import server/scenarios { CommandResult }
+import ../main { from_plan, run }
+
+const example: [u8] = embed "../../examples/fair.json"
+const after_dropout: [u8] = embed "../../examples/fair-after-dropout.json"
+const plan_so_far: [u8] = embed "../../examples/plan-so-far.json"
+const readme: [u8] = embed "../../README.md"
+
+test "prints each judge's booths" with scenarios {
+  expect run("fair.json", example) == CommandResult {
+    stdout: """
+      Ada: 2 booths (limit 4)
+        Bean Sprouts
+        Pond Life
+      Bo: 3 booths (limit 3)
+        Bread Mold
+        Bean Sprouts
+        Pond Life
+      Cy: 3 booths (limit 3)
+        Bread Mold (outside their expertise)
+        Kite Lift
+        Solar Oven
+      Dee: 3 booths (limit 3)
+        Kite Lift
+        Pendulums
+        Solar Oven
+      Eli: 2 booths (limit 2)
+        Pendulums
+        Solar Oven
+
+      Working judges, all linked through shared booths: 5 of 5
+      Visits outside a judge's expertise: 1 of 13
+
+      """,
+  }
+}
+
+test "README.md's dropout runs as shown" with scenarios {
+  ran = run("fair.json {from_plan}", after_dropout, plan_so_far)
+  expect readme.contains(plan_so_far) and readme.contains("```text\n{ran.stdout}```")
+}
