@@ -1,6 +1,6 @@
 // The examples, and what README.md shows of them.
 import server/scenarios { CommandResult }
-import ../main { from_plan, run }
+import ../main { from_plan, round, run }
 
 const example: [u8] = embed "../../examples/fair.json"
 const after_dropout: [u8] = embed "../../examples/fair-after-dropout.json"
@@ -34,6 +34,20 @@ test "prints each judge's booths" with scenarios {
 
       """,
   }
+}
+
+test "an earlier plan with no visit in the roster gives the first plan, all of it added"
+    with scenarios {
+  first = run("fair.json", example).stdout
+  (earlier, dropped, ending) = each(
+    ("", 0, "Eli:\n  + Pendulums\n  + Solar Oven\n"),
+    (round("Zed", to_do: ["Volcano"]), 1, "\nZed:\n  - Volcano\n"),
+  )
+  ran = run("fair.json {from_plan}", example, "\{\"judges\": [{earlier}]}")
+  expect ran.exit_code == 0 and ran.stdout.ends_with(ending)
+  expect ran.stdout.starts_with(
+    "{first}\nChanges from the earlier plan: {dropped} dropped, 13 added\n"
+  )
 }
 
 test "README.md's dropout runs as shown" with scenarios {

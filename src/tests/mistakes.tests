@@ -40,3 +40,11 @@ test "a booth that too many judges have done is refused" with scenarios {
   expect Day { earlier }.run(from_plan)
     == refusal(`the earlier plan: "Mold" has been done by more judges than it needs`)
 }
+
+test "with a mistake in both files, only the roster's is reported" with scenarios {
+  var day = Day {}
+  day.judges[0] = judge("Ada", 2, conflicts: ["Volcano"])
+  day.earlier.push(round("Bo", to_do: ["Mold", "Kite"]))
+  expect day.run(from_plan)
+    == refusal(`Ada has a conflict with "Volcano", but no booth has exactly that name`)
+}

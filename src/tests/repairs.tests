@@ -24,6 +24,11 @@ test "a no-show's booths go to the others, and his changes are last if he's out 
   }
 }
 
+test "a renamed judge is one who's new and one who left" with scenarios {
+  day = Day { judges: [judge("Ada", 1), judge("Bob", 2), judge("Cy", 2), judge("Dee", 1)] }
+  expect day.changes() == "2 dropped, 2 added\nBob:\n  + Mold\n  + Kite\nBo:\n  - Mold\n  - Kite\n"
+}
+
 test "a deleted booth's visits are dropped, unless one is done" with scenarios {
   var day = Day {}
   day.booths[2] = booth("Volcano")
@@ -129,6 +134,21 @@ test "a done visit can leave a booth short, where a visit to do can't" with scen
   } else {
     day.earlier = Day {}.earlier
     expect day.changes() == "1 dropped, 1 added\nBo:\n  - Mold\nDee:\n  + Mold\n"
+  }
+}
+
+test "too little overlap is explained with the done visits kept" with scenarios {
+  var day = Day { judges_per_booth: 1 }
+  day.earlier[0] = round("Ada", done: ["Mold"])
+  expect day.run(from_plan) == CommandResult {
+    exit_code: 1,
+    stdout: """
+      No plan: the request is proven impossible, given the visits already done.
+      Unmet: linking all the judges.
+      With so few judges at each booth, at most 1 judge can be linked.
+      Limits, conflicts and the visits already done allow a team of that size only 2 of the 3 visits needed.
+
+      """,
   }
 }
 

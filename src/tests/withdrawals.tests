@@ -163,6 +163,28 @@ test "a done visit to a withdrawn booth stays, and the one to do is dropped" wit
   }
 }
 
+test "a done visit to a withdrawn booth can be outside a judge's expertise" with scenarios {
+  var day = cy_has_done_oven()
+  day.booths[2] = booth("Oven", subjects: ["physics"], withdrawn: true)
+  printed = day.run(from_plan).stdout
+  expect printed.contains(
+    "Cy: 2 booths (limit 2)\n  Kite\n  Oven (outside their expertise) (done)\nDee:"
+  )
+  expect printed.lines().has("Visits outside a judge's expertise: 1 of 5")
+}
+
+test "with every booth withdrawn, the done visits are the whole plan" with scenarios {
+  var day = Day { booths: ["Mold", "Kite", "Oven"].map(name => booth(name, withdrawn: true)) }
+  day.earlier[1] = round("Bo", done: ["Mold", "Kite"])
+  day.earlier[2] = round("Cy", done: ["Kite"], to_do: ["Oven"])
+  expect day.run(from_plan).stdout.contains("""
+    Working judges, all linked through shared booths: 2 of 4
+    Visits outside a judge's expertise: 0 of 3
+
+    """)
+  expect day.changes() == "3 dropped, 0 added\nAda:\n  - Mold\nCy:\n  - Oven\nDee:\n  - Oven\n"
+}
+
 test "a done visit to a withdrawn booth is saved, and counts if the booth comes back"
     with scenarios {
   earlier: List<Text> = [
