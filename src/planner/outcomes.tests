@@ -3,10 +3,10 @@ import random
 import ./obstacles { Obstacle, Panel }
 import ./planner { Outcome, plan }
 import ./report
-import ./roster { Booth, Judge, Roster }
+import ./roster { Judge, Roster }
 import ./samples {
-  model_is_connected, model_staffings, random_roster, roster_of, sparse_roster, subsets_of,
-  tangled_roster, varied_roster,
+  model_is_connected, model_room_at, model_shortfall_at, model_staffings, random_roster, roster_of,
+  sparse_roster, subsets_of, tangled_roster, varied_roster,
 }
 
 // These are in the order of README.md's table.
@@ -19,26 +19,18 @@ table reason_of(obstacle: Obstacle) -> Reason {
   :always_split(_)       => :always_split
 }
 
-fn room_at(judge: Judge, booths: [Booth]) -> Int {
-  min(judge.limit, booths.count(booth => not judge.conflicts.has(booth.name)))
-}
-
-fn shortfall_at(roster: Roster, booths: [Booth]) -> Int {
-  booths.sum(booth => Int(booth.judges_needed)) - roster.judges.sum(judge => room_at(judge, booths))
-}
-
 fn model_applies(roster: Roster, reason: Reason) -> Bool {
   match reason {
     :too_few_judges => model_staffings(roster).is_empty()
     :cut_off => subsets_of(roster.booths).any(inside => {
       outside = roster.booths.filter(booth => not inside.has(booth))
       not inside.is_empty() and not outside.is_empty() and roster.judges.all(judge => {
-        judge.limit < 2 or room_at(judge, inside) == 0 or room_at(judge, outside) == 0
+        judge.limit < 2 or model_room_at(judge, inside) == 0 or model_room_at(judge, outside) == 0
       })
     })
     :too_little_overlap => {
       linkable = 1 + roster.booths.sum(booth => booth.judges_needed - 1)
-      rooms = roster.judges.map(judge => room_at(judge, roster.booths))
+      rooms = roster.judges.map(judge => model_room_at(judge, roster.booths))
       rooms.sorted().last_items(linkable).sum()
         < roster.booths.sum(booth => Int(booth.judges_needed))
     }
@@ -94,10 +86,11 @@ test "a shortage is the fair's worst, and names no booth that doesn't add to it"
   for _ in 0..300 {
     roster = random_roster(edit rng, rng.between(1, 6), rng.between(0, 8), conflict_odds: 2)
     :impossible(:too_few_judges(shortage)) = plan(roster, max_drafts: 1) else continue
-    worst = subsets_of(roster.booths).min_by(booths => (-shortfall_at(roster, booths), booths.size))
+    worst = subsets_of(roster.booths)
+        .min_by(booths => (-model_shortfall_at(roster, booths), booths.size))
       else panic("the empty set is a subset")
     expect shortage.booths == worst.map(booth => booth.name)
-    expect shortage.needed - shortage.available == shortfall_at(roster, worst)
+    expect shortage.needed - shortage.available == model_shortfall_at(roster, worst)
     shortages += 1
   }
 

@@ -2,30 +2,13 @@
 import random
 import ./obstacles { Obstacle, Panel }
 import ./planner { plan, replan }
-import ./roster { Booth, Judge, Roster }
+import ./roster { Roster }
 import ./rounds { Round, rounds_of }
 import ./rules { Plan }
 import ./samples {
-  model_has_done, model_is_connected, model_is_valid, model_keeps_done, model_staffings,
-  random_roster, random_rounds, roster_of, subsets_of, tangled_roster, varied_roster,
-}
-
-// The most visits that a judge can have at these booths, with the done visits kept.
-fn room_at(earlier: [Round], judge: Judge, booths: [Booth]) -> Int {
-  left =
-    judge.limit - earlier.filter(round => round.judge == judge.name).sum(round => round.done.size)
-  open = booths.count(booth => {
-    not model_has_done(earlier, judge, booth)
-      and not judge.conflicts.has(booth.name)
-      and earlier.count(round => round.done.has(booth.name)) < booth.judges_needed
-  })
-
-  booths.count(booth => model_has_done(earlier, judge, booth)) + min(left, open)
-}
-
-fn shortfall_at(roster: Roster, earlier: [Round], booths: [Booth]) -> Int {
-  booths.sum(booth => Int(booth.judges_needed))
-    - roster.judges.sum(judge => room_at(earlier, judge, booths))
+  model_is_connected, model_is_valid, model_keeps_done, model_room_at, model_shortfall_at,
+  model_staffings, random_roster, random_rounds, roster_of, subsets_of, tangled_roster,
+  varied_roster,
 }
 
 fn expect_done_kept(earlier: [Round], panels: [Panel]) {
@@ -41,24 +24,26 @@ fn expect_true(roster: Roster, earlier: [Round], obstacle: Obstacle) -> Int {
   match obstacle {
     :too_few_judges(shortage) => {
       worst = subsets_of(roster.booths)
-          .min_by(booths => (-shortfall_at(roster, earlier, booths), booths.size))
+          .min_by(booths => (-model_shortfall_at(roster, booths, earlier), booths.size))
         else panic("the empty set is a subset")
       expect shortage.booths == worst.map(booth => booth.name)
       expect shortage.needed == worst.sum(booth => Int(booth.judges_needed))
-      expect shortage.needed - shortage.available == shortfall_at(roster, earlier, worst)
+      expect shortage.needed - shortage.available == model_shortfall_at(roster, worst, earlier)
       0
     }
     :cut_off(names) => {
       inside = roster.booths.filter(booth => names.has(booth.name))
       outside = roster.booths.filter(booth => not names.has(booth.name))
       for judge in roster.judges {
-        expect inside.all(one => outside.all(other => room_at(earlier, judge, [one, other]) < 2))
+        expect inside.all(
+          one => outside.all(other => model_room_at(judge, [one, other], earlier) < 2)
+        )
       }
 
       1
     }
     :too_little_overlap(overlap) => {
-      rooms = roster.judges.map(judge => room_at(earlier, judge, roster.booths))
+      rooms = roster.judges.map(judge => model_room_at(judge, roster.booths, earlier))
       expect overlap.available == rooms.sorted().last_items(overlap.linkable).sum()
       2
     }

@@ -308,7 +308,7 @@ pub fn random_rounds(edit rng: random.Rng, roster: Roster) -> List<Round> {
   rounds
 }
 
-pub fn model_has_done(earlier: [Round], judge: Judge, booth: Booth) -> Bool {
+fn model_has_done(earlier: [Round], judge: Judge, booth: Booth) -> Bool {
   earlier.any(round => round.judge == judge.name and round.done.has(booth.name))
 }
 
@@ -316,4 +316,23 @@ pub fn model_keeps_done(roster: Roster, earlier: [Round], visits: [List<Bool>]) 
   every j, judge in roster.judges {
     every b, booth in roster.booths { visits[j][b] or not model_has_done(earlier, judge, booth) }
   }
+}
+
+// The most visits that a judge can have at these booths, with any done visits kept.
+pub fn model_room_at(judge: Judge, booths: [Booth], earlier: [Round] = []) -> Int {
+  left =
+    judge.limit - earlier.filter(round => round.judge == judge.name).sum(round => round.done.size)
+  open = booths.count(booth => {
+    not model_has_done(earlier, judge, booth)
+      and not judge.conflicts.has(booth.name)
+      and earlier.count(round => round.done.has(booth.name)) < booth.judges_needed
+  })
+
+  booths.count(booth => model_has_done(earlier, judge, booth)) + min(left, open)
+}
+
+// How many more visits these booths need than the judges have room for there.
+pub fn model_shortfall_at(roster: Roster, booths: [Booth], earlier: [Round] = []) -> Int {
+  booths.sum(booth => Int(booth.judges_needed))
+    - roster.judges.sum(judge => model_room_at(judge, booths, earlier))
 }
