@@ -1,5 +1,6 @@
 #!/usr/bin/env python3
-# Runs the built program on large fairs, and checks the rules on what it prints.
+# Runs the built program on large fairs, and checks the rules on what it prints. The checks share no
+# files and no random numbers, so any can be run alone: PROGRAM=tmp/main test/large.py [CHECK...]
 import json
 import math
 import os
@@ -7,6 +8,8 @@ import random
 import re
 import resource
 import subprocess
+import sys
+import tempfile
 
 
 def make_fair(booth_count, judge_count, judges_per_booth, limit):
@@ -96,12 +99,17 @@ def draw_wings(rng, most_booths, most_spare):
     return fair
 
 
-def run(fair, *options):
-    with open("fair.json", "w") as file:
-        json.dump(fair, file)
-    return subprocess.run(
-        [os.environ["PROGRAM"], "fair.json", *options], capture_output=True, text=True, timeout=120
-    )
+# `earlier` is the text of a plan to repair.
+def run(fair, *options, earlier=None):
+    with tempfile.TemporaryDirectory(dir=".") as folder:
+        with open(f"{folder}/fair.json", "w") as file:
+            json.dump(fair, file)
+        if earlier is not None:
+            with open(f"{folder}/plan.json", "w") as file:
+                file.write(earlier)
+            options += ("--from", f"{folder}/plan.json")
+        command = [os.environ["PROGRAM"], f"{folder}/fair.json", *options]
+        return subprocess.run(command, capture_output=True, text=True, timeout=120)
 
 
 def read_rounds(output):
@@ -182,137 +190,198 @@ def draw_school_fair(rng):
 
 
 # Also returns the processor time that the run took, which other work on the machine hardly changes.
-def timed_run(fair, *options):
+def timed_run(fair, *options, earlier=None):
     before = resource.getrusage(resource.RUSAGE_CHILDREN)
-    result = run(fair, *options)
+    result = run(fair, *options, earlier=earlier)
     after = resource.getrusage(resource.RUSAGE_CHILDREN)
     return result, after.ru_utime + after.ru_stime - before.ru_utime - before.ru_stime
 
 
-# Plans a fair, and repairs the plan after a no-show. Returns how many visits the other judges had, how
-# many of those were dropped, and the two runs' times, or None if either request is impossible.
-def repair_no_show(rng, fair, may_leave=lambda judge: True):
+# Plans a fair, and repairs the plan after a no-show, whom `pick` names from the working judges. Returns how
+# many visits the other judges had, how many of those were dropped, and the two runs' times, or None if
+# either request is impossible.
+def repair_no_show(fair, pick):
     first, first_time = timed_run(fair, "--json")
     if first.returncode == 1:
         return None
-    with open("plan.json", "w") as file:
-        file.write(first.stdout)
     before = {judge["name"]: judge["to_do"] for judge in json.loads(first.stdout)["judges"]}
-    absent = rng.choice([judge for judge in fair["judges"] if before[judge["name"]] and may_leave(judge)])
-    absent["limit"] = 0
-    del before[absent["name"]]
+    absent = pick([name for name, booths in before.items() if booths])
+    assert before.pop(absent), f"{absent} had no booths"
+    fair = {**fair, "judges": [{**judge, "limit": 0} if judge["name"] == absent else judge for judge in fair["judges"]]}
 
-    second, second_time = timed_run(fair, "--json", "--from", "plan.json")
+    second, second_time = timed_run(fair, "--json", earlier=first.stdout)
     if second.returncode == 1:
         assert second.stdout == run(fair).stdout, second.stdout[:500]
         return None
     assert second.returncode == 0, second.stdout[:500] + second.stderr
     after = {judge["name"]: judge["to_do"] for judge in json.loads(second.stdout)["judges"]}
     expect_valid(fair, after)
-    assert read_rounds(run(fair, "--from", "plan.json").stdout) == after, "--json changed the plan"
+    assert read_rounds(run(fair, earlier=first.stdout).stdout) == after, "--json changed the plan"
     dropped = sum(len(set(booths) - set(after[judge])) for judge, booths in before.items())
     return sum(map(len, before.values())), dropped, first_time, second_time
 
 
-# As large as the biggest international fairs.
-expect_plan(make_fair(2000, 1000, judges_per_booth=4, limit=10), most_misses=160, most_squared_load=65326)
-# With nothing to spare, so the only plans are one long chain of judges.
-expect_plan(make_fair(1000, 1001, judges_per_booth=2, limit=2), most_misses=163, most_squared_load=3998)
-# With three times as many judges as can be linked.
-expect_plan(make_fair(500, 1500, judges_per_booth=2, limit=3), most_misses=19, most_squared_load=1998)
+# Plans a large fair, and then withdraws every tenth booth. Returns the fair, the plan and those booths' names.
+def withdraw_after_planning():
+    fair = make_fair(2000, 1000, judges_per_booth=3, limit=9)
+    plan = run(fair, "--json").stdout
+    for booth in fair["booths"][::10]:
+        booth["withdrawn"] = True
+    return fair, plan, {booth["name"] for booth in fair["booths"][::10]}
 
-# In wings that only the floaters can link.
-expect_plan(make_large_wings(20, wing_judges=30, limit=8, floaters=[8] * 10), most_misses=22, most_squared_load=14966)
-expect_plan(make_large_wings(20, wing_judges=30, limit=8, floaters=[2] * 19), most_misses=38, most_squared_load=14734)
-expect_plan(make_large_wings(40, wing_judges=25, limit=10, floaters=[8] * 10), most_misses=45, most_squared_load=35850)
-expect_plan(make_large_wings(40, wing_judges=25, limit=6, floaters=[2] * 39), most_misses=78, most_squared_load=35298)
+
+CHECKS = {}
+
+
+def check(function):
+    CHECKS[function.__name__] = function
+    return function
+
+
+# As large as the biggest international fairs.
+@check
+def plans_the_largest_fair():
+    expect_plan(make_fair(2000, 1000, judges_per_booth=4, limit=10), most_misses=160, most_squared_load=65326)
+
+
+# The only plans are one long chain of judges.
+@check
+def plans_with_nothing_to_spare():
+    expect_plan(make_fair(1000, 1001, judges_per_booth=2, limit=2), most_misses=163, most_squared_load=3998)
+
+
+@check
+def plans_with_three_times_as_many_judges_as_can_be_linked():
+    expect_plan(make_fair(500, 1500, judges_per_booth=2, limit=3), most_misses=19, most_squared_load=1998)
+
+
+@check
+def plans_large_wings():
+    expect_plan(make_large_wings(20, wing_judges=30, limit=8, floaters=[8] * 10), most_misses=22, most_squared_load=14966)
+    expect_plan(make_large_wings(20, wing_judges=30, limit=8, floaters=[2] * 19), most_misses=38, most_squared_load=14734)
+    expect_plan(make_large_wings(40, wing_judges=25, limit=10, floaters=[8] * 10), most_misses=45, most_squared_load=35850)
+    expect_plan(make_large_wings(40, wing_judges=25, limit=6, floaters=[2] * 39), most_misses=78, most_squared_load=35298)
+
 
 # Whatever the wings are like, there's a plan, and only the floaters' visits are misses.
-rng = random.Random(2)
-for most_booths in [2, 10, 50]:
-    for most_spare in [0, 3, 25]:
-        drawn = draw_wings(rng, most_booths, most_spare)
-        expect_plan(drawn, most_misses=sum(judge["limit"] for judge in drawn["judges"] if not judge["expertise"]))
+@check
+def plans_drawn_wings():
+    rng = random.Random(2)
+    for most_booths in [2, 10, 50]:
+        for most_spare in [0, 3, 25]:
+            fair = draw_wings(rng, most_booths, most_spare)
+            expect_plan(fair, most_misses=sum(judge["limit"] for judge in fair["judges"] if not judge["expertise"]))
+
 
 # Here no subject keeps the floaters from being used up inside a wing.
-expect_plan(make_chain_wings(5, 3, has_subjects=False), most_misses=0)
-expect_plan(make_chain_wings(40, 3, has_subjects=False), most_misses=0)
-expect_plan(make_chain_wings(40, 3, has_subjects=True), most_misses=77)
-expect_plan(make_chain_wings(40, 50, has_subjects=False), most_misses=0)
+@check
+def plans_wings_that_have_to_be_one_chain():
+    expect_plan(make_chain_wings(5, 3, has_subjects=False), most_misses=0)
+    expect_plan(make_chain_wings(40, 3, has_subjects=False), most_misses=0)
+    expect_plan(make_chain_wings(40, 3, has_subjects=True), most_misses=77)
+    expect_plan(make_chain_wings(40, 50, has_subjects=False), most_misses=0)
 
-# A repair has the same way out, once its other drafts have failed.
-chain = make_chain_wings(40, 3, has_subjects=True)
-with open("plan.json", "w") as file:
-    json.dump({"judges": [{"name": "Judge 0", "done": ["Booth 0"], "to_do": ["Booth 1"]}]}, file)
-repaired = run(chain, "--from", "plan.json")
-assert repaired.returncode == 0 and "  Booth 0 (done)" in repaired.stdout, repaired.stdout[:500]
-expect_valid(chain, read_rounds(repaired.stdout))
 
 # Each run is a new process, with its own addresses and clock, and many of these plans would tie.
-repeated = make_fair(200, 300, judges_per_booth=2, limit=3)
-outputs = {run(repeated).stdout for _ in range(5)}
-assert len(outputs) == 1 and "all linked" in outputs.pop(), "the same roster gave different plans"
+@check
+def gives_the_same_plan_every_time():
+    fair = make_fair(200, 300, judges_per_booth=2, limit=3)
+    outputs = {run(fair).stdout for _ in range(5)}
+    assert len(outputs) == 1 and "all linked" in outputs.pop(), "the same roster gave different plans"
 
-short = run(make_fair(2000, 1000, judges_per_booth=3, limit=5))
-assert short.returncode == 1 and "only 5000 of the 6000 visits" in short.stdout, short.stdout[:500]
 
-# With one floater too few, and too many branches to show it, the search has to stop by itself.
-wings = make_wings(12, floater_count=10)
-endless = run(wings)
-assert endless.returncode == 3 and "gave up after 11018 drafts." in endless.stdout, endless.stdout + endless.stderr
-booths, judges = re.findall(r"Booth \d+", endless.stdout), re.findall(r"Judge \d+", endless.stdout)
-assert sorted(booths) == sorted(booth["name"] for booth in wings["booths"]), endless.stdout
-assert len(judges) == len(set(judges)) and "had 2 panels" in endless.stdout, endless.stdout
+@check
+def explains_a_large_shortage():
+    result = run(make_fair(2000, 1000, judges_per_booth=3, limit=5))
+    assert result.returncode == 1 and "only 5000 of the 6000 visits" in result.stdout, result.stdout[:500]
+
+
+# There's one floater too few, and too many branches to show it.
+@check
+def gives_up_by_itself():
+    fair = make_wings(12, floater_count=10)
+    result = run(fair)
+    assert result.returncode == 3 and "gave up after 11018 drafts." in result.stdout, result.stdout + result.stderr
+    booths, judges = re.findall(r"Booth \d+", result.stdout), re.findall(r"Judge \d+", result.stdout)
+    assert sorted(booths) == sorted(booth["name"] for booth in fair["booths"]), result.stdout
+    assert len(judges) == len(set(judges)) and "had 2 panels" in result.stdout, result.stdout
+
 
 # Here the floaters are recruited before the 18th draft, and come closer than any branch by then.
-near = run(make_large_wings(20, wing_judges=30, limit=8, floaters=[2] * 18), "--max-drafts", "18")
-assert near.returncode == 3 and "after 18 drafts." in near.stdout and "had 2 panels" in near.stdout, near.stdout[:500]
+@check
+def counts_recruits_in_the_closest_attempt():
+    result = run(make_large_wings(20, wing_judges=30, limit=8, floaters=[2] * 18), "--max-drafts", "18")
+    assert result.returncode == 3 and "after 18 drafts." in result.stdout, result.stdout[:500]
+    assert "had 2 panels" in result.stdout, result.stdout[:500]
 
-# After a no-show, under 1% of the other judges' visits are dropped.
-rng = random.Random(3)
-repairs = [repair for _ in range(50) if (repair := repair_no_show(rng, draw_school_fair(rng)))]
-visits, dropped, _, _ = map(sum, zip(*repairs))
-assert len(repairs) >= 45 and 100 * dropped < visits, (len(repairs), dropped, visits)
 
-# A large repair takes at most twice as long as the first plan, even if it's a floater who's missing.
-for fair, may_leave in [
-    (make_fair(2000, 1000, judges_per_booth=3, limit=9), lambda judge: True),
-    (make_large_wings(40, wing_judges=25, limit=6, floaters=[2] * 40), lambda judge: not judge["expertise"]),
-]:
-    _, dropped, first_time, second_time = repair_no_show(rng, fair, may_leave)
-    assert dropped == 0 and second_time <= 2 * first_time, (dropped, first_time, second_time)
+# A repair staffs the wings afresh too, once its other drafts have failed.
+@check
+def repairs_wings_that_have_to_be_one_chain():
+    fair = make_chain_wings(40, 3, has_subjects=True)
+    result = run(fair, earlier=json.dumps({"judges": [{"name": "Judge 0", "done": ["Booth 0"], "to_do": ["Booth 1"]}]}))
+    assert result.returncode == 0 and "  Booth 0 (done)" in result.stdout, result.stdout[:500]
+    expect_valid(fair, read_rounds(result.stdout))
 
-# Marking a tenth of a large fair's booths is the same as deleting them, in a first plan and a repair.
-marked = make_fair(2000, 1000, judges_per_booth=3, limit=9)
-with open("plan.json", "w") as file:
-    file.write(run(marked, "--json").stdout)
-for booth in marked["booths"][::10]:
-    booth["withdrawn"] = True
-gone = {booth["name"] for booth in marked["booths"][::10]}
-deleted = {
-    **marked,
-    "booths": [booth for booth in marked["booths"] if booth["name"] not in gone],
-    "judges": [
-        {**judge, "conflicts": [name for name in judge["conflicts"] if name not in gone]} for judge in marked["judges"]
-    ],
-}
-for options in [[], ["--from", "plan.json", "--json"]]:
-    result = run(marked, *options)
-    assert result.returncode == 0 and result.stdout == run(deleted, *options).stdout, options
+
+@check
+def drops_under_1_percent_of_other_visits_after_a_no_show():
+    rng = random.Random(3)
+    repairs = [repair for _ in range(50) if (repair := repair_no_show(draw_school_fair(rng), rng.choice))]
+    visits, dropped, _, _ = map(sum, zip(*repairs))
+    assert len(repairs) >= 45 and 100 * dropped < visits, (len(repairs), dropped, visits)
+
+
+# In the second fair, it's a floater who's missing.
+@check
+def repairs_a_large_fair_in_at_most_twice_the_time_of_planning_it():
+    for fair, absent in [
+        (make_fair(2000, 1000, judges_per_booth=3, limit=9), "Judge 973"),
+        (make_large_wings(40, wing_judges=25, limit=6, floaters=[2] * 40), "Judge 1020"),
+    ]:
+        _, dropped, first_time, second_time = repair_no_show(fair, lambda working: absent)
+        assert dropped == 0 and second_time <= 2 * first_time, (dropped, first_time, second_time)
+
+
+# That's so in a first plan and in a repair.
+@check
+def treats_withdrawn_booths_as_deleted():
+    marked, plan, gone = withdraw_after_planning()
+    deleted = {
+        **marked,
+        "booths": [booth for booth in marked["booths"] if booth["name"] not in gone],
+        "judges": [
+            {**judge, "conflicts": [name for name in judge["conflicts"] if name not in gone]}
+            for judge in marked["judges"]
+        ],
+    }
+    for options, earlier in [([], None), (["--json"], plan)]:
+        result = run(marked, *options, earlier=earlier)
+        assert result.returncode == 0 and result.stdout == run(deleted, *options, earlier=earlier).stdout, options
+
 
 # With half of the day's visits done, those at the marked booths stay, and nothing is added there.
-with open("plan.json") as file:
-    day = json.load(file)
-for judge in day["judges"]:
-    judge["done"] = [booth for booth in judge["to_do"] if rng.random() < 0.5]
-    judge["to_do"] = [booth for booth in judge["to_do"] if booth not in judge["done"]]
-with open("plan.json", "w") as file:
-    json.dump(day, file)
-result = run(marked, "--from", "plan.json", "--json")
-assert result.returncode == 0, result.stdout[:500] + result.stderr
-after = json.loads(result.stdout)["judges"]
-assert [judge["done"] for judge in after] == [judge["done"] for judge in day["judges"]]
-assert not any(gone.intersection(judge["to_do"]) for judge in after)
-for booth in marked["booths"][::10]:
-    booth["judges_needed"] = sum(booth["name"] in judge["done"] for judge in after)
-expect_valid(marked, {judge["name"]: judge["done"] + judge["to_do"] for judge in after})
+@check
+def keeps_done_visits_at_withdrawn_booths():
+    marked, plan, gone = withdraw_after_planning()
+    # The skip is part of the seed. Any would do, and this one picks the day that has always been checked.
+    rng = random.Random(3)
+    rng.getrandbits(32 * 35398)
+    day = json.loads(plan)
+    for judge in day["judges"]:
+        judge["done"] = [booth for booth in judge["to_do"] if rng.random() < 0.5]
+        judge["to_do"] = [booth for booth in judge["to_do"] if booth not in judge["done"]]
+
+    result = run(marked, "--json", earlier=json.dumps(day))
+    assert result.returncode == 0, result.stdout[:500] + result.stderr
+    after = json.loads(result.stdout)["judges"]
+    assert [judge["done"] for judge in after] == [judge["done"] for judge in day["judges"]]
+    assert not any(gone.intersection(judge["to_do"]) for judge in after)
+    for booth in marked["booths"][::10]:
+        booth["judges_needed"] = sum(booth["name"] in judge["done"] for judge in after)
+    expect_valid(marked, {judge["name"]: judge["done"] + judge["to_do"] for judge in after})
+
+
+if __name__ == "__main__":
+    for name in sys.argv[1:] or CHECKS:
+        CHECKS[name]()
