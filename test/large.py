@@ -1,6 +1,7 @@
 #!/usr/bin/env python3
 # Runs the built program on large fairs, and checks the rules on what it prints. The checks share no
 # files and no random numbers, so any can be run alone: PROGRAM=tmp/main test/large.py [CHECK...]
+import collections
 import json
 import math
 import os
@@ -30,30 +31,21 @@ def make_fair(booth_count, judge_count, judges_per_booth, limit):
     }
 
 
-# Each wing is two booths with two judges of their own. A floating judge can join any two wings.
-def make_wings(wing_count, floater_count):
-    names = [f"Booth {n}" for n in range(2 * wing_count)]
-    conflicts = [names[: n // 2 * 2] + names[n // 2 * 2 + 2 :] for n in range(len(names))]
-    return {
-        "judges_per_booth": 2,
-        "booths": [{"name": name} for name in names],
-        "judges": [
-            {"name": f"Judge {n}", "limit": 2, "conflicts": booths}
-            for n, booths in enumerate(conflicts + [[]] * floater_count)
-        ],
-    }
+# A wing's number of booths, the judges that each needs, its number of judges, and their limit.
+Wing = collections.namedtuple("Wing", "booths need judges limit")
 
 
-# Each wing has its own subject, and judges who have a conflict with every other wing. It's given as
-# its number of booths, the judges that each needs, its number of judges, and their limit.
-def make_subject_wings(wings, floaters):
-    names = [f"Booth {n}" for n in range(sum(wing[0] for wing in wings))]
+# Each wing's judges have a conflict with every other wing, and know its subject, if it has one. The floaters
+# come last. They have no conflicts, and these limits.
+def make_fair_in_wings(wings, floaters, has_subjects=True, floater_expertise=()):
+    names = [f"Booth {n}" for n in range(sum(wing.booths for wing in wings))]
     booths, judges = [], []
-    for w, (booth_count, need, judge_count, limit) in enumerate(wings):
-        start, end = len(booths), len(booths) + booth_count
-        booths += [{"name": name, "subjects": [f"s{w}"], "judges_needed": need} for name in names[start:end]]
-        judges += [{"expertise": [f"s{w}"], "limit": limit, "conflicts": names[:start] + names[end:]}] * judge_count
-    judges += [{"expertise": [], "limit": limit, "conflicts": []} for limit in floaters]
+    for w, wing in enumerate(wings):
+        start, end = len(booths), len(booths) + wing.booths
+        subjects = [f"s{w}"] if has_subjects else []
+        booths += [{"name": name, "subjects": subjects, "judges_needed": wing.need} for name in names[start:end]]
+        judges += [{"expertise": subjects, "limit": wing.limit, "conflicts": names[:start] + names[end:]}] * wing.judges
+    judges += [{"expertise": list(floater_expertise), "limit": limit, "conflicts": []} for limit in floaters]
     return {
         "judges_per_booth": 1,
         "booths": booths,
@@ -61,39 +53,30 @@ def make_subject_wings(wings, floaters):
     }
 
 
-# Each wing has as many judges as booths, and each booth and judge has two visits. So with a floater
-# between each wing and the next, the only plans are one long chain.
-def make_chain_wings(wing_count, wing_size, has_subjects):
-    fair = make_subject_wings([(wing_size, 2, wing_size, 2)] * wing_count, [2] * (wing_count - 1))
-    if has_subjects:
-        for judge in fair["judges"]:
-            judge["expertise"] = judge["expertise"] or ["s0"]
-    else:
-        for booth in fair["booths"]:
-            booth["subjects"] = []
-        for judge in fair["judges"]:
-            judge["expertise"] = []
-    return fair
+def large_wing(judges, limit):
+    return Wing(booths=50, need=3, judges=judges, limit=limit)
 
 
-def make_large_wings(wing_count, wing_judges, limit, floaters):
-    return make_subject_wings([(50, 3, wing_judges, limit)] * wing_count, floaters)
+# Each booth and judge has two visits. So with a floater between each such wing and the next, the only plans
+# are one long chain.
+def tight_wing(booths):
+    return Wing(booths=booths, need=2, judges=booths, limit=2)
 
 
 # Each wing's judges can staff it, and up to `most_spare` of them aren't needed for that. There are
 # just enough floaters to chain the wings.
-def draw_wings(rng, most_booths, most_spare):
+def draw_fair_in_wings(rng, most_booths, most_spare):
     wings = []
     for _ in range(rng.randint(30, 40)):
         booth_count, need, limit = rng.randint(1, most_booths), rng.randint(2, 4), rng.randint(2, 10)
         fewest = math.ceil(booth_count * need / min(limit, booth_count))
-        wings.append((booth_count, need, fewest + rng.randint(0, most_spare), limit))
+        wings.append(Wing(booth_count, need, fewest + rng.randint(0, most_spare), limit))
     floaters, unlinked = [], len(wings) - 1
     while unlinked > 0:
         links = min(rng.choice([1, 1, 2, 7]), unlinked)
         floaters.append(links + 1)
         unlinked -= links
-    fair = make_subject_wings(wings, floaters)
+    fair = make_fair_in_wings(wings, floaters)
     rng.shuffle(fair["booths"])
     rng.shuffle(fair["judges"])
     return fair
@@ -257,10 +240,13 @@ def plans_with_three_times_as_many_judges_as_can_be_linked():
 
 @check
 def plans_large_wings():
-    expect_plan(make_large_wings(20, wing_judges=30, limit=8, floaters=[8] * 10), most_misses=22, most_squared_load=14966)
-    expect_plan(make_large_wings(20, wing_judges=30, limit=8, floaters=[2] * 19), most_misses=38, most_squared_load=14734)
-    expect_plan(make_large_wings(40, wing_judges=25, limit=10, floaters=[8] * 10), most_misses=45, most_squared_load=35850)
-    expect_plan(make_large_wings(40, wing_judges=25, limit=6, floaters=[2] * 39), most_misses=78, most_squared_load=35298)
+    for wings, floaters, most_misses, most_squared_load in [
+        ([large_wing(judges=30, limit=8)] * 20, [8] * 10, 22, 14966),
+        ([large_wing(judges=30, limit=8)] * 20, [2] * 19, 38, 14734),
+        ([large_wing(judges=25, limit=10)] * 40, [8] * 10, 45, 35850),
+        ([large_wing(judges=25, limit=6)] * 40, [2] * 39, 78, 35298),
+    ]:
+        expect_plan(make_fair_in_wings(wings, floaters), most_misses, most_squared_load)
 
 
 # Whatever the wings are like, there's a plan, and only the floaters' visits are misses.
@@ -269,17 +255,17 @@ def plans_drawn_wings():
     rng = random.Random(2)
     for most_booths in [2, 10, 50]:
         for most_spare in [0, 3, 25]:
-            fair = draw_wings(rng, most_booths, most_spare)
+            fair = draw_fair_in_wings(rng, most_booths, most_spare)
             expect_plan(fair, most_misses=sum(judge["limit"] for judge in fair["judges"] if not judge["expertise"]))
 
 
 # Here no subject keeps the floaters from being used up inside a wing.
 @check
 def plans_wings_that_have_to_be_one_chain():
-    expect_plan(make_chain_wings(5, 3, has_subjects=False), most_misses=0)
-    expect_plan(make_chain_wings(40, 3, has_subjects=False), most_misses=0)
-    expect_plan(make_chain_wings(40, 3, has_subjects=True), most_misses=77)
-    expect_plan(make_chain_wings(40, 50, has_subjects=False), most_misses=0)
+    expect_plan(make_fair_in_wings([tight_wing(3)] * 5, [2] * 4, has_subjects=False), most_misses=0)
+    expect_plan(make_fair_in_wings([tight_wing(3)] * 40, [2] * 39, has_subjects=False), most_misses=0)
+    expect_plan(make_fair_in_wings([tight_wing(3)] * 40, [2] * 39, floater_expertise=["s0"]), most_misses=77)
+    expect_plan(make_fair_in_wings([tight_wing(50)] * 40, [2] * 39, has_subjects=False), most_misses=0)
 
 
 # Each run is a new process, with its own addresses and clock, and many of these plans would tie.
@@ -299,7 +285,7 @@ def explains_a_large_shortage():
 # There's one floater too few, and too many branches to show it.
 @check
 def gives_up_by_itself():
-    fair = make_wings(12, floater_count=10)
+    fair = make_fair_in_wings([tight_wing(2)] * 12, [2] * 10, has_subjects=False)
     result = run(fair)
     assert result.returncode == 3 and "gave up after 11018 drafts." in result.stdout, result.stdout + result.stderr
     booths, judges = re.findall(r"Booth \d+", result.stdout), re.findall(r"Judge \d+", result.stdout)
@@ -310,7 +296,7 @@ def gives_up_by_itself():
 # Here the floaters are recruited before the 18th draft, and come closer than any branch by then.
 @check
 def counts_recruits_in_the_closest_attempt():
-    result = run(make_large_wings(20, wing_judges=30, limit=8, floaters=[2] * 18), "--max-drafts", "18")
+    result = run(make_fair_in_wings([large_wing(judges=30, limit=8)] * 20, [2] * 18), "--max-drafts", "18")
     assert result.returncode == 3 and "after 18 drafts." in result.stdout, result.stdout[:500]
     assert "had 2 panels" in result.stdout, result.stdout[:500]
 
@@ -318,7 +304,7 @@ def counts_recruits_in_the_closest_attempt():
 # A repair staffs the wings afresh too, once its other drafts have failed.
 @check
 def repairs_wings_that_have_to_be_one_chain():
-    fair = make_chain_wings(40, 3, has_subjects=True)
+    fair = make_fair_in_wings([tight_wing(3)] * 40, [2] * 39, floater_expertise=["s0"])
     result = run(fair, earlier=json.dumps({"judges": [{"name": "Judge 0", "done": ["Booth 0"], "to_do": ["Booth 1"]}]}))
     assert result.returncode == 0 and "  Booth 0 (done)" in result.stdout, result.stdout[:500]
     expect_valid(fair, read_rounds(result.stdout))
@@ -337,7 +323,7 @@ def drops_under_1_percent_of_other_visits_after_a_no_show():
 def repairs_a_large_fair_in_at_most_twice_the_time_of_planning_it():
     for fair, absent in [
         (make_fair(2000, 1000, judges_per_booth=3, limit=9), "Judge 973"),
-        (make_large_wings(40, wing_judges=25, limit=6, floaters=[2] * 40), "Judge 1020"),
+        (make_fair_in_wings([large_wing(judges=25, limit=6)] * 40, [2] * 40), "Judge 1020"),
     ]:
         _, dropped, first_time, second_time = repair_no_show(fair, lambda working: absent)
         assert dropped == 0 and second_time <= 2 * first_time, (dropped, first_time, second_time)
