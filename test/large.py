@@ -293,6 +293,19 @@ def gives_up_by_itself():
     assert len(judges) == len(set(judges)) and "had 2 panels" in result.stdout, result.stdout
 
 
+# A withdrawn booth only counts, toward the default number of drafts and in a panel, once a judge has done it.
+@check
+def gives_up_sooner_with_a_done_visit_at_a_withdrawn_booth():
+    fair = make_fair_in_wings([tight_wing(2)] * 12, [2] * 10, has_subjects=False)
+    fair["booths"].append({"name": "Oven", "judges_needed": 2, "withdrawn": True})
+    fair["judges"][0]["limit"] = 3
+    for state, drafts in [("done", 10627), ("to_do", 11018)]:
+        result = run(fair, earlier=json.dumps({"judges": [{"name": "Judge 0", state: ["Oven"]}]}))
+        assert result.returncode == 3, result.stdout + result.stderr
+        assert result.stdout.startswith(f"No plan: the search gave up after {drafts} drafts."), result.stdout
+        assert result.stdout.splitlines().count("    Oven") == (state == "done"), result.stdout
+
+
 # Here the floaters are recruited before the 18th draft, and come closer than any branch by then.
 @check
 def counts_recruits_in_the_closest_attempt():
