@@ -3,7 +3,7 @@
 part proofs/choices
 
 import ./draft { Draft, Visit }
-import ./history { History }
+import ./request { Request }
 import ./roster { Roster }
 import ./rules { completes, goes, is_possible, is_valid, is_valid_start, panel_size, workload }
 
@@ -85,36 +85,39 @@ pub spec fn only_bans(before: [List<Choice>], after: [List<Choice>]) -> Bool {
 
 // Requires the done visits, and bans the conflicts and any more visits for a judge or a booth with
 // no room left. Everything else is open.
-pub fn first_choices(roster: Roster, history: History = History.blank()) -> List<List<Choice>> {
-  proved require is_valid_start(roster, history.done)
-  claim covers(roster, result) and is_safe(roster, result)
-  claim is_as_requested(roster, history.done, result)
+pub fn first_choices(request: Request) -> List<List<Choice>> {
+  claim covers(request.roster, result) and is_safe(request.roster, result)
+  claim is_as_requested(request.roster, request.history.done, result)
   claim every visits: List<List<Bool>> {
-    if completes(roster, history.done, visits) { solves(roster, result, visits) }
+    if completes(request.roster, request.history.done, visits) {
+      solves(request.roster, result, visits)
+    }
   }
 
+  Request { roster, history, .. } = request
   is_vacant = List.filled_by(
     roster.booths.size,
     b => history.done_panel(roster, b) < roster.booths[b].judges_needed,
   )
-  choices =
-    List.filled_by(roster.judges.size, judge => first_row(roster, history, is_vacant, judge))
+  choices = List.filled_by(roster.judges.size, judge => first_row(request, is_vacant, judge))
   proof request_is_safe(roster, history.done, choices)
   choices
 }
 
-fn first_row(roster: Roster, history: History, is_vacant: [Bool], judge: Int) -> List<Choice> {
-  proved require is_vacant.size == roster.booths.size and every b, booth in roster.booths {
-    is_vacant[b] == (panel_size(roster, history.done, b) < booth.judges_needed)
+fn first_row(request: Request, is_vacant: [Bool], judge: Int) -> List<Choice> {
+  proved require is_vacant.size == request.roster.booths.size
+    and every b, booth in request.roster.booths {
+      is_vacant[b] == (panel_size(request.roster, request.history.done, b) < booth.judges_needed)
+    }
+
+  claim result.size == request.roster.booths.size and every b, choice in result {
+    (choice == :required) == goes(request.history.done, judge, b)
+      and (choice == :banned) == not is_possible(request.roster, request.history.done, judge, b)
   }
 
-  claim result.size == roster.booths.size and every b, choice in result {
-    (choice == :required) == goes(history.done, judge, b)
-      and (choice == :banned) == not is_possible(roster, history.done, judge, b)
-  }
-
+  Request { roster, history, .. } = request
   has_room = history.done_load(roster, judge) < roster.judges[judge].limit
-  is_conflict = roster.conflicts_of(roster.judges[judge])
+  is_conflict = request.conflicts[judge]
   List.filled_by(roster.booths.size, b => {
     if history.is_done(judge, b) { return Choice.required }
     if has_room and is_vacant[b] and not is_conflict[b] { Choice.open } else { Choice.banned }

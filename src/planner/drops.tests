@@ -4,6 +4,7 @@ import random
 import ./choices { first_choices }
 import ./history { History }
 import ./planner { plan, replan }
+import ./request { Request }
 import ./roster { Judge, Roster }
 import ./rounds { Round, rounds_of }
 import ./samples {
@@ -29,9 +30,8 @@ test "the flow's draft has the fewest drops, then the fewest misses, then the mo
   for _ in 0..600 {
     roster = random_roster(edit rng, rng.between(1, 4), rng.between(3, 5))
     earlier = random_rounds(edit rng, roster)
-    history = History.new(roster, earlier)
-    choices = first_choices(roster, history)
-    :staffed(draft) = staff(roster, roster.subject_matches(), choices, history) else continue
+    request = Request.new(roster, History.new(roster, earlier))
+    :staffed(draft) = staff(request, first_choices(request)) else continue
     best = model_staffings(roster)
       .filter(visits => model_keeps_done(roster, earlier, visits))
       .map(visits => (model_drops(roster, earlier, visits), model_badness(roster, visits)))

@@ -5,35 +5,9 @@ part proofs/linking
 
 import ./draft { Draft, Visit }
 import ./groups { Groups, one_group_is_connected }
-import ./history { History }
+import ./request { Request }
 import ./roster { Roster }
 import ./rules { goes, is_valid, workload }
-
-// Both tables have a row for each judge, with a flag for each booth.
-pub type Linker {
-  pub readonly roster: read Roster,
-  pub readonly matches: [List<Bool>],
-  pub readonly history: History,
-  conflicts: List<List<Bool>>,
-}
-  claim @conflicts.size == @roster.judges.size and every j, row in @conflicts {
-    row.size == @roster.booths.size and every b, is_conflict in row {
-      is_conflict == @roster.judges[j].conflicts.has(@roster.booths[b].name)
-    }
-  }
-
-pub fn Linker.new(
-  roster: Roster,
-  matches: [List<Bool>],
-  history: History = History.blank(),
-) -> Linker {
-  Linker {
-    roster,
-    matches,
-    history,
-    conflicts: roster.judges.map(judge => roster.conflicts_of(judge)),
-  }
-}
 
 // A booth that one judge could pass to another, and the earlier visits and subject matches that
 // would cost.
@@ -48,15 +22,15 @@ type Cost { lost_visits: Int, lost_matches: Int, unevenness: Int }
 Cost is Ordered
 
 // Makes trades until there's one group, or no trade is left that would join two.
-pub fn Linker.link(self, edit draft: Draft, may_drop: Bool = true) -> Groups {
+pub fn link(request: Request, edit draft: Draft, may_drop: Bool = true) -> Groups {
   claim result.describes(draft)
 
   // No trade breaks a rule that the draft kept, and a draft that ends as one group is a plan.
-  claim if (old draft).staffs(@roster) { draft.staffs(@roster) }
-  claim if (old draft).keeps(@history.done) { draft.keeps(@history.done) }
-  claim if (old draft).staffs(@roster) and result.all.size <= 1 {
+  claim if (old draft).staffs(request.roster) { draft.staffs(request.roster) }
+  claim if (old draft).keeps(request.history.done) { draft.keeps(request.history.done) }
+  claim if (old draft).staffs(request.roster) and result.all.size <= 1 {
     every visits: List<List<Bool>> {
-      if draft.is_shown_by(visits) { is_valid(@roster, visits) }
+      if draft.is_shown_by(visits) { is_valid(request.roster, visits) }
     }
   }
 
@@ -68,25 +42,25 @@ pub fn Linker.link(self, edit draft: Draft, may_drop: Bool = true) -> Groups {
       current = groups.of_booth(group.booths[0])
       has_grown = groups.all[current].booths.size > group.booths.size
       if has_grown { continue }
-      trade = @cheapest_trade(draft, groups, current) else continue
+      trade = cheapest_trade(request, draft, groups, current) else continue
       if trade.cost.lost_visits > 0 and not may_drop { continue }
-      @make_trade(edit draft, trade)
+      make_trade(request, edit draft, trade)
       groups = Groups.of(draft)
     }
 
-    proof linked_draft_is_valid(@roster, groups, draft)
+    proof linked_draft_is_valid(request.roster, groups, draft)
     if groups.all.size == starting.size { return groups }
   }
 }
 
 // Puts idle judges to work, where that joins groups that `link` left apart.
-pub fn Linker.recruit(self, edit draft: Draft, may_drop: Bool = true) -> Groups {
+pub fn recruit(request: Request, edit draft: Draft, may_drop: Bool = true) -> Groups {
   claim result.describes(draft)
-  claim if (old draft).staffs(@roster) { draft.staffs(@roster) }
-  claim if (old draft).keeps(@history.done) { draft.keeps(@history.done) }
-  claim if (old draft).staffs(@roster) and result.all.size <= 1 {
+  claim if (old draft).staffs(request.roster) { draft.staffs(request.roster) }
+  claim if (old draft).keeps(request.history.done) { draft.keeps(request.history.done) }
+  claim if (old draft).staffs(request.roster) and result.all.size <= 1 {
     every visits: List<List<Bool>> {
-      if draft.is_shown_by(visits) { is_valid(@roster, visits) }
+      if draft.is_shown_by(visits) { is_valid(request.roster, visits) }
     }
   }
 
@@ -94,67 +68,71 @@ pub fn Linker.recruit(self, edit draft: Draft, may_drop: Bool = true) -> Groups 
   idle = List
     .filled_by(draft.rounds.size, judge => judge)
     .filter(judge => draft.rounds[judge].is_empty())
-    .sorted_by(judge => (-@conflicts[judge].count(flag => flag), -@roster.judges[judge].limit))
+    .sorted_by(
+      judge => (-request.conflicts[judge].count(flag => flag), -request.roster.judges[judge].limit)
+    )
   var groups = Groups.of(draft)
   for judge in idle {
     if groups.all.size <= 1 { break }
     var trial = copy draft
-    joined = @send_around(edit trial, judge, may_drop)
+    joined = send_around(request, edit trial, judge, may_drop)
     if joined.all.size < groups.all.size {
       draft = trial
       groups = joined
     }
   }
 
-  proof linked_draft_is_valid(@roster, groups, draft)
+  proof linked_draft_is_valid(request.roster, groups, draft)
   groups
 }
 
 // Links a draft that comes from an earlier plan. An idle judge can often stand in for one who left,
 // so recruits are tried before any trade that drops a visit, and before branching moves many.
-pub fn Linker.mend(self, edit draft: Draft) -> Groups {
+pub fn mend(request: Request, edit draft: Draft) -> Groups {
   claim result.describes(draft)
-  claim if (old draft).staffs(@roster) { draft.staffs(@roster) }
-  claim if (old draft).keeps(@history.done) { draft.keeps(@history.done) }
-  claim if (old draft).staffs(@roster) and result.all.size <= 1 {
+  claim if (old draft).staffs(request.roster) { draft.staffs(request.roster) }
+  claim if (old draft).keeps(request.history.done) { draft.keeps(request.history.done) }
+  claim if (old draft).staffs(request.roster) and result.all.size <= 1 {
     every visits: List<List<Bool>> {
-      if draft.is_shown_by(visits) { is_valid(@roster, visits) }
+      if draft.is_shown_by(visits) { is_valid(request.roster, visits) }
     }
   }
 
   for may_drop in [false, true] {
-    _ = @link(edit draft, may_drop)
-    _ = @recruit(edit draft, may_drop)
+    _ = link(request, edit draft, may_drop)
+    _ = recruit(request, edit draft, may_drop)
   }
 
-  @link(edit draft)
+  link(request, edit draft)
 }
 
 // Flags the judges who have no conflicts.
-pub fn Linker.floaters(self) -> List<Bool> { @conflicts.map(row => not row.has(true)) }
+pub fn floaters_of(request: Request) -> List<Bool> {
+  request.conflicts.map(row => not row.has(true))
+}
 
 // Links a draft of a fair in wings. A cycle inside a wing is of no use outside it, so each wing's
 // own judges are linked first. Then the groups that they form are each given a floater, and last
 // the floaters are linked. Swaps do all that, since they keep the floaters' visits to each wing.
-pub fn Linker.link_wings(self, edit draft: Draft) -> Groups {
+pub fn link_wings(request: Request, edit draft: Draft) -> Groups {
   claim result.describes(draft)
-  claim if (old draft).staffs(@roster) { draft.staffs(@roster) }
-  claim if (old draft).keeps(@history.done) { draft.keeps(@history.done) }
-  claim if (old draft).staffs(@roster) and result.all.size <= 1 {
+  claim if (old draft).staffs(request.roster) { draft.staffs(request.roster) }
+  claim if (old draft).keeps(request.history.done) { draft.keeps(request.history.done) }
+  claim if (old draft).staffs(request.roster) and result.all.size <= 1 {
     every visits: List<List<Bool>> {
-      if draft.is_shown_by(visits) { is_valid(@roster, visits) }
+      if draft.is_shown_by(visits) { is_valid(request.roster, visits) }
     }
   }
 
-  is_floater = @floaters()
+  is_floater = floaters_of(request)
   var has_swapped = true
   while has_swapped and Groups.of(draft).all.size > 1 {
     has_swapped = false
     for floaters in Floaters.all {
       var seen = as_seen(draft, is_floater, floaters), groups = Groups.of(seen)
       for booth in 0..draft.panels.size {
-        while @cheapest_swap(draft, groups, booth, seen.panels[booth]) is some(swap) {
-          @make_trade(edit draft, swap)
+        while cheapest_swap(request, draft, groups, booth, seen.panels[booth]) is some(swap) {
+          make_trade(request, edit draft, swap)
           seen = as_seen(draft, is_floater, floaters)
           groups = Groups.of(seen)
           has_swapped = true
@@ -163,7 +141,7 @@ pub fn Linker.link_wings(self, edit draft: Draft) -> Groups {
     }
   }
 
-  @link(edit draft)
+  link(request, edit draft)
 }
 
 // How each step of `link_wings` sees the floaters.
@@ -183,19 +161,29 @@ fn as_seen(draft: Draft, is_floater: [Bool], floaters: Floaters) -> Draft {
 }
 
 // Finds the best swap of this booth for one in another group, by a giver whose visit is on a cycle.
-fn Linker.cheapest_swap(self, draft: Draft, groups: Groups, given: Int, givers: [Int]) -> Trade? {
-  claim if result is some(trade) { is_allowed(@roster, @history.done, draft, trade) }
+fn cheapest_swap(
+  request: Request,
+  draft: Draft,
+  groups: Groups,
+  given: Int,
+  givers: [Int],
+) -> Trade? {
+  claim if result is some(trade) {
+    is_allowed(request.roster, request.history.done, draft, trade)
+  }
 
   var best: Trade? = none
   for giver in givers {
-    invariant if best is some(trade) { is_allowed(@roster, @history.done, draft, trade) }
+    invariant if best is some(trade) {
+      is_allowed(request.roster, request.history.done, draft, trade)
+    }
 
     if not groups.is_on_cycle(Visit { judge: giver, booth: given }) { continue }
     for returned, takers in draft.panels {
       if groups.of_booth(returned) == groups.of_booth(given) { continue }
       for taker in takers {
-        out = @offer(draft, Visit { judge: giver, booth: given }, taker) else continue
-        back = @offer(draft, Visit { judge: taker, booth: returned }, giver) else continue
+        out = offer(request, draft, Visit { judge: giver, booth: given }, taker) else continue
+        back = offer(request, draft, Visit { judge: taker, booth: returned }, giver) else continue
         keep_cheaper(edit best, Trade { giver, taker, given, returned, cost: swap_cost(out, back) })
       }
     }
@@ -205,18 +193,18 @@ fn Linker.cheapest_swap(self, draft: Draft, groups: Groups, given: Int, givers: 
 }
 
 // Returns none if the visit can't be passed to the taker.
-fn Linker.offer(self, draft: Draft, visit: Visit, taker: Int) -> Offer? {
+fn offer(request: Request, draft: Draft, visit: Visit, taker: Int) -> Offer? {
   claim if result is not none {
-    can_pass(@roster, @history.done, draft, visit.booth, visit.judge, taker)
+    can_pass(request.roster, request.history.done, draft, visit.booth, visit.judge, taker)
   }
 
   Visit { judge: giver, booth } = visit
-  if @conflicts[taker][booth] or @history.is_done(giver, booth) { return none }
+  if request.conflicts[taker][booth] or request.history.is_done(giver, booth) { return none }
   if draft.panels[booth].has(taker) or not draft.panels[booth].has(giver) { return none }
   Offer {
     booth,
-    lost_visits: @lost_visits(visit, taker),
-    lost_matches: @lost_matches(draft, visit, taker),
+    lost_visits: lost_visits_of(request, visit, taker),
+    lost_matches: lost_matches_of(request, draft, visit, taker),
   }
 }
 
@@ -229,31 +217,33 @@ fn swap_cost(given: Offer, returned: Offer) -> Cost {
 }
 
 // Has an idle judge take a booth from each group that they can. Each after the first joins two.
-fn Linker.send_around(self, edit draft: Draft, judge: Int, may_drop: Bool) -> Groups {
+fn send_around(request: Request, edit draft: Draft, judge: Int, may_drop: Bool) -> Groups {
   claim result.describes(draft)
-  claim if (old draft).staffs(@roster) { draft.staffs(@roster) }
-  claim if (old draft).keeps(@history.done) { draft.keeps(@history.done) }
+  claim if (old draft).staffs(request.roster) { draft.staffs(request.roster) }
+  claim if (old draft).keeps(request.history.done) { draft.keeps(request.history.done) }
 
   loop {
     groups = Groups.of(draft)
     var best: Trade? = none
     for giver in 0..draft.rounds.size {
-      invariant if best is some(trade) { is_allowed(@roster, @history.done, draft, trade) }
+      invariant if best is some(trade) {
+        is_allowed(request.roster, request.history.done, draft, trade)
+      }
 
       if groups.of_judge(giver) == groups.of_judge(judge) { continue }
-      @consider_trades(draft, groups, giver, judge, edit best)
+      consider_trades(request, draft, groups, giver, judge, edit best)
     }
 
     trade = best else return groups
     if trade.cost.lost_visits > 0 and not may_drop { return groups }
-    @make_trade(edit draft, trade)
+    make_trade(request, edit draft, trade)
   }
 }
 
-fn Linker.make_trade(self, edit draft: Draft, trade: Trade) {
-  proved require is_allowed(@roster, @history.done, draft, trade)
-  claim if (old draft).staffs(@roster) { draft.staffs(@roster) }
-  claim if (old draft).keeps(@history.done) { draft.keeps(@history.done) }
+fn make_trade(request: Request, edit draft: Draft, trade: Trade) {
+  proved require is_allowed(request.roster, request.history.done, draft, trade)
+  claim if (old draft).staffs(request.roster) { draft.staffs(request.roster) }
+  claim if (old draft).keeps(request.history.done) { draft.keeps(request.history.done) }
 
   draft.hand_over(Visit { judge: trade.giver, booth: trade.given }, trade.taker)
   if trade.returned is some(booth) {
@@ -261,19 +251,23 @@ fn Linker.make_trade(self, edit draft: Draft, trade: Trade) {
   }
 }
 
-fn Linker.cheapest_trade(self, draft: Draft, groups: Groups, group: Int) -> Trade? {
+fn cheapest_trade(request: Request, draft: Draft, groups: Groups, group: Int) -> Trade? {
   proved require groups.describes(draft)
-  claim if result is some(trade) { is_allowed(@roster, @history.done, draft, trade) }
+  claim if result is some(trade) {
+    is_allowed(request.roster, request.history.done, draft, trade)
+  }
 
   var best: Trade? = none
   for outsider in 0..draft.rounds.size {
-    invariant if best is some(trade) { is_allowed(@roster, @history.done, draft, trade) }
+    invariant if best is some(trade) {
+      is_allowed(request.roster, request.history.done, draft, trade)
+    }
 
     other_group = groups.of_judge(outsider) else continue
     if other_group == group { continue }
     for insider in groups.all[group].judges {
-      @consider_trades(draft, groups, insider, outsider, edit best)
-      @consider_trades(draft, groups, outsider, insider, edit best)
+      consider_trades(request, draft, groups, insider, outsider, edit best)
+      consider_trades(request, draft, groups, outsider, insider, edit best)
     }
   }
 
@@ -282,8 +276,8 @@ fn Linker.cheapest_trade(self, draft: Draft, groups: Groups, group: Int) -> Trad
 
 // A trade joins two groups as long as the giver's own stays in one piece. It does if the visit is
 // on a cycle, or if it's the giver's only one and they then stop working.
-fn Linker.consider_trades(
-  self,
+fn consider_trades(
+  request: Request,
   draft: Draft,
   groups: Groups,
   giver: Int,
@@ -295,22 +289,22 @@ fn Linker.consider_trades(
   }
 
   claim best == old best
-    or (best is some(trade) and is_allowed(@roster, @history.done, draft, trade))
+    or (best is some(trade) and is_allowed(request.roster, request.history.done, draft, trade))
 
   // Where conflicts are dense or cycles are few, most pairs end here, before any offer is weighed.
   round = draft.rounds[giver]
-  conflicts = @conflicts[taker]
+  conflicts = request.conflicts[taker]
   is_leaving = round.size == 1
   if round.all(booth => conflicts[booth]) { return }
   if not is_leaving and not round.any(booth => groups.is_on_cycle(Visit { judge: giver, booth })) {
     return
   }
 
-  given =
-    @best_offer(draft, giver, taker, visit => is_leaving or groups.is_on_cycle(visit)) else return
+  given = best_offer(request, draft, giver, taker, visit => is_leaving or groups.is_on_cycle(visit))
+    else return
 
   taker_load = draft.rounds[taker].size
-  if taker_load < @roster.judges[taker].limit {
+  if taker_load < request.roster.judges[taker].limit {
     cost = Cost {
       lost_visits: given.lost_visits,
       lost_matches: given.lost_matches,
@@ -320,7 +314,7 @@ fn Linker.consider_trades(
     keep_cheaper(edit best, Trade { giver, taker, given: given.booth, returned: none, cost })
   }
 
-  if not is_leaving and @best_offer(draft, taker, giver, _ => true) is some(returned) {
+  if not is_leaving and best_offer(request, draft, taker, giver, _ => true) is some(returned) {
     cost = swap_cost(given, returned)
     keep_cheaper(edit best, Trade {
       giver,
@@ -337,31 +331,31 @@ fn keep_cheaper(edit best: Trade?, trade: Trade) {
   best = trade
 }
 
-fn Linker.best_offer(
-  self,
+fn best_offer(
+  request: Request,
   draft: Draft,
   giver: Int,
   taker: Int,
   can_spare: fn(Visit) -> Bool,
 ) -> Offer? {
-  claim if result is some(offer) {
-    draft.sends(giver, offer.booth)
-      and may_visit(@roster, taker, offer.booth)
-      and not goes(@history.done, giver, offer.booth)
+  claim if result is some(found) {
+    draft.sends(giver, found.booth)
+      and may_visit(request.roster, taker, found.booth)
+      and not goes(request.history.done, giver, found.booth)
   }
 
   var best: Offer? = none
   for booth in draft.rounds[giver] {
     visit = Visit { judge: giver, booth }
-    if @conflicts[taker][booth] { continue }
-    lost_matches = @lost_matches(draft, visit, taker)
-    lost_visits = @lost_visits(visit, taker)
+    if request.conflicts[taker][booth] { continue }
+    lost_matches = lost_matches_of(request, draft, visit, taker)
+    lost_visits = lost_visits_of(request, visit, taker)
     if best is some(earlier)
         and (earlier.lost_visits, earlier.lost_matches) <= (lost_visits, lost_matches) {
       continue
     }
 
-    if not can_spare(visit) or @history.is_done(giver, booth) { continue }
+    if not can_spare(visit) or request.history.is_done(giver, booth) { continue }
     best = Offer { booth, lost_visits, lost_matches }
   }
 
@@ -369,15 +363,17 @@ fn Linker.best_offer(
 }
 
 // This is negative for a gain.
-fn Linker.lost_visits(self, visit: Visit, taker: Int) -> Int {
-  Int(@history.is_added(taker, visit.booth)) - Int(@history.is_added(visit.judge, visit.booth))
+fn lost_visits_of(request: Request, visit: Visit, taker: Int) -> Int {
+  Int(request.history.is_added(taker, visit.booth))
+    - Int(request.history.is_added(visit.judge, visit.booth))
 }
 
 // This is negative for a gain. As in staffing, a booth's only expert counts double.
-fn Linker.lost_matches(self, draft: Draft, visit: Visit, taker: Int) -> Int {
-  lost = Int(@matches[visit.judge][visit.booth]) - Int(@matches[taker][visit.booth])
+fn lost_matches_of(request: Request, draft: Draft, visit: Visit, taker: Int) -> Int {
+  lost = Int(request.matches[visit.judge][visit.booth]) - Int(request.matches[taker][visit.booth])
   if lost == 0 { return 0 }
-  has_other_expert =
-    draft.panels[visit.booth].any(judge => judge != visit.judge and @matches[judge][visit.booth])
+  has_other_expert = draft.panels[visit.booth].any(
+    judge => judge != visit.judge and request.matches[judge][visit.booth]
+  )
   if has_other_expert { lost } else { 2 * lost }
 }

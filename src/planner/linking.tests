@@ -9,8 +9,8 @@ import ./staffing { staff }
 
 fn linked(roster: Roster, rows: [Str]) -> List<List<Bool>> {
   var draft = draft_of(visits_of(rows))
-  matches = roster.subject_matches()
-  _ = Linker.new(roster, matches).link(edit draft)
+  request = Request.first(roster)
+  _ = link(request, edit draft)
   draft.visits()
 }
 
@@ -46,10 +46,10 @@ test "a link is never bought with a conflict" {
 test "linking keeps every booth staffed, and never splits a group" (seed: u64) {
   var rng = random.new(seed)
   roster = random_roster(edit rng, rng.between(1, 12), rng.between(8, 20))
-  matches = roster.subject_matches()
-  :staffed(first) = staff(roster, matches, first_choices(roster)) else return
+  request = Request.first(roster)
+  :staffed(first) = staff(request, first_choices(request)) else return
   var draft = copy first
-  groups = Linker.new(roster, matches).link(edit draft)
+  groups = link(request, edit draft)
   expect model_is_staffed(roster, draft.visits())
   expect (groups.all.size == 1) == model_is_connected(draft.visits())
   expect Groups.of(first).all.all(group => {
@@ -104,12 +104,12 @@ test "each trade is the best of all that would join its group to another" {
       varied_roster(edit rng, booth_count)
     }
 
-    matches = roster.subject_matches()
-    :staffed(draft) = staff(roster, matches, first_choices(roster)) else continue
+    request = Request.first(roster)
+    :staffed(draft) = staff(request, first_choices(request)) else continue
     groups = Groups.of(draft)
     group = rng.below(groups.all.size)
     joinings = model_joinings(roster, draft, group)
-    trade = Linker.new(roster, matches).cheapest_trade(draft, groups, group) else {
+    trade = cheapest_trade(request, draft, groups, group) else {
       expect joinings.is_empty()
       stuck += 1
       continue
@@ -133,9 +133,9 @@ test "each trade is the best of all that would join its group to another" {
 test "an idle judge is only recruited to join groups" {
   // The idle j4 may only visit the first booth, and j5 may visit both.
   roster = roster_of([2, 2], [2; 6], [(0, 1), (1, 1), (2, 0), (3, 0), (4, 1)])
-  matches = roster.subject_matches()
+  request = Request.first(roster)
   var draft = draft_of(visits_of(["x.", "x.", ".x", ".x", "..", ".."]))
-  expect Linker.new(roster, matches).recruit(edit draft).all.size == 1
+  expect recruit(request, edit draft).all.size == 1
   expect draft.visits() == visits_of(["..", "x.", "..", ".x", "..", "xx"])
 }
 
@@ -150,11 +150,10 @@ test "recruits link any wings that their own judges can staff" (seed: u64) {
   })
 
   roster = chained_roster(edit rng, wings)
-  matches = roster.subject_matches()
-  :staffed(first) = staff(roster, matches, first_choices(roster)) else panic("there's a plan")
+  request = Request.first(roster)
+  :staffed(first) = staff(request, first_choices(request)) else panic("there's a plan")
   var draft = copy first
-  linker = Linker.new(roster, matches)
-  _ = linker.link(edit draft)
-  _ = linker.recruit(edit draft)
+  _ = link(request, edit draft)
+  _ = recruit(request, edit draft)
   expect model_is_staffed(roster, draft.visits()) and model_is_connected(draft.visits())
 }

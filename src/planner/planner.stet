@@ -17,11 +17,12 @@ import ./history {
   keeps_just_done, knows_done, valid_plan_has_valid_start, with_visited_booths,
   withdrawn_booths_are_full,
 }
-import ./linking { Linker }
+import ./linking { link, mend, recruit }
 import ./obstacles {
   Obstacle, Panel, division, has_too_few_visits_left, is_hopeless, is_team_overfull, is_true_given,
   is_true_of, linkable_judges, shortage, thin_overlap,
 }
+import ./request { Request }
 import ./roster { Roster }
 import ./rounds { Round }
 import ./rules { Plan, completes, fits, goes, is_valid, is_valid_start, keeps_done }
@@ -48,7 +49,8 @@ fn quick_drafts(roster: Roster) -> DraftCount {
 }
 
 // A draft that's made for wings may move many visits, so a repair leaves it until its last draft.
-fn drafts_before_wings(roster: Roster, history: History) -> Int {
+fn drafts_before_wings(request: Request) -> Int {
+  Request { roster, history, .. } = request
   if history.is_blank() { quick_drafts(roster) } else { default_max_drafts(roster) - 1 }
 }
 
@@ -73,7 +75,7 @@ pub fn plan(roster: Roster, max_drafts: DraftCount? = none) -> Outcome uses noth
     drafts == attempt.calls.size and drafts == (max_drafts else default_max_drafts(roster))
   }
 
-  search(roster, History.blank(), max_drafts else default_max_drafts(roster))
+  search(Request.first(roster), max_drafts else default_max_drafts(roster))
 }
 
 // Plans again, keeping every done visit of the earlier plan, and as many of those to do as it can
@@ -125,7 +127,7 @@ pub fn replan(roster: Roster, earlier: [Round], max_drafts: DraftCount? = none) 
   proof valid_plan_has_valid_start(judged, earlier)
   history = History.new(judged, earlier)
   outcome = Outcome.planned(Plan.new(judged, history.planned)) catch _ {
-    search(judged, history, max_drafts else default_max_drafts(judged))
+    search(Request.new(judged, history), max_drafts else default_max_drafts(judged))
   }
 
   match take outcome {
@@ -147,24 +149,27 @@ pub spec fn rules_out(judged: Roster, earlier: [Round], obstacle: Obstacle) -> B
   }
 }
 
-fn search(roster: Roster, history: History, allowed: DraftCount) -> Outcome {
-  proved require is_valid_start(roster, history.done)
+fn search(request: Request, allowed: DraftCount) -> Outcome {
   claim if result is :planned(found) {
-    found.roster == roster and found.is_plain() and keeps_done(roster, history.done, found.visits)
+    found.roster == request.roster
+      and found.is_plain()
+      and keeps_done(request.roster, request.history.done, found.visits)
   }
 
   claim if result is :impossible(_) {
-    every visits: List<List<Bool>> { not completes(roster, history.done, visits) }
+    every visits: List<List<Bool>> { not completes(request.roster, request.history.done, visits) }
   }
 
-  claim if result is :impossible(obstacle) { is_true_given(roster, obstacle, history.done) }
+  claim if result is :impossible(obstacle) {
+    is_true_given(request.roster, obstacle, request.history.done)
+  }
+
   claim attempt.calls.size <= allowed
   claim if result is :gave_up(_, drafts) { drafts == attempt.calls.size and drafts == allowed }
 
-  matches = roster.subject_matches()
-  linker = Linker.new(roster, matches, history)
-  var untried: List<List<List<Choice>>> = [first_choices(roster, history)]
-  wings_turn = drafts_before_wings(roster, history)
+  Request { roster, history, .. } = request
+  var untried: List<List<List<Choice>>> = [first_choices(request)]
+  wings_turn = drafts_before_wings(request)
   var first_draft: Draft? = none, closest: Groups? = none, drafts_made = 0
   while untried.pop() is some(choices) {
     invariant every branch in untried { covers(roster, branch) and is_safe(roster, branch) }
@@ -187,21 +192,21 @@ fn search(roster: Roster, history: History, allowed: DraftCount) -> Outcome {
     // it, so it goes first. If it's slow to find a plan, idle judges are recruited all at once.
     if drafts_made == quick_drafts(roster) and first_draft is some(first) {
       var draft = copy first
-      groups = linker.recruit(edit draft)
-      if groups.all.size <= 1 { return :planned(checked(roster, history, draft)) }
+      groups = recruit(request, edit draft)
+      if groups.all.size <= 1 { return :planned(checked(request, draft)) }
       keep_closer(edit closest, groups)
     }
 
     // Neither trades nor recruits can win back a floater who's been used up inside a wing.
-    if drafts_made == wings_turn and draft_in_wings(linker) is some(draft) {
+    if drafts_made == wings_turn and draft_in_wings(request) is some(draft) {
       groups = Groups.of(draft)
-      if groups.all.size <= 1 { return :planned(checked(roster, history, draft)) }
+      if groups.all.size <= 1 { return :planned(checked(request, draft)) }
       keep_closer(edit closest, groups)
     }
 
     drafts_made += 1
-    match attempt(roster, linker, choices) {
-      :linked(draft) => return :planned(checked(roster, history, draft))
+    match attempt(request, choices) {
+      :linked(draft) => return :planned(checked(request, draft))
       // An obstacle to the first draft is in the request itself. A later one only ends a branch.
       :blocked(obstacle) => if closest is none { return :impossible(obstacle) }
       :split(traded, groups, crossing) => {
@@ -240,17 +245,17 @@ type Attempt =
   // alone could link it.
   | split(traded: Draft, Groups, crossing: Visit)
 
-fn attempt(roster: Roster, linker: Linker, choices: [List<Choice>]) -> Attempt {
-  proved require fits(roster, linker.matches)
-  proved require covers(roster, choices) and is_safe(roster, choices)
+fn attempt(request: Request, choices: [List<Choice>]) -> Attempt {
+  proved require covers(request.roster, choices) and is_safe(request.roster, choices)
   claim if result is :split(_, _, visit) { is_marked(choices, visit.judge, visit.booth, :open) }
-  claim if result is :blocked(_) { is_hopeless(roster, choices) }
-  claim if result is :blocked(obstacle) and is_as_requested(roster, linker.history.done, choices) {
-    is_true_given(roster, obstacle, linker.history.done)
+  claim if result is :blocked(_) { is_hopeless(request.roster, choices) }
+  claim if result is :blocked(obstacle)
+      and is_as_requested(request.roster, request.history.done, choices) {
+    is_true_given(request.roster, obstacle, request.history.done)
   }
 
-  history = linker.history
-  var draft = match staff(roster, linker.matches, choices, history) {
+  Request { roster, history, .. } = request
+  var draft = match staff(request, choices) {
     :staffed(staffed) => staffed
     :short(booths) => {
       return :blocked(
@@ -268,20 +273,25 @@ fn attempt(roster: Roster, linker: Linker, choices: [List<Choice>]) -> Attempt {
   drafted_groups = Groups.of(draft)
   linkable = linkable_judges(roster)
   is_crowded = draft.rounds.count(round => not round.is_empty()) > linkable
-  var groups = if history.is_blank() { linker.link(edit draft) } else { linker.mend(edit draft) }
+  var groups = if history.is_blank() {
+    link(request, edit draft)
+  } else {
+    mend(request, edit draft)
+  }
+
   traded = copy draft
 
   // With too many judges at work, trades either fail or stand down whoever happens to have one
   // booth. A team that's small enough from the start often does better.
   if is_crowded {
-    experts = expert_team(roster, linker.matches, choices, linkable, history)
-    roomy = roomy_team(roster, linker.matches, choices, linkable, history)
+    experts = expert_team(request, choices, linkable)
+    roomy = roomy_team(request, choices, linkable)
     for team in [experts, roomy] {
       proof bans_are_safe(roster, choices, team)
-      :staffed(staffed) = staff(roster, linker.matches, team, history) else continue
+      :staffed(staffed) = staff(request, team) else continue
       var smaller = copy staffed
-      team_groups = linker.link(edit smaller)
-      if flaws_of(linker, smaller, team_groups) < flaws_of(linker, draft, groups) {
+      team_groups = link(request, edit smaller)
+      if flaws_of(request, smaller, team_groups) < flaws_of(request, draft, groups) {
         draft = smaller
         groups = team_groups
       }
@@ -289,7 +299,7 @@ fn attempt(roster: Roster, linker: Linker, choices: [List<Choice>]) -> Attempt {
   }
 
   if groups.all.size <= 1 { return :linked(draft) }
-  :split(traded, groups, crossing_visit(roster, linker.matches, choices, drafted_groups))
+  :split(traded, groups, crossing_visit(request, choices, drafted_groups))
 }
 
 // Drafts are compared in the order of these fields.
@@ -297,11 +307,11 @@ type Flaws { groups: Int, added: Int, misses: Int, squared_load: Int }
 
 Flaws is Ordered
 
-fn flaws_of(linker: Linker, draft: Draft, groups: Groups) -> Flaws {
+fn flaws_of(request: Request, draft: Draft, groups: Groups) -> Flaws {
   var added = 0, misses = 0
   for booth, panel in draft.panels {
-    added += panel.count(judge => linker.history.is_added(judge, booth))
-    experts = panel.count(judge => linker.matches[judge][booth])
+    added += panel.count(judge => request.history.is_added(judge, booth))
+    experts = panel.count(judge => request.matches[judge][booth])
     misses += panel.size - experts + Int(experts == 0)
   }
 
@@ -311,14 +321,10 @@ fn flaws_of(linker: Linker, draft: Draft, groups: Groups) -> Flaws {
 
 // Picks an open visit that would lead out of the group with the fewest of them, since a dead end
 // shows soonest there.
-fn crossing_visit(
-  roster: Roster,
-  matches: [List<Bool>],
-  choices: [List<Choice>],
-  groups: Groups,
-) -> Visit {
+fn crossing_visit(request: Request, choices: [List<Choice>], groups: Groups) -> Visit {
   claim is_marked(choices, result.judge, result.booth, :open)
 
+  Request { roster, matches, .. } = request
   var crossings = List<Visit>(), exits = List.filled(groups.all.size, 0)
   for judge, row in choices {
     invariant every visit in crossings { is_marked(choices, visit.judge, visit.booth, :open) }
@@ -350,11 +356,12 @@ fn crossing_visit(
   ) else panic("a group with no way out is cut off")
 }
 
-fn checked(roster: Roster, history: History, draft: Draft) -> Plan {
-  claim result.roster == roster
+fn checked(request: Request, draft: Draft) -> Plan {
+  claim result.roster == request.roster
     and result.is_plain()
-    and keeps_done(roster, history.done, result.visits)
+    and keeps_done(request.roster, request.history.done, result.visits)
 
+  Request { roster, history, .. } = request
   visits = draft.visits()
   for judge in 0..roster.judges.size {
     invariant every j in 0..judge {

@@ -109,13 +109,13 @@ fn agrees_with(choices: [List<Choice>], visits: [List<Bool>]) -> Bool {
 
 // Makes one of the search's attempts, and checks what the planner takes for granted about it. Where
 // the planner would panic, so does this.
-fn checked_attempt(roster: Roster, choices: [List<Choice>]) -> Attempt {
-  matches = roster.subject_matches()
-  if staff(roster, matches, choices) is :staffed(draft) {
+fn checked_attempt(request: Request, choices: [List<Choice>]) -> Attempt {
+  roster = request.roster
+  if staff(request, choices) is :staffed(draft) {
     expect model_is_staffed(roster, draft.visits()) and agrees_with(choices, draft.visits())
   }
 
-  made = attempt(roster, Linker.new(roster, matches), choices)
+  made = attempt(request, choices)
   match made {
     :linked(draft) => expect model_is_valid(roster, draft.visits())
     :blocked(_) => {}
@@ -144,10 +144,11 @@ fn Tally.rarest(self) -> Int? { [@linked, @short, @cut_off, @thin, @split].min()
 
 // Unlike the planner, this goes on after it has found a plan, into the branches that are left.
 fn try_branches(roster: Roster, edit tally: Tally) {
-  var untried: List<List<List<Choice>>> = [first_choices(roster)]
+  request = Request.first(roster)
+  var untried: List<List<List<Choice>>> = [first_choices(request)]
   for _ in 0..100 {
     choices = untried.pop() else return
-    made = checked_attempt(roster, choices)
+    made = checked_attempt(request, choices)
     tally.add(made)
     if made is :split(_, _, crossing) {
       untried.push(with_banned(roster, choices, crossing))
@@ -159,9 +160,10 @@ fn try_branches(roster: Roster, edit tally: Tally) {
 // Settles the visits one at a time in any order, which reaches choices that the search seldom
 // makes.
 fn try_any_choices(edit rng: random.Rng, roster: Roster, edit tally: Tally) {
-  var choices = first_choices(roster)
+  request = Request.first(roster)
+  var choices = first_choices(request)
   loop {
-    made = checked_attempt(roster, choices)
+    made = checked_attempt(request, choices)
     tally.add(made)
     if made is :blocked(_) { return }
     visit = rng.choice(open_visits(choices)) else return

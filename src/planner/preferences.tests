@@ -5,8 +5,9 @@
 // improves. A change that raises one has made those plans worse.
 import random
 import ./choices { first_choices }
-import ./linking { Linker }
+import ./linking { link }
 import ./planner { plan }
+import ./request { Request }
 import ./roster { Booth, Judge, Roster }
 import ./samples {
   model_badness, model_is_connected, model_staffings, random_roster, tangled_roster, tight_roster,
@@ -110,10 +111,10 @@ test "stays near the best plan where the search has to branch" {
 }
 
 fn trades_fail_to_link(roster: Roster) -> Bool {
-  matches = roster.subject_matches()
-  :staffed(first) = staff(roster, matches, first_choices(roster)) else return false
+  request = Request.first(roster)
+  :staffed(first) = staff(request, first_choices(request)) else return false
   var draft = copy first
-  Linker.new(roster, matches).link(edit draft).all.size > 1
+  link(request, edit draft).all.size > 1
 }
 
 test "stays near the best plan where it takes a smaller team or a branch" {

@@ -7,9 +7,7 @@ import graph
 import random
 import ./choices { Choice, covers, is_within_rules }
 import ./draft { Draft, Visit }
-import ./history { History }
-import ./roster { Roster }
-import ./rules { fits }
+import ./request { Request }
 
 pub type Staffing =
   | staffed(Draft)
@@ -79,23 +77,16 @@ fn FlowProblem.add_judge(edit self, judge: Int, load: Int, most: Int, outlet: In
 // one that drops the fewest earlier visits, then one with the best subject matches, and then one
 // with the most even load. The tolls take no account of required visits that aren't done, so with
 // one of those a booth's last expert may be overvalued.
-pub fn staff(
-  roster: Roster,
-  matches: [List<Bool>],
-  choices: [List<Choice>],
-  history: History = History.blank(),
-  quotas: [Quota] = [],
-) -> Staffing {
-  proved require fits(roster, matches)
-    and covers(roster, choices)
-    and is_within_rules(roster, choices)
-  require quotas.all(quota => quota.judges.all(judge => 0 <= judge < roster.judges.size))
-  claim if result is :short(booths) { booths.size == roster.booths.size }
+pub fn staff(request: Request, choices: [List<Choice>], quotas: [Quota] = []) -> Staffing {
+  proved require covers(request.roster, choices) and is_within_rules(request.roster, choices)
+  require quotas.all(quota => quota.judges.all(judge => 0 <= judge < request.roster.judges.size))
+  claim if result is :short(booths) { booths.size == request.roster.booths.size }
 
   // Linking's proof starts from this. It can't be proved, since `graph` claims nothing of a flow's
   // amounts.
-  tested claim if result is :staffed(draft) { draft.staffs(roster) }
+  tested claim if result is :staffed(draft) { draft.staffs(request.roster) }
 
+  Request { roster, history, matches, .. } = request
   booth_count = roster.booths.size
   judge_count = roster.judges.size
   var draft = Draft.new(booth_count, judge_count)

@@ -1,8 +1,10 @@
 import ./choices { first_choices }
+import ./roster { Roster }
 import ./samples { model_badness, model_is_staffed, model_staffings, random_roster, roster_of }
 
 fn staff_freely(roster: Roster) -> Staffing {
-  staff(roster, roster.subject_matches(), first_choices(roster))
+  request = Request.first(roster)
+  staff(request, first_choices(request))
 }
 
 test "finds the best staffing whenever there is one" (seed: u64) {
@@ -28,8 +30,8 @@ test "a shortage names only the booths that compete" {
 test "a required visit is kept, and counts toward its judge's limit" {
   roster = roster_of([1, 1], [1, 1])
   judge = each(0, 1)
-  var choices = first_choices(roster)
+  request = Request.first(roster)
+  var choices = first_choices(request)
   choices[judge][0] = :required
-  expect staff(roster, roster.subject_matches(), choices) is :staffed(draft)
-    and draft.panels == [[judge], [1 - judge]]
+  expect staff(request, choices) is :staffed(draft) and draft.panels == [[judge], [1 - judge]]
 }

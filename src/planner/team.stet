@@ -3,21 +3,16 @@
 // `size` judges banned. Those who have done a visit are picked first, and are never banned.
 // Those with the most visits in an earlier plan go before the rest.
 import ./choices { Choice, only_bans }
-import ./history { History }
+import ./request { Request }
 import ./roster { Roster }
 
 // Each pick is the judge who could fill the most vacancies as an expert, of those who would leave
 // the team enough room for every visit.
-pub fn expert_team(
-  roster: Roster,
-  matches: [List<Bool>],
-  choices: [List<Choice>],
-  size: Size,
-  history: History = History.blank(),
-) -> List<List<Choice>> {
-  require size <= roster.judges.size
+pub fn expert_team(request: Request, choices: [List<Choice>], size: Size) -> List<List<Choice>> {
+  require size <= request.roster.judges.size
   claim only_bans(choices, result)
 
+  Request { roster, history, matches, .. } = request
   allowed = allowed_visits(choices)
   has_worked = List.filled_by(allowed.size, judge => history.done_load(roster, judge) > 0)
   planned = List.filled_by(allowed.size, judge => history.planned_load(judge))
@@ -61,15 +56,10 @@ pub fn expert_team(
 
 // Each pick is the judge who could fill the most vacancies that the earlier picks left, and of
 // those, the one who suits the most booths. This team is the likelier to get around conflicts.
-pub fn roomy_team(
-  roster: Roster,
-  matches: [List<Bool>],
-  choices: [List<Choice>],
-  size: Size,
-  history: History = History.blank(),
-) -> List<List<Choice>> {
+pub fn roomy_team(request: Request, choices: [List<Choice>], size: Size) -> List<List<Choice>> {
   claim only_bans(choices, result)
 
+  Request { roster, history, matches, .. } = request
   allowed = allowed_visits(choices)
   has_worked = List.filled_by(allowed.size, judge => history.done_load(roster, judge) > 0)
   planned = List.filled_by(allowed.size, judge => history.planned_load(judge))

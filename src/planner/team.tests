@@ -5,7 +5,8 @@ import ./samples { random_roster, roster_of }
 fn members(team: [List<Choice>]) -> List<Bool> { team.map(row => row.has(:open)) }
 
 fn roomy_members(roster: Roster, size: Size) -> List<Bool> {
-  members(roomy_team(roster, roster.subject_matches(), first_choices(roster), size))
+  request = Request.first(roster)
+  members(roomy_team(request, first_choices(request), size))
 }
 
 test "the second pick covers what the first can't, though others have more room" {
@@ -25,7 +26,8 @@ test "the experts' team has room for every visit, if any team of its size has" (
   room = roster.judges.map(judge => min(judge.limit, roster.booths.size - judge.conflicts.size))
   if room.sorted().last_items(size).sum() < visit_count { return }
 
-  is_member = members(expert_team(roster, roster.subject_matches(), first_choices(roster), size))
+  request = Request.first(roster)
+  is_member = members(expert_team(request, first_choices(request), size))
   team = List.filled_by(room.size, judge => judge).filter(judge => is_member[judge])
   expect team.size <= size and team.sum(judge => room[judge]) >= visit_count
 }

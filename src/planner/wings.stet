@@ -7,29 +7,25 @@
 import ./choices { Choice, bans_are_safe, first_choices, only_bans }
 import ./draft { Draft, Visit }
 import ./groups { Groups }
-import ./linking { Linker }
-import ./rules { fits, is_valid_start }
+import ./linking { floaters_of, link, link_wings }
+import ./request { Request }
 import ./staffing { Quota, staff }
 import ./team { Vacancies, allowed_visits, rooms, without }
 
 // Returns none if the fair isn't in wings, or its floaters have too little room to chain them. The
 // draft may be left unlinked where there are done visits, or conflicts inside a wing.
-pub fn draft_in_wings(linker: Linker) -> Draft? {
-  proved require fits(linker.roster, linker.matches)
-    and is_valid_start(linker.roster, linker.history.done)
-
-  Linker { roster, matches, history, .. } = linker
-  choices = first_choices(roster, history)
-  team = try wing_team(linker, choices)
-  proof bans_are_safe(roster, choices, team.choices)
-  :staffed(staffed) = staff(roster, matches, team.choices, history, team.quotas) else return none
+pub fn draft_in_wings(request: Request) -> Draft? {
+  choices = first_choices(request)
+  team = try wing_team(request, choices)
+  proof bans_are_safe(request.roster, choices, team.choices)
+  :staffed(staffed) = staff(request, team.choices, team.quotas) else return none
 
   // Trades lose fewer matches than swaps alone, but may take away a floater's link.
   var traded = copy staffed
-  _ = linker.link(edit traded)
-  if linker.link_wings(edit traded).all.size <= 1 { return traded }
+  _ = link(request, edit traded)
+  if link_wings(request, edit traded).all.size <= 1 { return traded }
   var swapped = copy staffed
-  _ = linker.link_wings(edit swapped)
+  _ = link_wings(request, edit swapped)
   swapped
 }
 
@@ -55,11 +51,11 @@ fn Wing.next_link_cost(self, links: Int) -> Int? {
   @floater_visits(links + 1) - @floater_visits(links)
 }
 
-fn wing_team(linker: Linker, choices: [List<Choice>]) -> WingTeam? {
+fn wing_team(request: Request, choices: [List<Choice>]) -> WingTeam? {
   claim if result is some(team) { only_bans(choices, team.choices) }
 
-  Linker { roster, matches, history, .. } = linker
-  is_floater = linker.floaters()
+  Request { roster, matches, history, .. } = request
+  is_floater = floaters_of(request)
   if not is_floater.has(true) { return none }
   allowed = allowed_visits(choices)
   room = rooms(roster, allowed)

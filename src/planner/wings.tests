@@ -93,9 +93,7 @@ test "a fair in wings is planned with no option, whatever its subjects, needs an
 
 // Leaves out the search that comes first, which would plan most of these fairs by itself.
 fn is_planned_as_wings(roster: Roster) -> Bool {
-  matches = roster.subject_matches()
-  draft_in_wings(Linker.new(roster, matches)) is some(draft)
-    and model_is_valid(roster, draft.visits())
+  draft_in_wings(Request.first(roster)) is some(draft) and model_is_valid(roster, draft.visits())
 }
 
 test "a draft for wings is a plan, on thousands of fairs that have one" {
@@ -147,8 +145,7 @@ test "a draft for wings keeps the other rules and the done visits, whatever the 
     }
 
     earlier = random_rounds(edit rng, roster)
-    matches = roster.subject_matches()
-    draft = draft_in_wings(Linker.new(roster, matches, History.new(roster, earlier))) else continue
+    draft = draft_in_wings(Request.new(roster, History.new(roster, earlier))) else continue
     expect model_is_staffed(roster, draft.visits())
       and model_keeps_done(roster, earlier, draft.visits())
     drafts += 1
