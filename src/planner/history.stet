@@ -6,8 +6,8 @@ part proofs/withdrawals
 import ./roster { Booth, Roster, are_distinct, without_marks }
 import ./rounds { Round }
 import ./rules {
-  Assignment, completes, shows, fits, goes, is_valid, is_valid_start, keeps_done, panel_size,
-  workload,
+  Assignment, completes, shows, fits, goes, has_no_visit, is_valid, is_valid_start, keeps_done,
+  panel_size, workload,
 }
 
 pub type EarlierPlanError =
@@ -153,14 +153,21 @@ internal proof fn valid_plan_has_valid_start(roster: Roster, earlier: [Round]) {
   prove keeps_done(roster, done, all)
 }
 
-// Both tables have a row for each judge, with a flag for each booth, or no rows if there was no
-// earlier plan.
+// The earlier plan's visits that are in the roster. Both tables have a row for each judge, with a
+// flag for each booth.
 internal type History {
   pub readonly done: List<List<Bool>>,
   pub readonly planned: List<List<Bool>>,  // These are done or to do, and may break any rule.
+  pub readonly has_visits: Bool,  // Without any, a repair is searched just as a first plan is.
 }
 
-internal fn History.blank() -> History { History { done: [], planned: [] } }
+// What a first plan starts from, which is the same as an earlier plan that lists nobody.
+internal fn History.without_visits(roster: Roster) -> History {
+  claim has_no_visit(result.done)
+
+  no_visits = List.filled(roster.judges.size, List.filled(roster.booths.size, false))
+  History { done: no_visits, planned: no_visits, has_visits: false }
+}
 
 internal fn History.new(roster: Roster, earlier: [Round]) -> History fails EarlierPlanError {
   claim if succeeds {
@@ -180,38 +187,35 @@ internal fn History.new(roster: Roster, earlier: [Round]) -> History fails Earli
   refuse_unknown_names(roster, earlier)
   done = table_of(roster, earlier, with_to_do: false)
   refuse_broken_rules(roster, done)
-  History { done, planned: table_of(roster, earlier, with_to_do: true) }
+  planned = table_of(roster, earlier, with_to_do: true)
+  History { done, has_visits: planned.any(row => row.has(true)), planned }
 }
 
 internal fn History.is_done(self, judge: Int, booth: Int) -> Bool {
   claim result == goes(@done, judge, booth)
 
-  not @done.is_empty() and @done[judge][booth]
+  @done[judge][booth]
 }
 
-// Whether a visit would be an addition to the earlier plan. Every draft has as many visits as any
-// other, so the one that adds the fewest also drops the fewest.
+// Whether a visit would be an addition to the earlier plan, if there's one to keep. Every draft has
+// as many visits as any other, so the one that adds the fewest also drops the fewest.
 internal fn History.is_added(self, judge: Int, booth: Int) -> Bool {
-  not @planned.is_empty() and not @planned[judge][booth]
+  @has_visits and not @planned[judge][booth]
 }
-
-internal fn History.is_blank(self) -> Bool { not @planned.any(row => row.has(true)) }
 
 internal fn History.planned_load(self, judge: Int) -> Int {
-  if @planned.is_empty() { 0 } else { @planned[judge].count(is_planned => is_planned) }
+  @planned[judge].count(is_planned => is_planned)
 }
 
 internal fn History.done_load(self, roster: Roster, judge: Int) -> Int {
   claim result == workload(roster, @done, judge)
 
-  if @done.is_empty() { return 0 }
   @done[judge][..roster.booths.size].count(is_done => is_done)
 }
 
 internal fn History.done_panel(self, roster: Roster, booth: Int) -> Int {
   claim result == panel_size(roster, @done, booth)
 
-  if @done.is_empty() { return 0 }
   @done[..roster.judges.size].count(row => row[booth])
 }
 

@@ -23,6 +23,14 @@ test "a visit to do is no error, though it doesn't fit or its names aren't exact
   expect history.planned == visits_of(["..x", "xx.", "..."])
 }
 
+test "an earlier plan with no visit in the roster is the same as none" {
+  roster = roster_of([2, 2, 2], [2, 1, 2])
+  blank = History.without_visits(roster)
+  expect History.new(roster, []) == blank
+  expect History.new(roster, [Round { judge: "gone", to_do: ["b0"] }]) == blank
+  expect History.new(roster, [Round { judge: "j0", to_do: ["b0"] }]).has_visits
+}
+
 test "a repeat is refused, even with an invisible mark or out of the roster" {
   mark = each("", "\u{200B}")
   (judge, booth) = each(("j0", "b0"), ("left", "gone"))

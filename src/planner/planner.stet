@@ -51,7 +51,7 @@ fn quick_drafts(roster: Roster) -> DraftCount {
 // A draft that's made for wings may move many visits, so a repair leaves it until its last draft.
 fn drafts_before_wings(request: Request) -> Int {
   Request { roster, history, .. } = request
-  if history.is_blank() { quick_drafts(roster) } else { default_max_drafts(roster) - 1 }
+  if history.has_visits { default_max_drafts(roster) - 1 } else { quick_drafts(roster) }
 }
 
 // Gives up after `max_drafts` drafts, or `default_max_drafts` if that's left out. It uses no clock
@@ -273,10 +273,10 @@ fn attempt(request: Request, choices: [List<Choice>]) -> Attempt {
   drafted_groups = Groups.of(draft)
   linkable = linkable_judges(roster)
   is_crowded = draft.rounds.count(round => not round.is_empty()) > linkable
-  var groups = if history.is_blank() {
-    link(request, edit draft)
-  } else {
+  var groups = if history.has_visits {
     mend(request, edit draft)
+  } else {
+    link(request, edit draft)
   }
 
   traded = copy draft

@@ -29,4 +29,6 @@ pub fn Request.new(roster: Roster, take history: History) -> Request {
 }
 
 // A request for a first plan.
-pub fn Request.first(roster: Roster) -> Request { Request.new(roster, History.blank()) }
+pub fn Request.first(roster: Roster) -> Request {
+  Request.new(roster, History.without_visits(roster))
+}

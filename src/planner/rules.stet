@@ -11,6 +11,12 @@ pub spec fn goes(visits: [List<Bool>], judge: Int, booth: Int) -> Bool {
   0 <= judge < visits.size and 0 <= booth < visits[judge].size and visits[judge][booth]
 }
 
+pub spec fn has_no_visit(visits: [List<Bool>]) -> Bool {
+  every row in visits {
+    every is_visited in row { not is_visited }
+  }
+}
+
 pub spec fn workload(roster: Roster, visits: [List<Bool>], judge: Int) -> Int {
   range_list(0, roster.booths.size).count(booth => goes(visits, judge, booth))
 }
