@@ -9,6 +9,29 @@ import ./request { Request }
 import ./roster { Roster }
 import ./rules { goes, is_valid, workload }
 
+// Whether a changed draft still keeps the rules and the done visits, if it did before.
+pub spec fn breaks_no_rule(request: Request, before: Draft, after: Draft) -> Bool {
+  (if before.staffs(request.roster) { after.staffs(request.roster) })
+    and if before.keeps(request.history.done) { after.keeps(request.history.done) }
+}
+
+// What every way of linking promises. It breaks no rule, it returns the draft's groups, and a draft
+// that ends as one group is a plan.
+pub spec fn is_sound_linking(
+  request: Request,
+  before: Draft,
+  after: Draft,
+  groups: Groups,
+) -> Bool {
+  breaks_no_rule(request, before, after)
+    and groups.describes(after)
+    and if before.staffs(request.roster) and groups.all.size <= 1 {
+      every visits: List<List<Bool>> {
+        if after.is_shown_by(visits) { is_valid(request.roster, visits) }
+      }
+    }
+}
+
 // A booth that one judge could pass to another, and the earlier visits and subject matches that
 // would cost.
 type Offer { booth: Int, lost_visits: Int, lost_matches: Int }
@@ -23,16 +46,7 @@ Cost is Ordered
 
 // Makes trades until there's one group, or no trade is left that would join two.
 pub fn link(request: Request, edit draft: Draft, may_drop: Bool = true) -> Groups {
-  claim result.describes(draft)
-
-  // No trade breaks a rule that the draft kept, and a draft that ends as one group is a plan.
-  claim if (old draft).staffs(request.roster) { draft.staffs(request.roster) }
-  claim if (old draft).keeps(request.history.done) { draft.keeps(request.history.done) }
-  claim if (old draft).staffs(request.roster) and result.all.size <= 1 {
-    every visits: List<List<Bool>> {
-      if draft.is_shown_by(visits) { is_valid(request.roster, visits) }
-    }
-  }
+  claim is_sound_linking(request, old draft, draft, result)
 
   var groups = Groups.of(draft)
   loop {
@@ -55,14 +69,7 @@ pub fn link(request: Request, edit draft: Draft, may_drop: Bool = true) -> Group
 
 // Puts idle judges to work, where that joins groups that `link` left apart.
 pub fn recruit(request: Request, edit draft: Draft, may_drop: Bool = true) -> Groups {
-  claim result.describes(draft)
-  claim if (old draft).staffs(request.roster) { draft.staffs(request.roster) }
-  claim if (old draft).keeps(request.history.done) { draft.keeps(request.history.done) }
-  claim if (old draft).staffs(request.roster) and result.all.size <= 1 {
-    every visits: List<List<Bool>> {
-      if draft.is_shown_by(visits) { is_valid(request.roster, visits) }
-    }
-  }
+  claim is_sound_linking(request, old draft, draft, result)
 
   // Those with the most conflicts go first, to save the others for links that only they can make.
   idle = List
@@ -89,14 +96,7 @@ pub fn recruit(request: Request, edit draft: Draft, may_drop: Bool = true) -> Gr
 // Links a draft that comes from an earlier plan. An idle judge can often stand in for one who left,
 // so recruits are tried before any trade that drops a visit, and before branching moves many.
 pub fn mend(request: Request, edit draft: Draft) -> Groups {
-  claim result.describes(draft)
-  claim if (old draft).staffs(request.roster) { draft.staffs(request.roster) }
-  claim if (old draft).keeps(request.history.done) { draft.keeps(request.history.done) }
-  claim if (old draft).staffs(request.roster) and result.all.size <= 1 {
-    every visits: List<List<Bool>> {
-      if draft.is_shown_by(visits) { is_valid(request.roster, visits) }
-    }
-  }
+  claim is_sound_linking(request, old draft, draft, result)
 
   for may_drop in [false, true] {
     _ = link(request, edit draft, may_drop)
@@ -115,14 +115,7 @@ pub fn floaters_of(request: Request) -> List<Bool> {
 // own judges are linked first. Then the groups that they form are each given a floater, and last
 // the floaters are linked. Swaps do all that, since they keep the floaters' visits to each wing.
 pub fn link_wings(request: Request, edit draft: Draft) -> Groups {
-  claim result.describes(draft)
-  claim if (old draft).staffs(request.roster) { draft.staffs(request.roster) }
-  claim if (old draft).keeps(request.history.done) { draft.keeps(request.history.done) }
-  claim if (old draft).staffs(request.roster) and result.all.size <= 1 {
-    every visits: List<List<Bool>> {
-      if draft.is_shown_by(visits) { is_valid(request.roster, visits) }
-    }
-  }
+  claim is_sound_linking(request, old draft, draft, result)
 
   is_floater = floaters_of(request)
   var has_swapped = true
@@ -168,15 +161,11 @@ fn cheapest_swap(
   given: Int,
   givers: [Int],
 ) -> Trade? {
-  claim if result is some(trade) {
-    is_allowed(request.roster, request.history.done, draft, trade)
-  }
+  claim if result is some(trade) { is_allowed(request, draft, trade) }
 
   var best: Trade? = none
   for giver in givers {
-    invariant if best is some(trade) {
-      is_allowed(request.roster, request.history.done, draft, trade)
-    }
+    invariant if best is some(trade) { is_allowed(request, draft, trade) }
 
     if not groups.is_on_cycle(Visit { judge: giver, booth: given }) { continue }
     for returned, takers in draft.panels {
@@ -194,9 +183,7 @@ fn cheapest_swap(
 
 // Returns none if the visit can't be passed to the taker.
 fn offer(request: Request, draft: Draft, visit: Visit, taker: Int) -> Offer? {
-  claim if result is not none {
-    can_pass(request.roster, request.history.done, draft, visit.booth, visit.judge, taker)
-  }
+  claim if result is not none { can_pass(request, draft, visit.booth, visit.judge, taker) }
 
   Visit { judge: giver, booth } = visit
   if request.conflicts[taker][booth] or request.history.is_done(giver, booth) { return none }
@@ -219,16 +206,13 @@ fn swap_cost(given: Offer, returned: Offer) -> Cost {
 // Has an idle judge take a booth from each group that they can. Each after the first joins two.
 fn send_around(request: Request, edit draft: Draft, judge: Int, may_drop: Bool) -> Groups {
   claim result.describes(draft)
-  claim if (old draft).staffs(request.roster) { draft.staffs(request.roster) }
-  claim if (old draft).keeps(request.history.done) { draft.keeps(request.history.done) }
+  claim breaks_no_rule(request, old draft, draft)
 
   loop {
     groups = Groups.of(draft)
     var best: Trade? = none
     for giver in 0..draft.rounds.size {
-      invariant if best is some(trade) {
-        is_allowed(request.roster, request.history.done, draft, trade)
-      }
+      invariant if best is some(trade) { is_allowed(request, draft, trade) }
 
       if groups.of_judge(giver) == groups.of_judge(judge) { continue }
       consider_trades(request, draft, groups, giver, judge, edit best)
@@ -241,9 +225,8 @@ fn send_around(request: Request, edit draft: Draft, judge: Int, may_drop: Bool) 
 }
 
 fn make_trade(request: Request, edit draft: Draft, trade: Trade) {
-  proved require is_allowed(request.roster, request.history.done, draft, trade)
-  claim if (old draft).staffs(request.roster) { draft.staffs(request.roster) }
-  claim if (old draft).keeps(request.history.done) { draft.keeps(request.history.done) }
+  proved require is_allowed(request, draft, trade)
+  claim breaks_no_rule(request, old draft, draft)
 
   draft.hand_over(Visit { judge: trade.giver, booth: trade.given }, trade.taker)
   if trade.returned is some(booth) {
@@ -253,15 +236,11 @@ fn make_trade(request: Request, edit draft: Draft, trade: Trade) {
 
 fn cheapest_trade(request: Request, draft: Draft, groups: Groups, group: Int) -> Trade? {
   proved require groups.describes(draft)
-  claim if result is some(trade) {
-    is_allowed(request.roster, request.history.done, draft, trade)
-  }
+  claim if result is some(trade) { is_allowed(request, draft, trade) }
 
   var best: Trade? = none
   for outsider in 0..draft.rounds.size {
-    invariant if best is some(trade) {
-      is_allowed(request.roster, request.history.done, draft, trade)
-    }
+    invariant if best is some(trade) { is_allowed(request, draft, trade) }
 
     other_group = groups.of_judge(outsider) else continue
     if other_group == group { continue }
@@ -288,8 +267,7 @@ fn consider_trades(
     not (draft.sends(giver, booth) and draft.sends(taker, booth))
   }
 
-  claim best == old best
-    or (best is some(trade) and is_allowed(request.roster, request.history.done, draft, trade))
+  claim best == old best or (best is some(trade) and is_allowed(request, draft, trade))
 
   // Where conflicts are dense or cycles are few, most pairs end here, before any offer is weighed.
   round = draft.rounds[giver]

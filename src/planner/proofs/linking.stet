@@ -7,27 +7,20 @@ spec fn may_visit(roster: Roster, judge: Int, booth: Int) -> Bool {
     and not roster.judges[judge].conflicts.has(roster.booths[booth].name)
 }
 
-spec fn can_pass(
-  roster: Roster,
-  done: [List<Bool>],
-  draft: Draft,
-  booth: Int,
-  giver: Int,
-  taker: Int,
-) -> Bool {
+spec fn can_pass(request: Request, draft: Draft, booth: Int, giver: Int, taker: Int) -> Bool {
   draft.sends(giver, booth)
     and not draft.sends(taker, booth)
-    and may_visit(roster, taker, booth)
-    and not goes(done, giver, booth)
+    and may_visit(request.roster, taker, booth)
+    and not goes(request.history.done, giver, booth)
 }
 
-spec fn is_allowed(roster: Roster, done: [List<Bool>], draft: Draft, trade: Trade) -> Bool {
-  can_pass(roster, done, draft, trade.given, trade.giver, trade.taker)
+spec fn is_allowed(request: Request, draft: Draft, trade: Trade) -> Bool {
+  can_pass(request, draft, trade.given, trade.giver, trade.taker)
     and if trade.returned is some(booth) {
-      can_pass(roster, done, draft, booth, trade.taker, trade.giver)
+      can_pass(request, draft, booth, trade.taker, trade.giver)
     } else {
       trade.taker < draft.rounds.size
-        and draft.rounds[trade.taker].size < roster.judges[trade.taker].limit
+        and draft.rounds[trade.taker].size < request.roster.judges[trade.taker].limit
     }
 }
 
