@@ -33,7 +33,7 @@ pub spec fn is_sound_linking(
 }
 
 // A booth that one judge could pass to another, and the earlier visits and subject matches that
-// would cost.
+// would cost. Each is negative for a gain.
 type Offer { booth: Int, lost_visits: Int, lost_matches: Int }
 
 // The giver passes a booth to the taker, who's in another group, and may get one in return.
@@ -167,11 +167,13 @@ fn cheapest_swap(
   for giver in givers {
     invariant if best is some(trade) { is_allowed(request, draft, trade) }
 
-    if not groups.is_on_cycle(Visit { judge: giver, booth: given }) { continue }
+    visit = Visit { judge: giver, booth: given }
+    if not draft.panels[given].has(giver) or not groups.is_on_cycle(visit) { continue }
     for returned, takers in draft.panels {
       if groups.of_booth(returned) == groups.of_booth(given) { continue }
       for taker in takers {
-        out = offer(request, draft, Visit { judge: giver, booth: given }, taker) else continue
+        out = offer(request, draft, visit, taker) else continue
+        if draft.panels[given].has(taker) or takers.has(giver) { continue }
         back = offer(request, draft, Visit { judge: taker, booth: returned }, giver) else continue
         keep_cheaper(edit best, Trade { giver, taker, given, returned, cost: swap_cost(out, back) })
       }
@@ -179,20 +181,6 @@ fn cheapest_swap(
   }
 
   best
-}
-
-// Returns none if the visit can't be passed to the taker.
-fn offer(request: Request, draft: Draft, visit: Visit, taker: Int) -> Offer? {
-  claim if result is not none { can_pass(request, draft, visit.booth, visit.judge, taker) }
-
-  Visit { judge: giver, booth } = visit
-  if request.conflicts[taker][booth] or request.history.is_done(giver, booth) { return none }
-  if draft.panels[booth].has(taker) or not draft.panels[booth].has(giver) { return none }
-  Offer {
-    booth,
-    lost_visits: lost_visits_of(request, visit, taker),
-    lost_matches: lost_matches_of(request, draft, visit, taker),
-  }
 }
 
 fn swap_cost(given: Offer, returned: Offer) -> Cost {
@@ -317,37 +305,42 @@ fn best_offer(
   can_spare: fn(Visit) -> Bool,
 ) -> Offer? {
   claim if result is some(found) {
-    draft.sends(giver, found.booth)
-      and may_visit(request.roster, taker, found.booth)
-      and not goes(request.history.done, giver, found.booth)
+    draft.sends(giver, found.booth) and may_pass(request, found.booth, giver, taker)
   }
 
   var best: Offer? = none
   for booth in draft.rounds[giver] {
     visit = Visit { judge: giver, booth }
-    if request.conflicts[taker][booth] { continue }
-    lost_matches = lost_matches_of(request, draft, visit, taker)
-    lost_visits = lost_visits_of(request, visit, taker)
+    next = offer(request, draft, visit, taker) else continue
     if best is some(earlier)
-        and (earlier.lost_visits, earlier.lost_matches) <= (lost_visits, lost_matches) {
+        and (earlier.lost_visits, earlier.lost_matches) <= (next.lost_visits, next.lost_matches) {
       continue
     }
 
-    if not can_spare(visit) or request.history.is_done(giver, booth) { continue }
-    best = Offer { booth, lost_visits, lost_matches }
+    if can_spare(visit) { best = next }
   }
 
   best
 }
 
-// This is negative for a gain.
-fn lost_visits_of(request: Request, visit: Visit, taker: Int) -> Int {
-  Int(request.history.is_added(taker, visit.booth))
-    - Int(request.history.is_added(visit.judge, visit.booth))
+// Prices passing a visit to the taker. It's none if they have a conflict, or the visit is done.
+fn offer(request: Request, draft: Draft, visit: Visit, taker: Int) -> Offer? {
+  claim if result is some(found) {
+    found.booth == visit.booth and may_pass(request, visit.booth, visit.judge, taker)
+  }
+
+  Visit { judge: giver, booth } = visit
+  history = request.history
+  if request.conflicts[taker][booth] or history.is_done(giver, booth) { return none }
+  Offer {
+    booth,
+    lost_visits: Int(history.is_added(taker, booth)) - Int(history.is_added(giver, booth)),
+    lost_matches: matches_lost(request, draft, visit, taker),
+  }
 }
 
-// This is negative for a gain. As in staffing, a booth's only expert counts double.
-fn lost_matches_of(request: Request, draft: Draft, visit: Visit, taker: Int) -> Int {
+// As in staffing, a booth's only expert counts double.
+fn matches_lost(request: Request, draft: Draft, visit: Visit, taker: Int) -> Int {
   lost = Int(request.matches[visit.judge][visit.booth]) - Int(request.matches[taker][visit.booth])
   if lost == 0 { return 0 }
   has_other_expert = draft.panels[visit.booth].any(

@@ -1,17 +1,18 @@
 // Why trades keep the rules, and why a draft that they link is a valid plan.
 part of linking
 
-spec fn may_visit(roster: Roster, judge: Int, booth: Int) -> Bool {
-  0 <= judge < roster.judges.size
-    and 0 <= booth < roster.booths.size
-    and not roster.judges[judge].conflicts.has(roster.booths[booth].name)
+// Whether the request lets this booth change hands.
+spec fn may_pass(request: Request, booth: Int, giver: Int, taker: Int) -> Bool {
+  0 <= taker < request.roster.judges.size
+    and 0 <= booth < request.roster.booths.size
+    and not request.roster.judges[taker].conflicts.has(request.roster.booths[booth].name)
+    and not goes(request.history.done, giver, booth)
 }
 
 spec fn can_pass(request: Request, draft: Draft, booth: Int, giver: Int, taker: Int) -> Bool {
   draft.sends(giver, booth)
     and not draft.sends(taker, booth)
-    and may_visit(request.roster, taker, booth)
-    and not goes(request.history.done, giver, booth)
+    and may_pass(request, booth, giver, taker)
 }
 
 spec fn is_allowed(request: Request, draft: Draft, trade: Trade) -> Bool {
