@@ -106,54 +106,22 @@ pub fn mend(request: Request, edit draft: Draft) -> Groups {
   link(request, edit draft)
 }
 
-// Flags the judges who have no conflicts.
-pub fn floaters_of(request: Request) -> List<Bool> {
-  request.conflicts.map(row => not row.has(true))
+// Makes the best swap of this booth for one in another group, by a giver whose visit is on a cycle.
+// Returns false if there's none. The groups may be those of another view of the draft.
+pub fn swap_out(
+  request: Request,
+  edit draft: Draft,
+  groups: Groups,
+  booth: Int,
+  givers: [Int],
+) -> Bool {
+  claim breaks_no_rule(request, old draft, draft)
+
+  swap = cheapest_swap(request, draft, groups, booth, givers) else return false
+  make_trade(request, edit draft, swap)
+  true
 }
 
-// Links a draft of a fair in wings. A cycle inside a wing is of no use outside it, so each wing's
-// own judges are linked first. Then the groups that they form are each given a floater, and last
-// the floaters are linked. Swaps do all that, since they keep the floaters' visits to each wing.
-pub fn link_wings(request: Request, edit draft: Draft) -> Groups {
-  claim is_sound_linking(request, old draft, draft, result)
-
-  is_floater = floaters_of(request)
-  var has_swapped = true
-  while has_swapped and Groups.of(draft).all.size > 1 {
-    has_swapped = false
-    for floaters in Floaters.all {
-      var seen = as_seen(draft, is_floater, floaters), groups = Groups.of(seen)
-      for booth in 0..draft.panels.size {
-        while cheapest_swap(request, draft, groups, booth, seen.panels[booth]) is some(swap) {
-          make_trade(request, edit draft, swap)
-          seen = as_seen(draft, is_floater, floaters)
-          groups = Groups.of(seen)
-          has_swapped = true
-        }
-      }
-    }
-  }
-
-  link(request, edit draft)
-}
-
-// How each step of `link_wings` sees the floaters.
-type Floaters = left_out | all_linked | as_they_are
-
-fn as_seen(draft: Draft, is_floater: [Bool], floaters: Floaters) -> Draft {
-  // The floaters are all linked by a booth that isn't in the fair.
-  hub = draft.panels.size
-  var seen = Draft.new(hub + Int(floaters == :all_linked), draft.rounds.size)
-  for judge, round in draft.rounds {
-    if is_floater[judge] and floaters == :left_out { continue }
-    if is_floater[judge] and floaters == :all_linked { seen.add(Visit { judge, booth: hub }) }
-    for booth in round { seen.add(Visit { judge, booth }) }
-  }
-
-  seen
-}
-
-// Finds the best swap of this booth for one in another group, by a giver whose visit is on a cycle.
 fn cheapest_swap(
   request: Request,
   draft: Draft,

@@ -3,11 +3,12 @@
 // To chain w wings, f floaters have to make w + f - 1 links, each of which is a visit to a wing. A
 // wing's booths can tie in only so many judges, so each link leaves a place for one fewer of its
 // own, and the floaters have to make up that judge's visits. The links go where that costs them
-// least.
+// least. The booths are staffed afresh to match (`wing_team`), and then linked by swaps
+// (`link_wings`).
 import ./choices { Choice, bans_are_safe, first_choices, only_bans }
 import ./draft { Draft, Visit }
 import ./groups { Groups }
-import ./linking { floaters_of, link, link_wings }
+import ./linking { is_sound_linking, link, swap_out }
 import ./request { Request }
 import ./staffing { Quota, staff }
 import ./team { Vacancies, allowed_visits, rooms, without }
@@ -28,6 +29,9 @@ pub fn draft_in_wings(request: Request) -> Draft? {
   _ = link_wings(request, edit swapped)
   swapped
 }
+
+// Flags the judges who have no conflicts.
+fn floaters_of(request: Request) -> List<Bool> { request.conflicts.map(row => not row.has(true)) }
 
 // The choices ban all but the team, and the quotas leave room in each wing for its links.
 type WingTeam { choices: List<List<Choice>>, quotas: List<Quota> }
@@ -130,4 +134,45 @@ fn share_links(wings: [Wing], floater_room: [Int]) -> (Int, List<Int>)? {
   }
 
   shared
+}
+
+// Links a draft of a fair in wings. A cycle inside a wing is of no use outside it, so each wing's
+// own judges are linked first. Then the groups that they form are each given a floater, and last
+// the floaters are linked. Swaps do all that, since they keep the floaters' visits to each wing.
+fn link_wings(request: Request, edit draft: Draft) -> Groups {
+  claim is_sound_linking(request, old draft, draft, result)
+
+  is_floater = floaters_of(request)
+  var has_swapped = true
+  while has_swapped and Groups.of(draft).all.size > 1 {
+    has_swapped = false
+    for floaters in Floaters.all {
+      var seen = as_seen(draft, is_floater, floaters), groups = Groups.of(seen)
+      for booth in 0..draft.panels.size {
+        while swap_out(request, edit draft, groups, booth, seen.panels[booth]) {
+          seen = as_seen(draft, is_floater, floaters)
+          groups = Groups.of(seen)
+          has_swapped = true
+        }
+      }
+    }
+  }
+
+  link(request, edit draft)
+}
+
+// How each step of `link_wings` sees the floaters.
+type Floaters = left_out | all_linked | as_they_are
+
+fn as_seen(draft: Draft, is_floater: [Bool], floaters: Floaters) -> Draft {
+  // The floaters are all linked by a booth that isn't in the fair.
+  hub = draft.panels.size
+  var seen = Draft.new(hub + Int(floaters == :all_linked), draft.rounds.size)
+  for judge, round in draft.rounds {
+    if is_floater[judge] and floaters == :left_out { continue }
+    if is_floater[judge] and floaters == :all_linked { seen.add(Visit { judge, booth: hub }) }
+    for booth in round { seen.add(Visit { judge, booth }) }
+  }
+
+  seen
 }
