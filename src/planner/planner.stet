@@ -27,7 +27,7 @@ import ./roster { Roster }
 import ./rounds { Round }
 import ./rules { Plan, completes, fits, goes, is_valid, is_valid_start, keeps_done }
 import ./staffing { staff }
-import ./team { expert_team, roomy_team }
+import ./team { Candidates, expert_team, roomy_team }
 import ./wings { draft_in_wings }
 
 pub type Outcome =
@@ -284,8 +284,9 @@ fn attempt(request: Request, choices: [List<Choice>]) -> Attempt {
   // With too many judges at work, trades either fail or stand down whoever happens to have one
   // booth. A team that's small enough from the start often does better.
   if is_crowded {
-    experts = expert_team(request, choices, linkable)
-    roomy = roomy_team(request, choices, linkable)
+    candidates = Candidates.new(request, choices)
+    experts = expert_team(request, candidates, linkable)
+    roomy = roomy_team(request, candidates, linkable)
     for team in [experts, roomy] {
       proof bans_are_safe(roster, choices, team)
       :staffed(staffed) = staff(request, team) else continue

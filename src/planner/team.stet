@@ -1,21 +1,56 @@
 // Picks a small team to staff the whole fair, for when there are more judges than can be linked.
 // There are two ways to pick, and neither is always better. Each returns the choices with all but
-// `size` judges banned. Those who have done a visit are picked first, and are never banned.
-// Those with the most visits in an earlier plan go before the rest.
+// `size` judges banned. Those who have done a visit are picked first, and then those with the most
+// visits in an earlier plan.
 import ./choices { Choice, only_bans }
 import ./request { Request }
-import ./roster { Roster }
+
+// What's known of each judge, for picking a team under some choices.
+pub type Candidates {
+  pub readonly choices: [List<Choice>],
+  pub readonly allowed: List<List<Bool>>,  // A flag for each booth that they may visit.
+  pub readonly room: List<Int>,            // The most booths that they could visit.
+  pub readonly planned: List<Int>,         // Their number of visits in the earlier plan.
+  pub readonly has_worked: List<Bool>,
+}
+
+pub fn Candidates.new(request: Request, choices: [List<Choice>]) -> Candidates {
+  claim result.choices == choices
+
+  Request { roster, history, .. } = request
+  allowed = choices.map(row => row.map(choice => choice != :banned))
+  Candidates {
+    choices,
+    room: List.filled_by(
+      choices.size,
+      j => min(roster.judges[j].limit, allowed[j].count(flag => flag)),
+    ),
+    planned: List.filled_by(choices.size, judge => history.planned_load(judge)),
+    has_worked: List.filled_by(choices.size, judge => history.done_load(roster, judge) > 0),
+    allowed,
+  }
+}
+
+// Returns the choices with these judges banned, except for any who has done a visit.
+pub fn Candidates.without(self, judges: [Int]) -> List<List<Choice>> {
+  claim only_bans(@choices, result)
+
+  var fewer = copy @choices
+  for judge in judges {
+    if not @has_worked[judge] { fewer[judge].fill(:banned) }
+  }
+
+  fewer
+}
 
 // Each pick is the judge who could fill the most vacancies as an expert, of those who would leave
 // the team enough room for every visit.
-pub fn expert_team(request: Request, choices: [List<Choice>], size: Size) -> List<List<Choice>> {
+pub fn expert_team(request: Request, candidates: Candidates, size: Size) -> List<List<Choice>> {
   require size <= request.roster.judges.size
-  claim only_bans(choices, result)
+  claim only_bans(candidates.choices, result)
 
-  Request { roster, history, matches, .. } = request
-  allowed = allowed_visits(choices)
-  has_worked = List.filled_by(allowed.size, judge => history.done_load(roster, judge) > 0)
-  planned = List.filled_by(allowed.size, judge => history.planned_load(judge))
+  Request { roster, matches, .. } = request
+  Candidates { allowed, room, planned, has_worked, .. } = candidates
   suited = List.filled_by(
     allowed.size,
     j => List.filled_by(roster.booths.size, b => allowed[j][b] and matches[j][b]),
@@ -29,7 +64,6 @@ pub fn expert_team(request: Request, choices: [List<Choice>], size: Size) -> Lis
   var links = Vacancies.new(needs.map(need => need - 1), suited)
 
   // `spare_room` is what the team would have left over, if its other picks were the roomiest.
-  room = rooms(roster, allowed)
   var others: List<Int> = List.filled_by(room.size, judge => judge).sorted_by(judge => -room[judge])
   var spare_room = others.first_items(size).sum(judge => room[judge]) - needs.sum()
   for last in reverse 0..size {
@@ -51,19 +85,16 @@ pub fn expert_team(request: Request, choices: [List<Choice>], size: Size) -> Lis
     _ = links.fill(pick, 1)
   }
 
-  without(choices, others.filter(judge => not has_worked[judge]))
+  candidates.without(others)
 }
 
 // Each pick is the judge who could fill the most vacancies that the earlier picks left, and of
 // those, the one who suits the most booths. This team is the likelier to get around conflicts.
-pub fn roomy_team(request: Request, choices: [List<Choice>], size: Size) -> List<List<Choice>> {
-  claim only_bans(choices, result)
+pub fn roomy_team(request: Request, candidates: Candidates, size: Size) -> List<List<Choice>> {
+  claim only_bans(candidates.choices, result)
 
-  Request { roster, history, matches, .. } = request
-  allowed = allowed_visits(choices)
-  has_worked = List.filled_by(allowed.size, judge => history.done_load(roster, judge) > 0)
-  planned = List.filled_by(allowed.size, judge => history.planned_load(judge))
-  room = rooms(roster, allowed)
+  Request { roster, matches, .. } = request
+  Candidates { allowed, room, planned, has_worked, .. } = candidates
   var vacancies = Vacancies.new(roster.booths.map(booth => booth.judges_needed), allowed)
   suited = matches.map(row => row.count(is_match => is_match))
   var others: List<Int> = List.filled_by(room.size, judge => judge)
@@ -80,24 +111,7 @@ pub fn roomy_team(request: Request, choices: [List<Choice>], size: Size) -> List
     _ = vacancies.fill(pick, room[pick])
   }
 
-  without(choices, others.filter(judge => not has_worked[judge]))
-}
-
-pub fn allowed_visits(choices: [List<Choice>]) -> List<List<Bool>> {
-  choices.map(row => row.map(choice => choice != :banned))
-}
-
-// The most booths that each judge could visit.
-pub fn rooms(roster: Roster, allowed: [List<Bool>]) -> List<Int> {
-  List.filled_by(allowed.size, j => min(roster.judges[j].limit, allowed[j].count(flag => flag)))
-}
-
-pub fn without(choices: [List<Choice>], judges: [Int]) -> List<List<Choice>> {
-  claim only_bans(choices, result)
-
-  var fewer = copy choices
-  for judge in judges { fewer[judge].fill(:banned) }
-  fewer
+  candidates.without(others)
 }
 
 // The places that the picks so far would leave empty at each booth.

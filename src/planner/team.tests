@@ -1,12 +1,16 @@
 import random
 import ./choices { first_choices }
+import ./history { History }
+import ./roster { Roster }
+import ./rounds { Round }
 import ./samples { random_roster, roster_of }
 
 fn members(team: [List<Choice>]) -> List<Bool> { team.map(row => row.has(:open)) }
 
 fn roomy_members(roster: Roster, size: Size) -> List<Bool> {
   request = Request.first(roster)
-  members(roomy_team(request, first_choices(request), size))
+  choices = first_choices(request)
+  members(roomy_team(request, Candidates.new(request, choices), size))
 }
 
 test "the second pick covers what the first can't, though others have more room" {
@@ -27,7 +31,16 @@ test "the experts' team has room for every visit, if any team of its size has" (
   if room.sorted().last_items(size).sum() < visit_count { return }
 
   request = Request.first(roster)
-  is_member = members(expert_team(request, first_choices(request), size))
+  choices = first_choices(request)
+  is_member = members(expert_team(request, Candidates.new(request, choices), size))
   team = List.filled_by(room.size, judge => judge).filter(judge => is_member[judge])
   expect team.size <= size and team.sum(judge => room[judge]) >= visit_count
+}
+
+test "a judge who has done a visit is never banned" {
+  roster = roster_of([2, 2], [2, 2, 2])
+  request = Request.new(roster, History.new(roster, [Round { judge: "j1", done: ["b0"] }]))
+  choices = first_choices(request)
+  expect Candidates.new(request, choices).without([0, 1])
+    == [[:banned, :banned], choices[1], choices[2]]
 }

@@ -11,7 +11,7 @@ import ./groups { Groups }
 import ./linking { is_sound_linking, link, swap_out }
 import ./request { Request }
 import ./staffing { Quota, staff }
-import ./team { Vacancies, allowed_visits, rooms, without }
+import ./team { Candidates, Vacancies }
 
 // Returns none if the fair isn't in wings, or its floaters have too little room to chain them. The
 // draft may be left unlinked where there are done visits, or conflicts inside a wing.
@@ -58,20 +58,14 @@ fn Wing.next_link_cost(self, links: Int) -> Int? {
 fn wing_team(request: Request, choices: [List<Choice>]) -> WingTeam? {
   claim if result is some(team) { only_bans(choices, team.choices) }
 
-  Request { roster, matches, history, .. } = request
+  Request { roster, matches, .. } = request
   is_floater = floaters_of(request)
   if not is_floater.has(true) { return none }
-  allowed = allowed_visits(choices)
-  room = rooms(roster, allowed)
-  has_worked = List.filled_by(room.size, judge => history.done_load(roster, judge) > 0)
+  candidates = Candidates.new(request, choices)
+  Candidates { allowed, room, planned, has_worked, .. } = candidates
   ranks = List.filled_by(
     room.size,
-    j => (
-      not has_worked[j],
-      -room[j],
-      -history.planned_load(j),
-      matches[j].count(suits => not suits),
-    ),
+    j => (not has_worked[j], -room[j], -planned[j], matches[j].count(suits => not suits)),
   )
 
   islands = Groups.of(own_visits(allowed, is_floater)).all
@@ -99,7 +93,7 @@ fn wing_team(request: Request, choices: [List<Choice>]) -> WingTeam? {
     quotas.push(Quota { judges: wing.judges, visits: wing.visits - links[w] })
   }
 
-  WingTeam { choices: without(choices, others.filter(judge => not has_worked[judge])), quotas }
+  WingTeam { choices: candidates.without(others), quotas }
 }
 
 // Every visit that's allowed to a judge who isn't a floater. The groups of these are the wings.
