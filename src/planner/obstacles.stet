@@ -185,29 +185,74 @@ internal fn thin_overlap(
 
   linkable = linkable_judges(roster)
   if roster.judges.size <= linkable { return none }
+  available = team_room(roster, choices, List.filled(roster.judges.size, false), done)
+  needed = linkable - 1 + roster.booths.size
+  if needed <= available { return none }
+  :too_little_overlap(Overlap { linkable, needed, available })
+}
+
+// Whether a team that can be linked has too little room, once the judges with required visits have
+// their places in it. Those who left early take up a place each, however little they did.
+internal fn is_team_overfull(roster: Roster, choices: [List<Choice>]) -> Bool {
+  proved require covers(roster, choices)
+  claim if result { is_hopeless(roster, choices) }
+
+  linkable = linkable_judges(roster)
+  if roster.judges.size <= linkable { return false }
+  must_work = choices.map(row => row.has(:required))
+  team_room(roster, choices, must_work) < linkable - 1 + roster.booths.size
+}
+
+// The most visits that a team could make which is small enough to link, and has the flagged judges
+// in it.
+fn team_room(
+  roster: Roster,
+  choices: [List<Choice>],
+  must_work: [Bool],
+  done: [List<Bool>] = [],
+) -> Int {
+  proved require covers(roster, choices) and most_linkable(roster) < roster.judges.size
+  proved require must_work.size == roster.judges.size and every j, is_flagged in must_work {
+    if is_flagged { choices[j].has(:required) }
+  }
+
+  claim if result < most_linkable(roster) - 1 + roster.booths.size { is_hopeless(roster, choices) }
+  claim if not must_work.has(true) and is_as_requested(roster, done, choices) {
+    is_sum_of_largest(
+      result,
+      most_linkable(roster),
+      range_list(0, roster.judges.size).map(j => room_of(roster, done, j)),
+    )
+  }
+
+  linkable = linkable_judges(roster)
   everywhere = List.filled(roster.booths.size, true)
   room = capacities(roster, choices, everywhere)
 
-  // This adds up the largest `linkable` capacities, as the least of those plus what each has over
-  // it. In that form it's an upper bound whatever `least` is, which is what rules out a plan.
-  ascending = room.sorted()
-  least = max(ascending[room.size - linkable], 0)
+  // This adds up the team's capacities, as the least of the unflagged ones plus what each has over
+  // it. In that form it's an upper bound whatever `least` is, which is what rules out a plan. With
+  // no place left for an unflagged judge, all the room there is serves to leave them out, and to
+  // rule out a team that's too large.
+  others = List.filled_by(room.size, j => j).filter(j => not must_work[j]).map(j => room[j])
+  prove if not must_work.has(true) { others == room }
+  ascending = others.sorted()
+  least = max(ascending.get(room.size - linkable) else room.sum(), 0)
   var available = linkable * least
   for judge, capacity in room {
     invariant available
       == linkable * least
-        + range_list(0, judge).sum(j => excess(roster, choices, everywhere, [], least, j))
+        + range_list(0, judge).sum(j => excess(roster, choices, everywhere, must_work, least, j))
 
-    if capacity > least { available += capacity - least }
+    if capacity > least or must_work[judge] { available += capacity - least }
   }
 
-  needed = linkable - 1 + roster.booths.size
-  if needed <= available { return none }
-  prove every visits: List<List<Bool>> { not solves(roster, choices, visits) } by {
-    linked_team_meets_demand(roster, choices, everywhere, [], visits, least)
+  prove every visits: List<List<Bool>> {
+    if solves(roster, choices, visits) { linkable - 1 + roster.booths.size <= available }
+  } by {
+    linked_team_meets_demand(roster, choices, everywhere, must_work, visits, least)
   }
 
-  prove if is_as_requested(roster, done, choices) {
+  prove if not must_work.has(true) and is_as_requested(roster, done, choices) {
     is_sum_of_largest(
       available,
       linkable,
@@ -221,41 +266,7 @@ internal fn thin_overlap(
     largest_are_least_plus_excess(room, ascending, linkable, least)
   }
 
-  :too_little_overlap(Overlap { linkable, needed, available })
-}
-
-// Whether a team that can be linked has too little room, once the judges with required visits have
-// their places in it. Those who left early take up a place each, however little they did.
-internal fn is_team_overfull(roster: Roster, choices: [List<Choice>]) -> Bool {
-  proved require covers(roster, choices)
-  claim if result { is_hopeless(roster, choices) }
-
-  linkable = linkable_judges(roster)
-  if roster.judges.size <= linkable { return false }
-  must_work = choices.map(row => row.has(:required))
-  everywhere = List.filled(roster.booths.size, true)
-  room = capacities(roster, choices, everywhere)
-
-  // As in `thin_overlap`, any `least` gives an upper bound. With no place left for the others, all
-  // the room there is serves to leave them out, and to rule out a team that's too large.
-  others =
-    List.filled_by(room.size, j => j).filter(j => not must_work[j]).map(j => room[j]).sorted()
-  least = max(others.get(room.size - linkable) else room.sum(), 0)
-  var available = linkable * least
-  for judge, capacity in room {
-    invariant available
-      == linkable * least
-        + range_list(0, judge).sum(j => excess(roster, choices, everywhere, must_work, least, j))
-
-    if capacity > least or must_work[judge] { available += capacity - least }
-  }
-
-  if linkable - 1 + roster.booths.size <= available { return false }
-  prove every visits: List<List<Bool>> { not solves(roster, choices, visits) } by {
-    linked_team_meets_demand(roster, choices, everywhere, must_work, visits, least)
-  }
-
-  true
+  available
 }
 
 // Whether the required visits form more panels than the other visits can join, at two to a visit. A
