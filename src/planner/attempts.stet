@@ -10,16 +10,18 @@ import ./request { Request }
 import ./staffing { staff }
 import ./team { Candidates, expert_team, roomy_team }
 
-pub type Attempt =
-  | linked(Draft)
-  | blocked(Obstacle)
-  // The groups may be a smaller team's. The draft never is, since a team can use up the judges who
-  // alone could link it.
-  | split(traded: Draft, Groups, crossing: Visit)
+pub type Attempt = linked(Draft) | blocked(Obstacle) | split(Split)
+
+// The groups may be a smaller team's. The draft never is, since a team can use up the judges who
+// alone could link it. `crossing` is the visit to branch on.
+pub data Split { traded: Draft, groups: Groups, crossing: Visit }
 
 pub fn attempt(request: Request, choices: [List<Choice>]) -> Attempt {
   proved require covers(request.roster, choices) and is_safe(request.roster, choices)
-  claim if result is :split(_, _, visit) { is_marked(choices, visit.judge, visit.booth, :open) }
+  claim if result is :split(split) {
+    is_marked(choices, split.crossing.judge, split.crossing.booth, :open)
+  }
+
   claim if result is :blocked(_) { is_hopeless(request.roster, choices) }
   claim if result is :blocked(obstacle)
       and is_as_requested(request.roster, request.history.done, choices) {
@@ -53,7 +55,7 @@ pub fn attempt(request: Request, choices: [List<Choice>]) -> Attempt {
   traded = copy draft
   if is_crowded { try_smaller_teams(request, choices, edit draft, edit groups) }
   if groups.all.size <= 1 { return :linked(draft) }
-  :split(traded, groups, crossing_visit(request, choices, drafted_groups))
+  :split(Split { traded, groups, crossing: crossing_visit(request, choices, drafted_groups) })
 }
 
 // With too many judges at work, trades either fail or stand down whoever happens to have one booth.

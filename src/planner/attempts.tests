@@ -24,7 +24,7 @@ fn checked_attempt(request: Request, choices: [List<Choice>]) -> Attempt {
     :linked(draft) => expect model_is_valid(roster, draft.visits())
     :blocked(_) => {}
     // Branching on a visit that's already settled would never end.
-    :split(_, groups, crossing) =>
+    :split(Split { groups, crossing, .. }) =>
       expect groups.all.size >= 2 and choices[crossing.judge][crossing.booth] == :open
   }
 
@@ -40,7 +40,7 @@ fn Tally.add(edit self, made: Attempt) {
     :blocked(:cut_off(_)) => @cut_off += 1
     :blocked(:too_little_overlap(_)) => @thin += 1
     :blocked(:always_split(_)) => panic("only a whole search can show that")
-    :split(_, _, _) => @split += 1
+    :split(_) => @split += 1
   }
 }
 
@@ -54,7 +54,7 @@ fn try_branches(roster: Roster, edit tally: Tally) {
     choices = untried.pop() else return
     made = checked_attempt(request, choices)
     tally.add(made)
-    if made is :split(_, _, crossing) {
+    if made is :split(Split { crossing, .. }) {
       untried.push(with_banned(roster, choices, crossing))
       untried.push(with_required(roster, choices, crossing))
     }

@@ -1,14 +1,11 @@
 // Assigns a fair's judges to its booths, so that all their scores can be compared.
-//
-// Staffing the booths is a flow problem, but linking the judges as well is NP-hard: with two judges
-// to a booth and two booths to a judge, a plan is a Hamiltonian path. So the planner makes a draft
-// and tries to link it, which is nearly always enough. If it isn't, it picks a visit that would
-// cross between two groups, and drafts again both with and without that visit.
 pub module
 
-import ./attempts { attempt }
+part search
+
+import ./attempts { Split, attempt }
 import ./choices {
-  Choice, covers, first_choices, is_as_requested, is_safe, solves, with_banned, with_required,
+  Choice, covers, first_choices, is_marked, is_safe, solves, with_banned, with_required,
 }
 import ./draft { Draft }
 import ./groups { Groups }
@@ -35,21 +32,6 @@ pub type Outcome =
   | gave_up(List<Panel>, drafts: Int)
 
 pub type DraftCount = Int where it >= 1, "must be at least 1"
-
-// A large fair has few quick drafts, but an organizer would rather wait than be sent away.
-pub fn default_max_drafts(roster: Roster) -> DraftCount { quick_drafts(roster) + 100 }
-
-// As many drafts as usually take a second or two. Each takes time for every pair of a judge and a
-// booth, and a little more to set up.
-fn quick_drafts(roster: Roster) -> DraftCount {
-  1 + 10_000_000 / (roster.judges.size * roster.booths.size + 100)
-}
-
-// A draft that's made for wings may move many visits, so a repair leaves it until its last draft.
-fn drafts_before_wings(request: Request) -> Int {
-  Request { roster, history, .. } = request
-  if history.has_visits { default_max_drafts(roster) - 1 } else { quick_drafts(roster) }
-}
 
 // Gives up after `max_drafts` drafts, or `default_max_drafts` if that's left out. It uses no clock
 // and no fresh random numbers, so that the same arguments always give the same outcome.
@@ -146,125 +128,7 @@ pub spec fn rules_out(judged: Roster, earlier: [Round], obstacle: Obstacle) -> B
   }
 }
 
-fn search(request: Request, allowed: DraftCount) -> Outcome {
-  claim if result is :planned(found) {
-    found.roster == request.roster
-      and found.is_plain()
-      and keeps_done(request.roster, request.history.done, found.visits)
-  }
-
-  claim if result is :impossible(_) {
-    every visits: List<List<Bool>> { not completes(request.roster, request.history.done, visits) }
-  }
-
-  claim if result is :impossible(obstacle) {
-    is_true_given(request.roster, obstacle, request.history.done)
-  }
-
-  claim attempt.calls.size <= allowed
-  claim if result is :gave_up(_, drafts) { drafts == attempt.calls.size and drafts == allowed }
-
-  Request { roster, history, .. } = request
-  var untried: List<List<List<Choice>>> = [first_choices(request)]
-  wings_turn = drafts_before_wings(request)
-  var first_draft: Draft? = none, closest: Groups? = none, drafts_made = 0
-  while untried.pop() is some(choices) {
-    invariant every branch in untried { covers(roster, branch) and is_safe(roster, branch) }
-    invariant every visits: List<List<Bool>> {
-      if completes(roster, history.done, visits) {
-        any branch in untried { solves(roster, branch, visits) }
-      }
-    }
-
-    // Until a draft has been split, the only branch is the request itself.
-    invariant if closest is none {
-      untried.size == 1 and is_as_requested(roster, history.done, untried[0])
-    }
-
-    invariant drafts_made == attempt.calls.size and drafts_made <= allowed
-
-    if drafts_made == allowed { return :gave_up(panels_of(roster, closest), drafts_made) }
-
-    // Branching spends a draft on each visit of an idle judge, but staffs the booths afresh around
-    // it, so it goes first. If it's slow to find a plan, idle judges are recruited all at once.
-    if drafts_made == quick_drafts(roster) and first_draft is some(first) {
-      var draft = copy first
-      groups = recruit(request, edit draft)
-      if groups.all.size <= 1 { return :planned(checked(request, draft)) }
-      keep_closer(edit closest, groups)
-    }
-
-    // Neither trades nor recruits can win back a floater who's been used up inside a wing.
-    if drafts_made == wings_turn and draft_in_wings(request) is some(draft) {
-      groups = Groups.of(draft)
-      if groups.all.size <= 1 { return :planned(checked(request, draft)) }
-      keep_closer(edit closest, groups)
-    }
-
-    drafts_made += 1
-    match attempt(request, choices) {
-      :linked(draft) => return :planned(checked(request, draft))
-      // An obstacle to the first draft is in the request itself. A later one only ends a branch.
-      :blocked(obstacle) => if closest is none { return :impossible(obstacle) }
-      :split(traded, groups, crossing) => {
-        keep_closer(edit closest, groups)
-        if first_draft is none {
-          first_draft = traded
-
-          // Branching would take too long to show either of these of a large fair.
-          if is_team_overfull(roster, choices) or has_too_few_visits_left(roster, choices) {
-            continue
-          }
-        }
-
-        untried.push(with_banned(roster, choices, crossing))
-        untried.push(with_required(roster, choices, crossing))
-      }
-    }
-  }
-
-  :impossible(:always_split(panels_of(roster, closest)))
-}
-
 pub proof fn same_request_same_outcome(one: Roster, other: Roster, max_drafts: DraftCount?) {
   require one == other
   claim plan(one, max_drafts) == plan(other, max_drafts)
-}
-
-fn keep_closer(edit closest: Groups?, groups: Groups) {
-  if closest is not some(best) or groups.all.size < best.all.size { closest = groups }
-}
-
-fn checked(request: Request, draft: Draft) -> Plan {
-  claim result.roster == request.roster
-    and result.is_plain()
-    and keeps_done(request.roster, request.history.done, result.visits)
-
-  Request { roster, history, .. } = request
-  visits = draft.visits()
-  for judge in 0..roster.judges.size {
-    invariant every j in 0..judge {
-      every b in 0..roster.booths.size {
-        if goes(history.done, j, b) { goes(visits, j, b) }
-      }
-    }
-
-    for booth in 0..roster.booths.size {
-      if history.is_done(judge, booth) and not visits[judge][booth] {
-        panic("a linked draft lost a done visit")
-      }
-    }
-  }
-
-  Plan.new(roster, visits) catch rule { panic("a linked draft broke a rule: {rule}") }
-}
-
-fn panels_of(roster: Roster, closest: Groups?) -> List<Panel> {
-  proved require closest is not none
-
-  groups = closest else panic("the search only goes on after a split draft")
-  groups.all.map(group => Panel {
-    judges: group.judges.map(judge => roster.judges[judge].name),
-    booths: group.booths.map(booth => roster.booths[booth].name),
-  })
 }
