@@ -10,8 +10,8 @@ import ./choices {
 import ./draft { Draft }
 import ./groups { Groups }
 import ./history {
-  EarlierPlanError, History, all_visits, as_judged, done_visits, has_done_withdrawn,
-  keeps_just_done, knows_done, valid_plan_has_valid_start, with_visited_booths,
+  EarlierPlanError, History, all_visits, done_visits, has_done_withdrawn, judged_roster,
+  keeps_just_done, knows_done, needs_judged_roster, valid_plan_has_valid_start,
   withdrawn_booths_are_full,
 }
 import ./linking { recruit }
@@ -36,7 +36,7 @@ pub type DraftCount = Int where it >= 1, "must be at least 1"
 // Gives up after `max_drafts` drafts, or `default_max_drafts` if that's left out. It uses no clock
 // and no fresh random numbers, so that the same arguments always give the same outcome.
 pub fn plan(roster: Roster, max_drafts: DraftCount? = none) -> Outcome uses nothing {
-  claim if result is :planned(found) { found.roster == roster and found.is_plain() }
+  claim if result is :planned(found) { found.roster == roster and found.is_judged_as_given() }
 
   // A request is only called impossible if no plan at all keeps the rules.
   claim if result is :impossible(_) {
@@ -61,17 +61,19 @@ pub fn plan(roster: Roster, max_drafts: DraftCount? = none) -> Outcome uses noth
 // find a way to. A withdrawn booth keeps the visits that are done, and gets no others.
 pub fn replan(roster: Roster, earlier: [Round], max_drafts: DraftCount? = none) -> Outcome
     fails EarlierPlanError uses nothing {
+  spec judged = judged_roster(roster, earlier)
+
   // Every done visit is in the new plan.
   claim if succeeds and result is :planned(found) {
     found.roster == roster
-      and found.judged() == as_judged(roster, earlier)
-      and knows_done(found.judged(), earlier)
-      and keeps_done(found.judged(), done_visits(found.judged(), earlier), found.judged_visits())
+      and found.judged() == judged
+      and knows_done(judged, earlier)
+      and keeps_done(judged, done_visits(judged, earlier), found.judged_visits())
   }
 
   // Unless a withdrawn booth has a done visit, that's the roster as it was given.
   claim if succeeds and result is :planned(found) and not has_done_withdrawn(roster, earlier) {
-    found.is_plain()
+    found.is_judged_as_given()
   }
 
   // A judge's list has every booth that they've done, and no other that's withdrawn.
@@ -80,41 +82,46 @@ pub fn replan(roster: Roster, earlier: [Round], max_drafts: DraftCount? = none) 
   }
 
   // An earlier plan that's still valid comes back unchanged, unless it has a repeat.
-  claim if knows_done(as_judged(roster, earlier), earlier)
-      and is_still_valid(as_judged(roster, earlier), earlier) {
+  claim if knows_done(judged, earlier) and is_still_valid(judged, earlier) {
     succeeds or fails :repeated_judge(_) or fails :repeated_booth(_, _)
   }
 
-  claim if succeeds and is_still_valid(as_judged(roster, earlier), earlier) {
-    result is :planned(found) and found.judged_visits() == all_visits(found.judged(), earlier)
+  claim if succeeds and is_still_valid(judged, earlier) {
+    result is :planned(found) and found.judged_visits() == all_visits(judged, earlier)
   }
 
   // A request is only called impossible if no plan keeps the rules and the done visits, whatever is
   // still to do. The explanation is true with those visits kept.
-  claim if succeeds and result is :impossible(obstacle) {
-    rules_out(as_judged(roster, earlier), earlier, obstacle)
-  }
+  claim if succeeds and result is :impossible(obstacle) { rules_out(judged, earlier, obstacle) }
 
-  claim attempt.calls.size <= (max_drafts else default_max_drafts(as_judged(roster, earlier)))
+  claim attempt.calls.size <= (max_drafts else default_max_drafts(judged))
   claim if succeeds and result is :gave_up(_, drafts) {
-    drafts == attempt.calls.size
-      and drafts == (max_drafts else default_max_drafts(as_judged(roster, earlier)))
+    drafts == attempt.calls.size and drafts == (max_drafts else default_max_drafts(judged))
   }
 
-  reopened = with_visited_booths(roster, earlier)
-  judged = reopened else roster
-  proof valid_plan_has_valid_start(judged, earlier)
-  history = History.new(judged, earlier)
-  outcome = Outcome.planned(Plan.new(judged, history.planned)) catch _ {
-    search(Request.new(judged, history), max_drafts else default_max_drafts(judged))
+  is_as_given = not needs_judged_roster(roster, earlier)
+  outcome = if is_as_given {
+    repair(roster, earlier, max_drafts)
+  } else {
+    repair(judged_roster(roster, earlier), earlier, max_drafts)
   }
 
   match take outcome {
     :planned(found) => {
       proof withdrawn_booths_are_full(roster, judged, earlier, found.visits)
-      :planned(if reopened is none { found } else { found.for_roster(roster) })
+      :planned(if is_as_given { found } else { found.for_roster(roster) })
     }
     other => other
+  }
+}
+
+// Plans a judged roster again. The search is only needed if the earlier plan breaks a rule.
+fn repair(judged: Roster, earlier: [Round], max_drafts: DraftCount?) -> Outcome
+    fails EarlierPlanError {
+  proof valid_plan_has_valid_start(judged, earlier)
+  history = History.new(judged, earlier)
+  Outcome.planned(Plan.new(judged, history.planned)) catch _ {
+    search(Request.new(judged, history), max_drafts else default_max_drafts(judged))
   }
 }
 

@@ -121,41 +121,42 @@ pub type Plan {
   pub readonly roster: Roster,
   // The columns are the roster's `booths`, which leave out any that's withdrawn.
   pub readonly visits: List<List<Bool>>,
-  whole: Whole? = none,  // This is there if a withdrawn booth has a done visit.
+  judged_apart: Judged? = none,  // This is there if a withdrawn booth has a done visit.
 }
   // No plan has a conflict, an overworked judge, a booth with the wrong number of judges, or two
   // working judges who can't be compared.
-  claim if @whole is some(whole) {
-    is_valid(whole.judged, whole.visits) and whole.judged.judges == @roster.judges
+  claim if @judged_apart is some(judged) {
+    is_valid(judged.roster, judged.visits) and judged.roster.judges == @roster.judges
   } else {
     is_valid(@roster, @visits)
   }
 
 pub Plan is Equal
 
-data Whole { judged: Roster, visits: List<List<Bool>> }
+// The judged roster, and the visits with a column for each of its booths.
+data Judged { roster: Roster, visits: List<List<Bool>> }
 
-// The roster as it's judged, where a withdrawn booth that has a done visit counts like any other.
+// The judged roster, where a withdrawn booth that has a done visit counts like any other.
 pub fn Plan.judged(self) -> read Roster {
-  if @whole is some(whole) { whole.judged } else { @roster }
+  if @judged_apart is some(judged) { judged.roster } else { @roster }
 }
 
 // Every visit, with a column for each booth of `judged()`.
 pub fn Plan.judged_visits(self) -> [List<Bool>] {
-  if @whole is some(whole) { whole.visits } else { @visits }
+  if @judged_apart is some(judged) { judged.visits } else { @visits }
 }
 
-// Whether `roster` and `visits` are all there is to the plan.
-pub spec fn Plan.is_plain(self) -> Bool { @whole is none }
+// Whether the judged roster and its visits are just `roster` and `visits`.
+pub spec fn Plan.is_judged_as_given(self) -> Bool { @judged_apart is none }
 
 pub type BrokenRule = wrong_shape | conflict | over_limit | wrong_panel_size | not_connected
 
-// The only way to make a Plan. It can also vet visits that someone has edited by hand, since it
-// refuses only those that break a rule.
+// Every Plan starts with this check, and `for_roster` only restates one that has passed it. It can
+// also vet visits that someone has edited by hand, since it refuses only those that break a rule.
 pub fn Plan.new(roster: Roster, visits: [List<Bool>]) -> Plan fails BrokenRule {
   claim succeeds == is_valid(roster, visits)
   claim if succeeds {
-    result.roster == roster and result.visits == visits and result.is_plain()
+    result.roster == roster and result.visits == visits and result.is_judged_as_given()
   }
 
   if visits.size != roster.judges.size or visits.any(row => row.size != roster.booths.size) {
@@ -169,9 +170,9 @@ pub fn Plan.new(roster: Roster, visits: [List<Bool>]) -> Plan fails BrokenRule {
   Plan { roster, visits }
 }
 
-// Turns a plan for the roster as it's judged into one for the roster as it was given.
+// Turns a plan for the judged roster into one for the roster as it was given.
 internal fn Plan.for_roster(take self, given: Roster) -> Plan {
-  proved require @is_plain() and given.judges == @roster.judges
+  proved require @is_judged_as_given() and given.judges == @roster.judges
   claim result.roster == given
   claim result.judged() == old @roster and result.judged_visits() == old @visits
 
@@ -182,7 +183,7 @@ internal fn Plan.for_roster(take self, given: Roster) -> Plan {
   Plan {
     roster: given,
     visits: visits.map(row => columns.map(b => row[b])),
-    whole: Whole { judged, visits },
+    judged_apart: Judged { roster: judged, visits },
   }
 }
 

@@ -52,7 +52,7 @@ fn Shortcut.draft(self, request: Request, first_draft: Draft) -> Draft? {
 spec fn answers(request: Request, outcome: Outcome) -> Bool {
   match outcome {
     :planned(found) => found.roster == request.roster
-      and found.is_plain()
+      and found.is_judged_as_given()
       and keeps_done(request.roster, request.history.done, found.visits)
     :impossible(obstacle) => is_true_given(request.roster, obstacle, request.history.done)
       and every visits: List<List<Bool>> {
@@ -161,7 +161,7 @@ fn keep_closer(edit closest: Groups, groups: Groups) {
 
 fn checked(request: Request, draft: Draft) -> Plan {
   claim result.roster == request.roster
-    and result.is_plain()
+    and result.is_judged_as_given()
     and keeps_done(request.roster, request.history.done, result.visits)
 
   Request { roster, history, .. } = request

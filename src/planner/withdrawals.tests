@@ -34,9 +34,9 @@ fn some_booths(edit rng: random.Rng, roster: Roster) -> List<Text> {
 test "marking booths gives the same first answer as deleting them and their conflicts" {
   var rng = random.new(1), answers = [0; 6]
   for _ in 0..4000 {
-    whole = varied_roster(edit rng, rng.between(1, 12))
-    names = some_booths(edit rng, whole)
-    (marked, deleted) = (marking(whole, names), deleting(whole, names))
+    unmarked = varied_roster(edit rng, rng.between(1, 12))
+    names = some_booths(edit rng, unmarked)
+    (marked, deleted) = (marking(unmarked, names), deleting(unmarked, names))
     max_drafts = rng.between(1, 20)
     outcome = plan(marked, max_drafts)
     expect report.describe(outcome) == report.describe(plan(deleted, max_drafts))
@@ -59,10 +59,10 @@ test "marking booths gives the same first answer as deleting them and their conf
 test "a repair gives out the same visits as after deleting the booths that nobody has done" {
   var rng = random.new(2), repairs = 0
   for _ in 0..1000 {
-    whole = varied_roster(edit rng, rng.between(1, 8))
-    earlier = random_rounds(edit rng, whole)
-    names = some_booths(edit rng, whole).filter(name => done_count(earlier, name) == 0)
-    (marked, deleted) = (marking(whole, names), deleting(whole, names))
+    unmarked = varied_roster(edit rng, rng.between(1, 8))
+    earlier = random_rounds(edit rng, unmarked)
+    names = some_booths(edit rng, unmarked).filter(name => done_count(earlier, name) == 0)
+    (marked, deleted) = (marking(unmarked, names), deleting(unmarked, names))
     outcome = replan(marked, earlier, max_drafts: 20)
     expect report.describe(outcome) == report.describe(replan(deleted, earlier, max_drafts: 20))
     repairs += Int(outcome is :planned(_) and not names.is_empty())
@@ -73,8 +73,8 @@ test "a repair gives out the same visits as after deleting the booths that nobod
 
 fn done_count(earlier: [Round], name: Text) -> Int { earlier.count(round => round.done.has(name)) }
 
-// Has each of these booths need just the judges who have done it, and marks none.
-fn closing(roster: Roster, names: [Text], earlier: [Round]) -> Roster {
+// The judged roster if these booths were withdrawn, with those that nobody has done deleted.
+fn model_judged_roster(roster: Roster, names: [Text], earlier: [Round]) -> Roster {
   rest = deleting(roster, names.filter(name => done_count(earlier, name) == 0))
   Roster.new(
     rest.booths.map(booth => if names.has(booth.name) {
@@ -89,21 +89,21 @@ fn closing(roster: Roster, names: [Text], earlier: [Round]) -> Roster {
 test "a withdrawal keeps every done visit, and has a plan whenever trying every plan finds one" {
   var rng = random.new(3), plans = 0, refusals = 0
   for turn in 0..3000 {
-    whole = if turn % 2 == 0 {
+    unmarked = if turn % 2 == 0 {
       tangled_roster(edit rng, rng.between(2, 5))
     } else {
       random_roster(edit rng, rng.between(1, 4), rng.between(2, 5))
     }
 
-    earlier = random_rounds(edit rng, whole)
-    names = some_booths(edit rng, whole)
+    earlier = random_rounds(edit rng, unmarked)
+    names = some_booths(edit rng, unmarked)
     if names.all(name => done_count(earlier, name) == 0) { continue }
-    (marked, closed) = (marking(whole, names), closing(whole, names, earlier))
+    (marked, judged) = (marking(unmarked, names), model_judged_roster(unmarked, names, earlier))
     outcome = replan(marked, earlier)
-    expect report.describe(outcome) == report.describe(replan(closed, earlier))
+    expect report.describe(outcome) == report.describe(replan(judged, earlier))
     :planned(found) = outcome else {
-      expect not model_staffings(closed)
-        .any(visits => model_keeps_done(closed, earlier, visits) and model_is_connected(visits))
+      expect not model_staffings(judged)
+        .any(visits => model_keeps_done(judged, earlier, visits) and model_is_connected(visits))
       refusals += 1
       continue
     }
@@ -113,7 +113,7 @@ test "a withdrawal keeps every done visit, and has a plan whenever trying every 
       expect round.done == earlier[j].done and not round.to_do.any(name => names.has(name))
     }
 
-    expect model_is_valid(closed, table_of(closed, rounds))
+    expect model_is_valid(judged, table_of(judged, rounds))
     expect replan(marked, rounds, max_drafts: 1) == outcome
 
     // A caller still gets back their own roster, whose booths are the columns.
@@ -136,15 +136,15 @@ fn refusal_of(roster: Roster, earlier: [Round]) -> Text? {
 test "a mark never changes whether an earlier plan is refused, or why" {
   var rng = random.new(4), refusals = 0
   for _ in 0..2000 {
-    whole = varied_roster(edit rng, rng.between(1, 6))
-    var earlier = random_rounds(edit rng, whole) + [Round { judge: "stranger" }]
+    unmarked = varied_roster(edit rng, rng.between(1, 6))
+    var earlier = random_rounds(edit rng, unmarked) + [Round { judge: "stranger" }]
     for _ in 0..rng.between(0, 2) {
       edit round = earlier[rng.below(earlier.size)]
-      round.done.push("b{rng.between(0, whole.booths.size)}")
+      round.done.push("b{rng.between(0, unmarked.booths.size)}")
     }
 
-    refusal = refusal_of(whole, earlier)
-    expect refusal_of(marking(whole, some_booths(edit rng, whole)), earlier) == refusal
+    refusal = refusal_of(unmarked, earlier)
+    expect refusal_of(marking(unmarked, some_booths(edit rng, unmarked)), earlier) == refusal
     refusals += Int(refusal is not none)
   }
 
@@ -153,8 +153,8 @@ test "a mark never changes whether an earlier plan is refused, or why" {
 
 test "taking a mark off gives back the booth and its conflicts" (seed: u64) {
   var rng = random.new(seed)
-  whole = varied_roster(edit rng, rng.between(0, 8))
-  expect marking(marking(whole, some_booths(edit rng, whole)), []) == whole
+  unmarked = varied_roster(edit rng, rng.between(0, 8))
+  expect marking(marking(unmarked, some_booths(edit rng, unmarked)), []) == unmarked
 }
 
 test "a plan that's made by hand has no place for a withdrawn booth" {

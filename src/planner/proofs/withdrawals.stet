@@ -29,7 +29,7 @@ internal proof fn withdrawn_booths_are_full(
   earlier: [Round],
   visits: [List<Bool>],
 ) {
-  require is_as_judged(roster, earlier, judged), knows_done(judged, earlier)
+  require is_judged_roster(roster, earlier, judged), knows_done(judged, earlier)
   require completes(judged, done_visits(judged, earlier), visits)
   claim every assignments: List<Assignment> {
     if shows(judged, visits, assignments) { keeps_just_done(roster, earlier, assignments) }
