@@ -107,24 +107,26 @@ pub spec fn has_done_withdrawn(roster: Roster, earlier: [Round]) -> Bool {
 }
 
 // The roster that a repair plans, where each withdrawn booth that has a done visit is put back.
+// It's none if there's no such booth, which saves copying a large roster.
+//
 // Such a booth needs just the judges who have done it, so it's full. It never needs more than its
 // listed number, so that too many done visits are refused there as anywhere else.
-internal fn judged_roster(roster: Roster, earlier: [Round]) -> Roster {
-  claim is_judged_roster(roster, earlier, result)
-  claim if not has_done_withdrawn(roster, earlier) { result == roster }
+internal fn judged_roster(roster: Roster, earlier: [Round]) -> Roster? {
+  claim is_judged_roster(roster, earlier, result else roster)
+  claim (result is not none) == has_done_withdrawn(roster, earlier)
 
-  roster.with_booths(roster.all_booths.map(booth => {
-    done = if booth.withdrawn { count_done(roster, earlier, booth.name) } else { 0 }
-    if done == 0 { return booth }
-    Booth { ..booth, judges_needed: min(done, booth.judges_needed), withdrawn: false }
+  done = roster.all_booths.map(booth => if booth.withdrawn {
+    count_done(roster, earlier, booth.name)
+  } else {
+    0
+  })
+
+  if not done.any(count => count > 0) { return none }
+  roster.with_booths(List.filled_by(done.size, b => {
+    booth = roster.all_booths[b]
+    if done[b] == 0 { return booth }
+    Booth { ..booth, judges_needed: min(done[b], booth.judges_needed), withdrawn: false }
   }))
-}
-
-// Whether the judged roster differs from the given one. Asking first saves copying a large roster.
-internal fn needs_judged_roster(roster: Roster, earlier: [Round]) -> Bool {
-  claim result == has_done_withdrawn(roster, earlier)
-
-  roster.all_booths.any(booth => booth.withdrawn and count_done(roster, earlier, booth.name) > 0)
 }
 
 fn count_done(roster: Roster, earlier: [Round], booth: Text) -> Int {

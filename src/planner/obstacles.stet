@@ -12,8 +12,8 @@ import ./choices {
 import ./groups { Groups }
 import ./roster { Roster }
 import ./rules {
-  all_reach, are_linked, goes, is_possible, is_working, panel_size, reaches, workload, Chain,
-  reaches_with_more,
+  all_reach, are_linked, goes, has_no_visit, is_possible, is_working, panel_size, reaches, workload,
+  Chain, reaches_with_more,
 }
 
 pub type Obstacle =

@@ -11,12 +11,12 @@ import ./draft { Draft }
 import ./groups { Groups }
 import ./history {
   EarlierPlanError, History, all_visits, done_visits, has_done_withdrawn, judged_roster,
-  keeps_just_done, knows_done, needs_judged_roster, valid_plan_has_valid_start,
-  withdrawn_booths_are_full,
+  keeps_just_done, knows_done, valid_plan_has_valid_start, withdrawn_booths_are_full,
 }
 import ./linking { recruit }
 import ./obstacles {
   Obstacle, Panel, has_too_few_visits_left, is_team_overfull, is_true_given, is_true_of,
+  nothing_done_changes_nothing,
 }
 import ./request { Request }
 import ./roster { Roster }
@@ -54,14 +54,16 @@ pub fn plan(roster: Roster, max_drafts: DraftCount? = none) -> Outcome uses noth
     drafts == attempt.calls.size and drafts == (max_drafts else default_max_drafts(roster))
   }
 
-  search(Request.first(roster), max_drafts else default_max_drafts(roster))
+  request = Request.first(roster)
+  proof nothing_done_changes_nothing(roster, request.history.done)
+  search(request, max_drafts else default_max_drafts(roster))
 }
 
 // Plans again, keeping every done visit of the earlier plan, and as many of those to do as it can
 // find a way to. A withdrawn booth keeps the visits that are done, and gets no others.
 pub fn replan(roster: Roster, earlier: [Round], max_drafts: DraftCount? = none) -> Outcome
     fails EarlierPlanError uses nothing {
-  spec judged = judged_roster(roster, earlier)
+  spec judged = judged_roster(roster, earlier) else roster
 
   // Every done visit is in the new plan.
   claim if succeeds and result is :planned(found) {
@@ -99,17 +101,11 @@ pub fn replan(roster: Roster, earlier: [Round], max_drafts: DraftCount? = none) 
     drafts == attempt.calls.size and drafts == (max_drafts else default_max_drafts(judged))
   }
 
-  is_as_given = not needs_judged_roster(roster, earlier)
-  outcome = if is_as_given {
-    repair(roster, earlier, max_drafts)
-  } else {
-    repair(judged_roster(roster, earlier), earlier, max_drafts)
-  }
-
-  match take outcome {
+  judged_apart = judged_roster(roster, earlier)
+  match repair(judged_apart else roster, earlier, max_drafts) {
     :planned(found) => {
       proof withdrawn_booths_are_full(roster, judged, earlier, found.visits)
-      :planned(if is_as_given { found } else { found.for_roster(roster) })
+      :planned(if judged_apart is none { found } else { found.for_roster(roster) })
     }
     other => other
   }

@@ -215,3 +215,34 @@ proof fn sides_stay_apart(
     }
   }
 }
+
+// A table with no visit in it counts the same as no table.
+internal proof fn nothing_done_changes_nothing(roster: Roster, done: [List<Bool>]) {
+  require has_no_visit(done)
+  claim every obstacle: Obstacle {
+    if is_true_given(roster, obstacle, done) { is_true_of(roster, obstacle) }
+  } by {
+    prove every j in 0..roster.judges.size {
+      workload(roster, done, j) == 0 and workload(roster, [], j) == 0
+    }
+
+    prove every b in 0..roster.booths.size {
+      panel_size(roster, done, b) == 0 and panel_size(roster, [], b) == 0
+    }
+
+    prove every j in 0..roster.judges.size {
+      every b in 0..roster.booths.size {
+        is_possible(roster, done, j, b) == is_possible(roster, [], j, b)
+      }
+    }
+
+    prove every j in 0..roster.judges.size { room_of(roster, done, j) == room_of(roster, [], j) }
+    prove range_list(0, roster.judges.size).map(j => room_of(roster, done, j))
+      == range_list(0, roster.judges.size).map(j => room_of(roster, [], j))
+    prove if obstacle is :too_few_judges(found) {
+      every j in 0..roster.judges.size {
+        room_for(roster, done, j, found.booths) == room_for(roster, [], j, found.booths)
+      }
+    }
+  }
+}
