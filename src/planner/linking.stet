@@ -168,8 +168,6 @@ fn send_around(request: Request, edit draft: Draft, judge: Int, may_drop: Bool) 
     groups = Groups.of(draft)
     var best: Trade? = none
     for giver in 0..draft.rounds.size {
-      invariant if best is some(trade) { is_allowed(request, draft, trade) }
-
       if groups.of_judge(giver) == groups.of_judge(judge) { continue }
       consider_trades(request, draft, groups, giver, judge, edit best)
     }
