@@ -50,6 +50,12 @@ test "an earlier plan with no visit in the roster gives the first plan, all of i
   )
 }
 
+test "README.md's first plan runs as shown" with scenarios {
+  ran = run("fair.json", example)
+  expect readme.contains(concat(["```json\n", example, "```"]))
+  expect readme.contains("    tmp/main examples/fair.json\n\n```text\n{ran.stdout}```")
+}
+
 test "README.md's dropout runs as shown" with scenarios {
   ran = run("fair.json {from_plan}", after_dropout, plan_so_far)
   expect readme.contains(plan_so_far) and readme.contains("```text\n{ran.stdout}```")
