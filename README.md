@@ -143,7 +143,8 @@ plan, or refusing good input as a repeat.
 
 src/planner/rules.stet defines the rules, and src/planner/explanations.stet defines a true explanation.
 A repair applies them to the *judged roster*, where a withdrawn booth that has a done visit is put back
-and needs just the judges who have done it.
+and needs just the judges who have done it. A *draft* is one of the search's tries at a plan, and the
+*closest attempt* is the one with the fewest separate panels.
 
 **These are checked on every call.**
 - A plan keeps the three rules. Every `Plan` has passed that check for its judged roster, and the check
@@ -164,7 +165,8 @@ and needs just the judges who have done it.
   clock, no fresh random numbers and nothing else from outside.
 - The search never makes more drafts than it's allowed. If it gives up, it has made them all, and the
   answer holds that number.
-- No two of a roster's booths or judges have exactly the same name, and each conflict names a booth.
+- In a roster, no two booths or two judges have exactly the same name, and each conflict names a booth.
+  Withdrawn booths count in both.
 - Trading booths and recruiting idle judges never break a conflict, a limit or a booth's number, and never
   move a done visit. If they link all the working judges, the draft is a valid plan. Both assume that the
   draft kept those rules to begin with, which is only tested.
