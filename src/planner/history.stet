@@ -157,6 +157,7 @@ internal type History {
   pub readonly planned: List<List<Bool>>,  // These are done or to do, and may break any rule.
   pub readonly has_visits: Bool,  // Without any, a repair is searched just as a first plan is.
 }
+  claim @has_visits or has_no_visit(@done)
 
 // What a first plan starts from, which is the same as an earlier plan that lists nobody.
 internal fn History.without_visits(roster: Roster) -> History {
@@ -191,7 +192,9 @@ internal fn History.new(roster: Roster, earlier: [Round]) -> History fails Earli
 internal fn History.is_done(self, judge: Int, booth: Int) -> Bool {
   claim result == goes(@done, judge, booth)
 
-  @done[judge][booth]
+  // The flag is only for speed. Linking asks this so often that reading the table slows a large
+  // fair.
+  @has_visits and @done[judge][booth]
 }
 
 // Whether a visit would be an addition to the earlier plan, if there's one to keep. Every draft has

@@ -277,32 +277,39 @@ fn best_offer(
   var best: Offer? = none
   for booth in draft.rounds[giver] {
     visit = Visit { judge: giver, booth }
-    next = offer(request, draft, visit, taker) else continue
-    if best is some(earlier)
-        and (earlier.lost_visits, earlier.lost_matches) <= (next.lost_visits, next.lost_matches) {
-      continue
-    }
-
-    if can_spare(visit) { best = next }
+    better = offer(request, draft, visit, taker, to_beat: best) else continue
+    if can_spare(visit) { best = better }
   }
 
   best
 }
 
-// Prices passing a visit to the taker. It's none if they have a conflict, or the visit is done.
-fn offer(request: Request, draft: Draft, visit: Visit, taker: Int) -> Offer? {
+// Prices passing a visit to the taker. It's none if they have a conflict, if the visit is done, or
+// if it's no cheaper than `to_beat`.
+fn offer(
+  request: Request,
+  draft: Draft,
+  visit: Visit,
+  taker: Int,
+  to_beat: Offer? = none,
+) -> Offer? {
   claim if result is some(found) {
     found.booth == visit.booth and may_pass(request, visit.booth, visit.judge, taker)
   }
 
   Visit { judge: giver, booth } = visit
   history = request.history
-  if request.conflicts[taker][booth] or history.is_done(giver, booth) { return none }
-  Offer {
-    booth,
-    lost_visits: Int(history.is_added(taker, booth)) - Int(history.is_added(giver, booth)),
-    lost_matches: matches_lost(request, draft, visit, taker),
+  if request.conflicts[taker][booth] { return none }
+  lost_matches = matches_lost(request, draft, visit, taker)
+  lost_visits = Int(history.is_added(taker, booth)) - Int(history.is_added(giver, booth))
+  if to_beat is some(other)
+      and (other.lost_visits, other.lost_matches) <= (lost_visits, lost_matches) {
+    return none
   }
+
+  // Few offers get this far, and at a large fair each look in another table is slow.
+  if history.is_done(giver, booth) { return none }
+  Offer { booth, lost_visits, lost_matches }
 }
 
 // As in staffing, a booth's only expert counts double.
